@@ -1,0 +1,27 @@
+fn color_of(dyes: Mix, volume: Int) -> Color { Density.of_solution(dyes, volume).color() }
+
+test "a pure dye has its own color, however much there is" (dye: Dye, amount: u16) {
+  volume = Int(amount) + 1
+  expect color_of(Mix.by(other => if other == dye { volume } else { 0 }), volume) == dye.color
+}
+
+// Each channel is the geometric mean of the two dyes' light, worked out apart from this code.
+test "blue and yellow make green" {
+  expect color_of(Mix { blue: 500, yellow: 500 }, 1000) == colors.rgb(78, 171, 78)
+}
+
+test "water pales a dye, and nothing at all is white" {
+  expect color_of(Mix { crimson: 500 }, 1000) == colors.rgb(238, 90, 160)
+  expect color_of(Mix {}, 0) == colors.rgb(255, 255, 255)
+}
+
+test "likeness falls by two and a half points for each hundredth of Oklab's lightness" {
+  gray = colors.oklab(0.6, 0.0, 0.0)
+  expect likeness(gray, gray) == 100
+  expect likeness(gray, colors.oklab(0.64, 0.0, 0.0)) == 90
+  expect likeness(colors.rgb(0, 0, 0), colors.rgb(255, 255, 255)) == 0
+}
+
+test "no dye passes for another" (dye: Dye, other: Dye) {
+  expect dye == other or likeness(dye.color, other.color) < 60
+}
