@@ -1,0 +1,158 @@
+// A strip of paper, and the dye that climbs it. Every grain of dye is followed by itself, so a band
+// is only a crowd of grains, and scissors take whichever of them are there.
+import json { Json }
+import ./dye { Amount, Dye, Mix }
+import ./ink { Ink, Solvent, grain_size }
+
+// Heights are in nanometers from the foot of the strip, so that a slow dye moves in every frame.
+pub const millimeter = 1_000_000
+pub const strip_length = 100
+
+// A line of the ruler, in millimeters from the foot. Scissors cut on these.
+pub type Mark = Int where 0 <= it <= strip_length
+pub type Height = Int where 0 <= it <= strip_length * millimeter
+
+pub const pencil_line: Mark = 14
+const solvent_depth: Mark = 8
+
+// The paper between two cuts.
+pub data Span { low: Mark, high: Mark } where low < high
+pub Span is Json
+
+pub fn Span.between(cut: Mark, other_cut: Mark) -> Span? {
+  if cut == other_cut { none } else { Span { low: min(cut, other_cut), high: max(cut, other_cut) } }
+}
+
+// `lean` is a grain's place in its band, from the tail to the head.
+pub type Lean = Int where -300 <= it <= 300
+pub data Grain { dye: Dye, lean: Lean, height: Height }
+pub Grain is Json
+
+// A grain that's just on a cut goes with the paper above it.
+pub fn Grain.lies_in(self, span: Span) -> Bool {
+  span.low * millimeter <= @height < span.high * millimeter
+}
+
+pub fn amount_in(grains: [Grain], dye: Dye) -> Amount {
+  grains.count(grain => grain.dye == dye) * grain_size
+}
+
+pub fn dyes_in(grains: [Grain]) -> Mix {
+  claim every dye: Dye { result.amount(dye) == amount_in(grains, dye) }
+
+  Mix.by(dye => amount_in(grains, dye))
+}
+
+// A piece that was cut from a strip. It's dry, so nothing in it moves.
+pub data Cutting { span: Span, grains: List<Grain> }
+pub Cutting is Json
+
+pub fn Cutting.dyes(self) -> Mix { dyes_in(@grains) }
+
+pub type Strip {
+  pub readonly ink: Ink,
+  pub readonly solvent: Solvent,
+  pub readonly grains: List<Grain>,
+  // How high the paper has been wetted.
+  pub readonly front: Height = solvent_depth * millimeter,
+  pub readonly gaps: List<Span> = [],
+}
+
+pub Strip is Json
+
+// A strip with a fresh spot of ink on its pencil line.
+pub fn Strip.new(ink: Ink, solvent: Solvent) -> Strip {
+  claim every dye: Dye {
+    amount_in(result.grains, dye) == ink.recipe.amount(dye) * grain_size
+  }
+
+  Strip { ink, solvent, grains: spot(ink.recipe) }
+}
+
+fn spot(recipe: Mix) -> List<Grain> {
+  claim every dye: Dye {
+    result.count(grain => grain.dye == dye) == recipe.amount(dye)
+  }
+
+  var grains = List<Grain>()
+  for done, dye in Dye.all {
+    invariant every other: Dye {
+      grains.count(grain => grain.dye == other)
+        == if Int(other) < done { recipe.amount(other) } else { 0 }
+    }
+
+    grains.append(band(dye, recipe.amount(dye)))
+  }
+
+  grains
+}
+
+fn band(dye: Dye, count: Amount) -> List<Grain> {
+  claim every other: Dye {
+    result.count(grain => grain.dye == other) == if other == dye { count } else { 0 }
+  }
+
+  List.filled_by(count, rank => {
+    lean = lean_at(rank, count)
+    Grain { dye, lean, height: pencil_line * millimeter + lean * 9000 }
+  })
+}
+
+// Spreads a band's grains along a bell curve, in hundredths of a standard deviation. This is
+// Tukey's approximation to the normal distribution's quantiles.
+fn lean_at(rank: Int, count: Int) -> Lean {
+  share = (F64(rank) + 0.5) / F64(count)
+  (491.0 * (share.pow(0.14) - (1.0 - share).pow(0.14))).round().to_int_clamped(-300, 300)
+}
+
+// The solvent can't cross a gap, so the lowest cut is the new top of the strip.
+pub fn Strip.wick_top(self) -> Mark {
+  var top: Mark = strip_length
+  for gap in @gaps { top = min(top, gap.low) }
+  top
+}
+
+pub fn Strip.develop(edit self, milliseconds: u16) {
+  claim @grains.size == old @grains.size
+  claim every i in 0..@grains.size {
+    @grains[i].dye == (old @grains)[i].dye and @grains[i].height >= (old @grains)[i].height
+  }
+
+  claim every dye: Dye { amount_in(@grains, dye) == amount_in(old @grains, dye) }
+
+  top = @wick_top() * millimeter
+  climb = @solvent.pace * milliseconds
+  @front = max(@front, min(@front + climb, top))
+  (solvent, front) = (@solvent, @front)
+  @grains =
+    @grains.map(grain => Grain { ..grain, height: grain.height_after(climb, solvent, front, top) })
+}
+
+// The solvent goes on drying off the top edge after it gets there, so every dye arrives in the end.
+// They all come to rest in the last few millimeters, as muddy as they began.
+fn Grain.height_after(self, climb: Int, solvent: Solvent, front: Height, top: Int) -> Height {
+  resting_place = top - (320 - @lean) * 6000
+  stride = climb * solvent.carries(@dye) * (2500 + @lean) / 250_000
+  max(@height, min(@height + stride, min(front, resting_place)))
+}
+
+// What scissors would take from this span just now.
+pub fn Strip.dyes_between(self, span: Span) -> Mix {
+  dyes_in(@grains.filter(grain => grain.lies_in(span)))
+}
+
+pub fn Strip.cut(edit self, span: Span) -> Cutting {
+  spec low = span.low * millimeter
+  spec high = span.high * millimeter
+  claim result.span == span
+  claim result.grains == (old @grains).filter(grain => low <= grain.height and grain.height < high)
+  claim @grains == (old @grains).filter(grain => grain.height < low or high <= grain.height)
+  claim every dye: Dye {
+    amount_in(@grains, dye) + amount_in(result.grains, dye) == amount_in(old @grains, dye)
+  }
+
+  cutting = Cutting { span, grains: @grains.filter(grain => grain.lies_in(span)) }
+  @grains = @grains.filter(grain => not grain.lies_in(span))
+  @gaps.push(span)
+  cutting
+}

@@ -1,0 +1,62 @@
+fn developed(ink: Ink, solvent: Solvent, seconds: Int) -> Strip {
+  var strip = Strip(ink, solvent)
+  for _ in 0..seconds * 10 { strip.develop(100) }
+  strip
+}
+
+fn middle_of(strip: Strip, dye: Dye) -> Int {
+  band = strip.grains.filter(grain => grain.dye == dye)
+  band.sum(grain => grain.height) / band.size / millimeter
+}
+
+test "a fresh spot holds the whole ink on the pencil line" {
+  strip = Strip(:walnut, :water)
+  expect strip.dyes_between(Span { low: 11, high: 17 })
+    == Mix { orange: 8500, crimson: 6000, blue: 3500, soot: 2000 }
+}
+
+// Water climbs 64 mm in 20 seconds, and takes about 2 of those seconds to reach the spot.
+test "each dye climbs at its own share of the solvent's speed" {
+  strip = developed(:lamp_black, :water, 20)
+  expect strip.front == 72 * millimeter
+  expect [Dye.soot, :crimson, :yellow, :blue].map(dye => middle_of(strip, dye)) == [14, 33, 48, 65]
+}
+
+test "spirit turns the order of the bands round" {
+  strip = developed(:lamp_black, :spirit, 20)
+  expect middle_of(strip, :blue) < middle_of(strip, :yellow) < middle_of(strip, :crimson)
+}
+
+test "a band is muddy if it's cut early, pure in good time, and muddy again at the top" {
+  expect developed(:lamp_black, :water, 4).dyes_between(Span { low: 18, high: 100 }).dyes().size > 1
+  expect developed(:lamp_black, :water, 25).dyes_between(Span { low: 68, high: 100 })
+    == Mix { blue: 6500 }
+  expect developed(:lamp_black, :water, 120).dyes_between(Span { low: 96, high: 100 })
+    == Mix { blue: 6500, crimson: 6000, yellow: 5500 }
+}
+
+test "a cut stops what's above it, and what's below crowds at the new edge" {
+  var strip = developed(:lamp_black, :water, 25)
+  above = Span { low: 66, high: 100 }
+  expect strip.cut(Span { low: 48, high: 66 }).dyes() == Mix { yellow: 5500 }
+  blue = strip.grains.filter(grain => grain.lies_in(above))
+
+  strip.develop(60_000)
+  expect strip.grains.filter(grain => grain.lies_in(above)) == blue
+  expect strip.dyes_between(Span { low: 44, high: 48 }) == Mix { crimson: 6000 }
+}
+
+test "no dye ever hangs in a gap" (ink: Ink, solvent: Solvent, steps: List<(u16, Span)>) {
+  var strip = Strip(ink, solvent)
+  for (milliseconds, span) in steps {
+    expected = strip.dyes_between(span)
+    expect strip.cut(span).dyes() == expected
+    strip.develop(milliseconds)
+    expect strip.gaps.all(gap => strip.dyes_between(gap) == Mix {})
+  }
+}
+
+test "the two cuts can be made in either order, but not in one place" {
+  expect Span.between(60, 40) == Span { low: 40, high: 60 }
+  expect Span.between(40, 40) is none
+}
