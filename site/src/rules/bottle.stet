@@ -1,0 +1,66 @@
+// A bottle of soaked-out dye, which can be thinned with water and blended with others.
+import colors { Color }
+import json { Json }
+import ./dye { Amount, Dye, Mix, milliliter }
+import ./light { Density }
+
+pub const capacity = 30 * milliliter
+
+pub data Bottle { dyes: Mix = Mix {}, water: Amount = 0 } where dyes.total() + water <= capacity
+pub Bottle is Json
+
+pub fn Bottle.volume(self) -> Amount { @dyes.total() + @water }
+pub fn Bottle.room(self) -> Amount { capacity - @volume() }
+pub fn Bottle.is_empty(self) -> Bool { @volume() == 0 }
+pub fn Bottle.color(self) -> Color { Density.of_solution(@dyes, @volume()).color() }
+
+// It's none if the bottle would overflow.
+pub fn Bottle.with_added(self, dyes: Mix, water: Amount = 0) -> Bottle? {
+  claim (result is none) == (dyes.total() + water > @room())
+
+  if dyes.total() + water > @room() { return none }
+  Bottle { dyes: @dyes.plus(dyes), water: @water + water }
+}
+
+// The same dyes with this much water, or with as much as there's room for.
+pub fn Bottle.with_water(self, water: Amount) -> Bottle {
+  Bottle { dyes: @dyes, water: min(water, capacity - @dyes.total()) }
+}
+
+// Draws off a fair sample, so a dropper can't be used to leave the impurities behind.
+pub fn Bottle.draw_off(edit self, volume: Amount) -> Bottle {
+  claim result.volume() == min(volume, old @volume())
+  claim result.water + @water == old @water
+  claim every dye: Dye {
+    result.dyes.amount(dye) + @dyes.amount(dye) == old @dyes.amount(dye)
+  }
+
+  var sampler = Sampler { wanted: min(volume, @volume()), left: @volume() }
+  drawn = Mix {
+    yellow: sampler.share_of(@dyes.yellow),
+    orange: sampler.share_of(@dyes.orange),
+    crimson: sampler.share_of(@dyes.crimson),
+    violet: sampler.share_of(@dyes.violet),
+    blue: sampler.share_of(@dyes.blue),
+    green: sampler.share_of(@dyes.green),
+    soot: sampler.share_of(@dyes.soot),
+  }
+
+  kept = Mix.by(dye => @dyes.amount(dye) - drawn.amount(dye))
+  self = Bottle { dyes: kept, water: @water - sampler.wanted }
+  Bottle { dyes: drawn, water: sampler.wanted }
+}
+
+// Takes a share of each part of a liquid in turn. What one share loses to rounding is spread over
+// those that follow, so together they come to exactly what was wanted.
+type Sampler { wanted: Amount, left: Amount } where wanted <= left
+
+fn Sampler.share_of(edit self, part: Amount) -> Amount {
+  require part <= @left
+  claim result <= part and @left == old @left - part and @wanted == old @wanted - result
+
+  if part == 0 { return 0 }
+  share = part * @wanted / @left
+  self = Sampler { wanted: @wanted - share, left: @left - part }
+  share
+}
