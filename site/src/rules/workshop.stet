@@ -1,0 +1,238 @@
+// The whole workshop, and every move that a player can make in it.
+import json { Json }
+import ./bottle { Bottle }
+import ./dye { Amount, Dye, Mix }
+import ./ink { Ink, Solvent, grain_size, ink_in_stream }
+import ./light { Percent }
+import ./order { Order, fair_match }
+import ./strip { Cutting, Span, Strip, amount_in, dyes_in, millimeter }
+
+pub const pot_count = 4
+pub const tray_size = 8
+pub const bottle_count = 3
+pub const open_order_count = 3
+const starting_jars = 3
+
+pub type PotNumber = Int where 0 <= it < pot_count
+pub type TraySlot = Int where 0 <= it < tray_size
+pub type BottleNumber = Int where 0 <= it < bottle_count
+
+pub table Refusal | message: Str {
+  no_free_jar     | "There's already a strip in that jar."
+  no_strip        | "There's no strip in that jar."
+  blank_paper     | "There's no ink between those two cuts."
+  tray_full       | "The tray is full. Soak a cutting, or throw one away."
+  no_cutting      | "That cutting has gone."
+  bottle_full     | "That won't fit in the bottle."
+  order_closed    | "That order has already been filled."
+  not_accepted    | "That isn't what the customer asked for."
+}
+
+// A page of the swatch book keeps the very bottle that was delivered.
+pub data Swatch { order: Order, bottle: Bottle, paid: Amount }
+pub Swatch is Json
+
+pub fn Swatch.closeness(self) -> Percent { @order.match_of(@bottle) }
+
+pub type Workshop {
+  seed: u32,
+  pots_opened: Size = pot_count,
+  pub readonly shelf: List<Ink>,
+  pub readonly jars: List<Strip?> = List.filled(starting_jars, none),
+  pub readonly tray: List<Cutting?> = List.filled(tray_size, none),
+  pub readonly bottles: List<Bottle> = List.filled(bottle_count, Bottle {}),
+  // All the dye that has ever been spotted onto paper, and all that has been thrown away.
+  pub readonly spotted: Mix = Mix {},
+  pub readonly waste: Mix = Mix {},
+  pub readonly orders: List<Order>,
+  next_order: Size,
+  pub readonly book: List<Swatch> = [],
+  pub readonly coins: Amount = 0,
+}
+  claim @shelf.size == pot_count and @tray.size == tray_size and @bottles.size == bottle_count
+  // No dye is ever made or lost.
+  claim every dye in Dye.all {
+    @spotted.amount(dye)
+      == on_strips(@jars, dye)
+        + in_cuttings(@tray, dye)
+        + in_bottles(@bottles, dye)
+        + delivered(@book, dye)
+        + @waste.amount(dye)
+  }
+  // Only spotting a strip brings dye in, and only a delivery touches the book.
+  claim every method except [hang] { @spotted == old @spotted }
+  claim every method except [deliver] { @book == old @book }
+  // No order is in the book twice, and none that's in the book is still open.
+  // allow(slow-guard): a save is the player's own, and its book grows by a swatch a minute at most.
+  claim every later in 0..@book.size {
+    every earlier in 0..later { @book[earlier].order != @book[later].order }
+  }
+  // allow(slow-guard): only three orders are open.
+  claim every swatch in @book {
+    swatch.order.number < @next_order and not @orders.has(swatch.order)
+  }
+  // allow(slow-guard): only three orders are open.
+  claim every later in 0..@orders.size {
+    @orders[later].number < @next_order
+      and every earlier in 0..later { @orders[earlier] != @orders[later] }
+  }
+  // Every coin was paid for a swatch in the book.
+  claim @coins == @book.sum(swatch => swatch.paid)
+
+pub Workshop is Json
+
+spec fn on_strips(jars: [Strip?], dye: Dye) -> Int {
+  jars.sum(jar => if jar is some(strip) { amount_in(strip.grains, dye) } else { 0 })
+}
+
+spec fn in_cuttings(tray: [Cutting?], dye: Dye) -> Int {
+  tray.sum(slot => if slot is some(cutting) { amount_in(cutting.grains, dye) } else { 0 })
+}
+
+spec fn in_bottles(bottles: [Bottle], dye: Dye) -> Int {
+  bottles.sum(bottle => bottle.dyes.amount(dye))
+}
+
+spec fn delivered(book: [Swatch], dye: Dye) -> Int {
+  book.sum(swatch => swatch.bottle.dyes.amount(dye))
+}
+
+pub fn Workshop.new(seed: u32) -> Workshop {
+  Workshop {
+    seed,
+    shelf: List.filled_by(pot_count, turn => ink_in_stream(seed, turn)),
+    orders: List.filled_by(open_order_count, number => Order { number }),
+    next_order: open_order_count,
+  }
+}
+
+// Spots a strip from one of the pots, and hangs it in a jar. The next ink takes that pot's place.
+pub fn Workshop.hang(edit self, jar: Size, pot: PotNumber, solvent: Solvent) {
+  spec recipe = (old @shelf)[pot].recipe
+  claim if fails { identical(self, old self) }
+  claim if succeeds {
+    every dye: Dye {
+      @spotted.amount(dye) == old @spotted.amount(dye) + recipe.amount(dye) * grain_size
+    }
+  }
+
+  if jar >= @jars.size or @jars[jar] is not none { fail Refusal.no_free_jar }
+  strip = Strip(@shelf[pot], solvent)
+  @spotted = @spotted.plus(dyes_in(strip.grains))
+  @jars[jar] = strip
+  @shelf[pot] = ink_in_stream(@seed, @pots_opened)
+  @pots_opened += 1
+}
+
+pub fn Workshop.pass_time(edit self, milliseconds: u16) {
+  claim @tray == old @tray and @bottles == old @bottles and @waste == old @waste
+
+  for jar in 0..@jars.size {
+    invariant @jars.size == old @jars.size
+    invariant every dye: Dye { on_strips(@jars, dye) == on_strips(old @jars, dye) }
+
+    if edit @jars[jar] is some(strip) { strip.develop(milliseconds) }
+  }
+}
+
+// Cuts a piece out of a jar's strip, and returns the slot of the tray where it was put.
+pub fn Workshop.cut(edit self, jar: Size, span: Span) -> TraySlot {
+  claim if fails { identical(self, old self) }
+  claim if succeeds {
+    (old @tray)[result] is none
+      and (old @jars)[jar] is some(strip)
+      and @tray[result]
+        == Cutting { span, grains: strip.grains.filter(grain => grain.lies_in(span)) }
+  }
+
+  if jar >= @jars.size { fail Refusal.no_strip }
+  var strip = @jars[jar] else fail Refusal.no_strip
+  if strip.dyes_between(span).total() == 0 { fail Refusal.blank_paper }
+  slot = @tray.find_where(cutting => cutting is none) else fail Refusal.tray_full
+  @tray[slot] = strip.cut(span)
+  @jars[jar] = strip
+  slot
+}
+
+pub fn Workshop.discard_strip(edit self, jar: Size) {
+  if jar < @jars.size and @jars[jar] is some(strip) {
+    @waste = @waste.plus(dyes_in(strip.grains))
+    @jars[jar] = none
+  }
+}
+
+pub fn Workshop.discard_cutting(edit self, slot: TraySlot) {
+  cutting = @tray[slot] else return
+  @waste = @waste.plus(cutting.dyes())
+  @tray[slot] = none
+}
+
+// All of a cutting's dye goes into the bottle, impurities and all.
+pub fn Workshop.soak(edit self, slot: TraySlot, bottle: BottleNumber) {
+  claim if fails { identical(self, old self) }
+  claim if succeeds {
+    (old @tray)[slot] is some(cutting)
+      and @bottles[bottle].dyes == (old @bottles)[bottle].dyes.plus(cutting.dyes())
+  }
+
+  cutting = @tray[slot] else fail Refusal.no_cutting
+  @bottles[bottle] = @bottles[bottle].with_added(cutting.dyes()) else fail Refusal.bottle_full
+  @tray[slot] = none
+}
+
+pub fn Workshop.set_water(edit self, bottle: BottleNumber, water: Amount) {
+  @bottles[bottle] = @bottles[bottle].with_water(water)
+}
+
+// Moves this much from one bottle to another, or all that there is if that's less.
+pub fn Workshop.pour(edit self, from: BottleNumber, to: BottleNumber, volume: Amount) {
+  claim if fails { identical(self, old self) }
+
+  if from == to { return }
+  var source = @bottles[from]
+  sample = source.draw_off(volume)
+  @bottles[to] =
+    @bottles[to].with_added(sample.dyes, water: sample.water) else fail Refusal.bottle_full
+  @bottles[from] = source
+}
+
+pub fn Workshop.rinse(edit self, bottle: BottleNumber) {
+  @waste = @waste.plus(@bottles[bottle].dyes)
+  @bottles[bottle] = Bottle {}
+}
+
+// Hands over the whole bottle. The next customer takes this one's place.
+pub fn Workshop.deliver(edit self, order: Order, bottle: BottleNumber) -> Swatch {
+  spec offered = (old @bottles)[bottle]
+  claim succeeds
+    == ((old @orders).has(order)
+      and offered.volume() >= order.quantity()
+      and order.match_of(offered) >= fair_match)
+  claim if fails { identical(self, old self) }
+  claim if succeeds {
+    @book == old @book + [result] and result.order == order and result.bottle == offered
+  }
+
+  claim if succeeds {
+    @coins == old @coins + order.payment(order.match_of(offered))
+  }
+
+  // Nobody pays twice, and no bottle is sold twice.
+  claim if (old @book).any(swatch => swatch.order == order) { fails }
+  claim if succeeds { @bottles[bottle].is_empty() }
+
+  place = @orders.find(order) else fail Refusal.order_closed
+  if not order.accepts(@bottles[bottle]) { fail Refusal.not_accepted }
+  swatch = Swatch {
+    order,
+    bottle: @bottles[bottle],
+    paid: order.payment(order.match_of(@bottles[bottle])),
+  }
+
+  @book.push(swatch)
+  @coins += swatch.paid
+  @bottles[bottle] = Bottle {}
+  @orders[place] = Order { number: @next_order }
+  @next_order += 1
+  swatch
+}

@@ -1,0 +1,67 @@
+import json
+
+const blue_band = Span { low: 68, high: 100 }
+const yellow_band = Span { low: 48, high: 66 }
+
+// Lamp black has had 25 seconds in water, in the first jar.
+fn with_parted_strip() -> Workshop {
+  var workshop = Workshop { ..Workshop(1), shelf: [:lamp_black, :walnut, :sepia, :raven] }
+  workshop.hang(0, 0, :water)
+  for _ in 0..250 { workshop.pass_time(100) }
+  workshop
+}
+
+test "a band is cut, soaked and sold" {
+  var workshop = with_parted_strip()
+  workshop.soak(workshop.cut(0, blue_band), 1)
+  swatch = workshop.deliver(Order { number: 0 }, 1)
+  expect swatch.bottle == Bottle { dyes: Mix { blue: 6500 } } and swatch.closeness() == 100
+  expect workshop.coins == 12 and workshop.book == [swatch]
+  expect workshop.orders.map(order => order.number) == [3, 1, 2]
+}
+
+test "an order that has been filled won't pay for a second good bottle" {
+  var workshop = with_parted_strip()
+  workshop.soak(workshop.cut(0, blue_band), 0)
+  _ = workshop.deliver(Order { number: 0 }, 0)
+  workshop.shelf[0] = :lamp_black
+  workshop.hang(1, 0, :water)
+  for _ in 0..250 { workshop.pass_time(100) }
+  workshop.soak(workshop.cut(1, blue_band), 0)
+  expect workshop.deliver(Order { number: 0 }, 0) fails Refusal.order_closed
+  expect workshop.deliver(Order { number: 1 }, 0) fails Refusal.not_accepted
+  expect workshop.coins == 12
+}
+
+test "moves that make no sense are refused" {
+  var workshop = with_parted_strip()
+  expect workshop.hang(0, 0, :spirit) fails Refusal.no_free_jar
+  expect workshop.hang(3, 0, :spirit) fails Refusal.no_free_jar
+  expect workshop.cut(1, blue_band) fails Refusal.no_strip
+  expect workshop.cut(0, Span { low: 0, high: 5 }) fails Refusal.blank_paper
+  expect workshop.soak(0, 0) fails Refusal.no_cutting
+
+  for low in 74..82 { _ = workshop.cut(0, Span { low, high: low + 1 }) }
+  expect workshop.cut(0, yellow_band) fails Refusal.tray_full
+  workshop.set_water(0, 30_000)
+  expect workshop.soak(0, 0) fails Refusal.bottle_full
+}
+
+test "what's thrown away is counted as waste" {
+  var workshop = with_parted_strip()
+  workshop.discard_cutting(workshop.cut(0, blue_band))
+  workshop.soak(workshop.cut(0, yellow_band), 0)
+  workshop.pour(0, 2, 500)
+  workshop.rinse(0)
+  workshop.discard_strip(0)
+  expect workshop.bottles[2] == Bottle { dyes: Mix { yellow: 500 } }
+  expect workshop.waste == Mix { blue: 6500, yellow: 5000, crimson: 6000, soot: 2000 }
+}
+
+test "a save reads back, unless dye or coins have been forged in it" {
+  workshop = with_parted_strip()
+  saved = json.encode(workshop)
+  expect json.try_decode<Workshop>(saved) == workshop
+  expect json.try_decode<Workshop>(saved.replace(`"coins":0`, `"coins":99`)) is none
+  expect json.try_decode<Workshop>(saved.replace(`"blue":6500`, `"blue":6400`)) is none
+}
