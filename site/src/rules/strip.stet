@@ -112,6 +112,18 @@ pub fn Strip.wick_top(self) -> Mark {
   top
 }
 
+// The paper that's left, from the foot up.
+pub fn Strip.pieces(self) -> List<Span> {
+  var pieces = List<Span>(), low: Mark = 0
+  for gap in @gaps.sorted_by(gap => gap.low) {
+    if low < gap.low { pieces.push(Span { low, high: gap.low }) }
+    low = max(low, gap.high)
+  }
+
+  if low < strip_length { pieces.push(Span { low, high: strip_length }) }
+  pieces
+}
+
 pub fn Strip.develop(edit self, milliseconds: u16) {
   claim @grains.size == old @grains.size
   claim every i in 0..@grains.size {
@@ -132,7 +144,10 @@ pub fn Strip.develop(edit self, milliseconds: u16) {
 // They all come to rest in the last few millimeters, as muddy as they began.
 fn Grain.height_after(self, climb: Int, solvent: Solvent, front: Height, top: Int) -> Height {
   resting_place = top - (320 - @lean) * 6000
-  stride = climb * solvent.carries(@dye) * (2500 + @lean) / 250_000
+
+  // A band spreads quickly at first and slowly later, so it takes patience to part two of them.
+  pace = 1000 + @lean * 26 / (front / millimeter + 4)
+  stride = climb * solvent.carries(@dye) * pace / 100_000
   max(@height, min(@height + stride, min(front, resting_place)))
 }
 

@@ -15,11 +15,12 @@ test "a fresh spot holds the whole ink on the pencil line" {
     == Mix { orange: 8500, crimson: 6000, blue: 3500, soot: 2000 }
 }
 
-// Water climbs 64 mm in 20 seconds, and takes about 2 of those seconds to reach the spot.
+// Water climbs 64 mm in 20 seconds, and takes about 2 of those seconds to reach the spot. The
+// head of the blue band is held back a little, since it can't outrun the water.
 test "each dye climbs at its own share of the solvent's speed" {
   strip = developed(:lamp_black, :water, 20)
   expect strip.front == 72 * millimeter
-  expect [Dye.soot, :crimson, :yellow, :blue].map(dye => middle_of(strip, dye)) == [14, 33, 48, 65]
+  expect [Dye.soot, :crimson, :yellow, :blue].map(dye => middle_of(strip, dye)) == [14, 33, 48, 64]
 }
 
 test "spirit turns the order of the bands round" {
@@ -59,4 +60,10 @@ test "no dye ever hangs in a gap" (ink: Ink, solvent: Solvent, steps: List<(u16,
 test "the two cuts can be made in either order, but not in one place" {
   expect Span.between(60, 40) == Span { low: 40, high: 60 }
   expect Span.between(40, 40) is none
+}
+
+test "the paper that's left is whatever no cut has covered" {
+  var strip = Strip(:raven, :water)
+  for (low, high) in [(80, 100), (30, 40), (35, 50), (36, 38)] { _ = strip.cut(Span { low, high }) }
+  expect strip.pieces() == [Span { low: 0, high: 30 }, Span { low: 50, high: 80 }]
 }

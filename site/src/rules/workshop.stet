@@ -106,6 +106,18 @@ pub fn Workshop.new(seed: u32) -> Workshop {
   }
 }
 
+// A new player finds two strips already climbing, which between them fill the first orders.
+pub fn Workshop.opening(seed: u32) -> Workshop {
+  var workshop = Workshop(seed)
+  for jar, (ink, solvent) in [(Ink.lamp_black, Solvent.water), (Ink.walnut, Solvent.spirit)] {
+    workshop.shelf[0] = ink
+    workshop.hang(jar, 0, solvent) catch _ { panic("a new workshop's jars are empty") }
+    for _ in 0..4 { workshop.pass_time(1000) }
+  }
+
+  workshop
+}
+
 // Spots a strip from one of the pots, and hangs it in a jar. The next ink takes that pot's place.
 pub fn Workshop.hang(edit self, jar: Size, pot: PotNumber, solvent: Solvent) {
   spec recipe = (old @shelf)[pot].recipe

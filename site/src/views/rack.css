@@ -1,0 +1,55 @@
+.rack {
+  position: relative;
+  display: grid;
+  grid-auto-flow: column;
+  grid-auto-columns: minmax(0, 1fr);
+  flex: 1;
+  min-height: 26rem;
+}
+
+/* The brass rail that the pegs hang from. */
+.rack::before {
+  content: "";
+  position: absolute;
+  inset: 7px 0 auto;
+  height: 6px;
+  border-radius: 3px;
+  background: linear-gradient(#f0d493, #b68a3c 55%, #6e5020);
+  box-shadow: 0 5px 8px #0006;
+}
+
+.station { display: grid; grid-template-rows: minmax(0, 1fr) auto; }
+
+.hanging { position: relative; container-type: size; }
+
+.hanging :global(canvas) {
+  position: absolute;
+  inset: 0;
+  width: min(100%, 25cqh);
+  height: 100%;
+  margin-inline: auto;
+}
+
+.discard { position: absolute; top: 0; right: 6%; z-index: 2; border-radius: 50%; background: var(--wall); color: var(--muted-foreground); }
+.discard:hover { color: var(--foreground); }
+
+.ledge {
+  display: flex;
+  justify-content: center;
+  align-items: center;
+  gap: 4px;
+  height: 3.6rem;
+  padding-inline: 4px;
+  border-top: 5px solid var(--wood-edge);
+  background: var(--wood);
+}
+
+.station:first-child .ledge { border-radius: 4px 0 0 8px; }
+.station:last-child .ledge { border-radius: 0 4px 8px 0; }
+
+.tag { margin: 0; font-size: 0.8rem; line-height: 1.25; text-align: center; color: #f4e6cf; }
+
+.solvent { min-width: 0; padding-inline: 0.6em; border: 0; font-size: 0.85rem; font-weight: 600; color: #13202a; }
+.solvent:hover { filter: brightness(1.1); }
+.water { background: var(--water); }
+.spirit { background: var(--spirit); }

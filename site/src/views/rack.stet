@@ -1,0 +1,56 @@
+// The rack of jars.
+import icons { Icon }
+import ./picture { Picture }
+import ../game
+import ../paint/jar
+import ../rules/ink { Solvent }
+import ../rules/strip { Strip }
+
+pub view Rack() {
+  <section class="rack" aria-label="Rack">
+    for number, contents in game.workshop.jars key number {
+      <Jar number={number} contents={contents}/>
+    }
+  </section>
+}
+
+view Jar(number: Size, contents: Strip?) {
+  live name = "jar {number + 1}"
+
+  <div class="station" role="group" aria-label="Jar {number + 1}">
+    <div class="hanging">
+      <Picture
+        subject={contents}
+        on.paint={jar.paint_jar(value, contents)}
+        width={jar.width}
+        height={jar.height}
+        aria-hidden="true"
+      />
+      if contents is not none {
+        <button
+          class="discard icon ghost small"
+          aria-label="Throw away the strip in {@name}"
+          data-tip="Throw this strip away"
+          on.click={game.discard_strip(number)}
+        >
+          <Icon name={icons.trash_2}/>
+        </button>
+      }
+    </div>
+    <div class="ledge">
+      if contents is some(strip) {
+        <p class="tag"><strong>{strip.ink.label}</strong>" in {strip.solvent.name}"</p>
+      } else {
+        for solvent in Solvent.all {
+          <button
+            class="solvent {solvent.name}"
+            aria-label="{solvent.label} in {@name}"
+            on.click={game.hang(number, solvent)}
+          >
+            {solvent.label}
+          </button>
+        }
+      }
+    </div>
+  </div>
+}
