@@ -1,6 +1,7 @@
 import widgets/toasts
 import widgets/tooltips
 import ./views/rack { Rack }
+import ./views/shelf { Shelf }
 
 view Page() {
   <div class="workshop dark">
@@ -9,6 +10,7 @@ view Page() {
     </header>
     <main>
       <div class="wet-side">
+        <Shelf/>
         <Rack/>
       </div>
     </main>

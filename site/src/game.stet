@@ -5,6 +5,7 @@ import ./rules/workshop { PotNumber, Refusal, Workshop }
 
 pub var workshop = Workshop.opening(u32.wrap(Random.below(1_000_000_000)))
 pub var chosen_pot: PotNumber = 0
+pub live chosen_ink = @workshop.shelf[@chosen_pot]
 
 task keep_time {
   var last_frame = await Window.next_frame()

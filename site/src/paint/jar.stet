@@ -58,7 +58,7 @@ fn paint_damp(pen: Pen, strip: Strip) {
   for x in -7..=7 { pen.line_to(x, front + ripple_at(F64(x)) * 1.6) }
   pen.line_to(paper_width, -1)
   pen.global_composite_operation = :multiply
-  pen.fill_style = if strip.solvent == :water { "#e9eff3" } else { "#f5eee0" }
+  pen.fill_style = if strip.solvent == :water { "#eff5fd" } else { "#faf5ec" }
   pen.fill()
   pen.stroke_style = "#d8d5cc"
   pen.line_width = 0.3

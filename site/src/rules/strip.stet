@@ -151,6 +151,15 @@ fn Grain.height_after(self, climb: Int, solvent: Solvent, front: Height, top: In
   max(@height, min(@height + stride, min(front, resting_place)))
 }
 
+// The moment when the bands are as far apart as they get, just before the solvent reaches the top.
+pub fn Strip.is_ripe(self) -> Bool { @front >= 90 * millimeter }
+
+pub fn Strip.ripened(ink: Ink, solvent: Solvent) -> Strip {
+  var strip = Strip(ink, solvent)
+  while not strip.is_ripe() { strip.develop(250) }
+  strip
+}
+
 // What scissors would take from this span just now.
 pub fn Strip.dyes_between(self, span: Span) -> Mix {
   dyes_in(@grains.filter(grain => grain.lies_in(span)))

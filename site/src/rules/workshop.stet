@@ -48,6 +48,8 @@ pub type Workshop {
   next_order: Size,
   pub readonly book: List<Swatch> = [],
   pub readonly coins: Amount = 0,
+  // The pairs of ink and solvent that the player has tried.
+  pub readonly trials: List<(Ink, Solvent)> = [],
 }
   claim @shelf.size == pot_count and @tray.size == tray_size and @bottles.size == bottle_count
   // No dye is ever made or lost.
@@ -112,8 +114,10 @@ pub fn Workshop.opening(seed: u32) -> Workshop {
   for jar, (ink, solvent) in [(Ink.lamp_black, Solvent.water), (Ink.walnut, Solvent.spirit)] {
     workshop.shelf[0] = ink
     workshop.hang(jar, 0, solvent) catch _ { panic("a new workshop's jars are empty") }
-    for _ in 0..4 { workshop.pass_time(1000) }
+    for _ in 0..30 { workshop.pass_time(100) }
   }
+
+  workshop.shelf = [:lamp_black, :bog_oak, :midnight, :raven]
 
   workshop
 }
@@ -130,6 +134,7 @@ pub fn Workshop.hang(edit self, jar: Size, pot: PotNumber, solvent: Solvent) {
 
   if jar >= @jars.size or @jars[jar] is not none { fail Refusal.no_free_jar }
   strip = Strip(@shelf[pot], solvent)
+  if not @trials.has((strip.ink, solvent)) { @trials.push((strip.ink, solvent)) }
   @spotted = @spotted.plus(dyes_in(strip.grains))
   @jars[jar] = strip
   @shelf[pot] = ink_in_stream(@seed, @pots_opened)
@@ -146,6 +151,8 @@ pub fn Workshop.pass_time(edit self, milliseconds: u16) {
     if edit @jars[jar] is some(strip) { strip.develop(milliseconds) }
   }
 }
+
+pub fn Workshop.has_seen(self, ink: Ink) -> Bool { @trials.any(((tried, _)) => tried == ink) }
 
 // Cuts a piece out of a jar's strip, and returns the slot of the tray where it was put.
 pub fn Workshop.cut(edit self, jar: Size, span: Span) -> TraySlot {

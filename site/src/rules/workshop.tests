@@ -65,3 +65,11 @@ test "a save reads back, unless dye or coins have been forged in it" {
   expect json.try_decode<Workshop>(saved.replace(`"coins":0`, `"coins":99`)) is none
   expect json.try_decode<Workshop>(saved.replace(`"blue":6500`, `"blue":6400`)) is none
 }
+
+test "a pot that has been used gives way to the next ink in the stream" {
+  var workshop = with_parted_strip()
+  expect not workshop.has_seen(:sepia)
+  workshop.hang(1, 2, :spirit)
+  expect workshop.shelf == [ink_in_stream(1, 4), :walnut, ink_in_stream(1, 5), :raven]
+  expect workshop.trials == [(:lamp_black, :water), (:sepia, :spirit)] and workshop.has_seen(:sepia)
+}

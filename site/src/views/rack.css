@@ -22,7 +22,7 @@
 
 .hanging { position: relative; container-type: size; }
 
-.hanging :global(canvas) {
+.hanging > :global(canvas) {
   position: absolute;
   inset: 0;
   width: min(100%, 25cqh);

@@ -1,5 +1,6 @@
 // The rack of jars.
 import icons { Icon }
+import ./forecast { Forecast }
 import ./picture { Picture }
 import ../game
 import ../paint/jar
@@ -35,6 +36,8 @@ view Jar(number: Size, contents: Strip?) {
         >
           <Icon name={icons.trash_2}/>
         </button>
+      } else {
+        <Forecast ink={game.chosen_ink}/>
       }
     </div>
     <div class="ledge">

@@ -1,0 +1,21 @@
+// Small ways to show which dyes something holds.
+import ../rules/dye { Mix }
+
+pub fn describe(mix: Mix) -> Text {
+  mix.dyes()
+    .map(dye => if mix.percent(dye) == 0 {
+      "a trace of {dye.name}"
+    } else {
+      "{mix.percent(dye)}% {dye.name}"
+    })
+    .join(", ")
+}
+
+// A bar that's divided among the dyes, in proportion.
+pub view DyeBar(mix: Mix) {
+  <span class="dye-bar" aria-hidden="true">
+    for dye in mix.dyes() {
+      <span style.flex-grow={mix.amount(dye)} style.background-color="{dye.color}"></span>
+    }
+  </span>
+}

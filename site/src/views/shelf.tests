@@ -1,0 +1,19 @@
+import test_tabs { css, open_tab, role }
+
+with test_tabs
+
+test "the chosen ink is the one that's spotted" {
+  tab = open_tab("/")
+  tab.click("Pot 3: Midnight, not tried yet")
+  expect tab.texts(css(".forecast strong")) == ["Midnight"]
+  tab.click("Spirit in jar 3")
+  expect tab.texts(css(".tag strong")) == ["Lamp black", "Walnut", "Midnight"]
+}
+
+test "an empty jar shows how the ink behaved, but only in a solvent that has been tried" {
+  tab = open_tab("/")
+  expect tab.is_visible(
+    role(:img, "Lamp black in water: blue above yellow above crimson above soot")
+  )
+  expect tab.is_visible(role(:img, "Lamp black is untried in spirit"))
+}
