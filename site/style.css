@@ -44,3 +44,11 @@ body { background: radial-gradient(110% 80% at 28% 20%, #26383c, var(--wall) 60%
 }
 
 .wet-side { display: flex; flex-direction: column; gap: 0.6rem; }
+.bench { display: flex; flex-direction: column; gap: 0.9rem; }
+
+.workshop > main h2 { margin: 0 0 0.45rem; font-size: 1.15rem; font-weight: 400; color: var(--brass); }
+.workshop > main h2 small { margin-inline-start: 0.4rem; font: italic 0.88rem var(--font-heading); color: var(--muted-foreground); }
+
+@media (prefers-reduced-motion: reduce) {
+  * { animation: none !important; transition: none !important; }
+}

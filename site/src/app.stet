@@ -2,6 +2,7 @@ import widgets/toasts
 import widgets/tooltips
 import ./views/rack { Rack }
 import ./views/shelf { Shelf }
+import ./views/tray { Tray }
 
 view Page() {
   <div class="workshop dark">
@@ -12,6 +13,9 @@ view Page() {
       <div class="wet-side">
         <Shelf/>
         <Rack/>
+      </div>
+      <div class="bench">
+        <Tray/>
       </div>
     </main>
     <toasts.ToastList/>

@@ -1,10 +1,18 @@
 // The game that's being played, and the clock that drives it.
 import widgets/toasts
 import ./rules/ink { Solvent }
-import ./rules/workshop { PotNumber, Refusal, Workshop }
+import ./rules/scissors { Scissors }
+import ./rules/strip { Mark }
+import ./rules/workshop { PotNumber, Refusal, TraySlot, Workshop }
+
+// Time runs this many times slower in the middle of a cut, so that a band can be aimed at.
+const slowing = 4.0
 
 pub var workshop = Workshop.opening(u32.wrap(Random.below(1_000_000_000)))
 pub var chosen_pot: PotNumber = 0
+pub var scissors: Scissors? = none
+
+pub live tray = @workshop.tray
 pub live chosen_ink = @workshop.shelf[@chosen_pot]
 
 task keep_time {
@@ -13,9 +21,10 @@ task keep_time {
     now = await Window.next_frame()
 
     // A hidden tab gets no frames, so a long gap counts as a short one.
-    milliseconds = (now - last_frame).to_int_clamped(0, 250)
-    last_frame = if milliseconds == 250 { now } else { last_frame + F64(milliseconds) }
-    @workshop.pass_time(u16(milliseconds))
+    passed = min(now - last_frame, 250.0)
+      / if @scissors?.is_cutting() == true { slowing } else { 1.0 }
+    last_frame = now
+    @workshop.pass_time(u16(passed.round().to_int_clamped(0, 250)))
   }
 }
 
@@ -27,4 +36,28 @@ pub fn hang(jar: Size, solvent: Solvent) {
   @workshop.hang(jar, @chosen_pot, solvent) catch refusal { explain(refusal) }
 }
 
-pub fn discard_strip(jar: Size) { @workshop.discard_strip(jar) }
+pub fn discard_strip(jar: Size) {
+  put_down_scissors(jar)
+  @workshop.discard_strip(jar)
+}
+
+pub fn discard_cutting(slot: TraySlot) { @workshop.discard_cutting(slot) }
+
+pub fn aim(jar: Size, mark: Mark) {
+  if @scissors?.jar != jar { @scissors = Scissors(jar, mark) }
+  if edit @scissors is some(scissors) { scissors.move_to(mark) }
+}
+
+pub fn press_scissors(jar: Size) {
+  if edit @scissors is some(scissors) and scissors.jar == jar { scissors.press() }
+}
+
+pub fn release_scissors(jar: Size) {
+  if edit @scissors is some(scissors) and scissors.jar == jar and scissors.release() is some(span) {
+    _ = @workshop.cut(jar, span) catch refusal { explain(refusal) }
+  }
+}
+
+pub fn put_down_scissors(jar: Size) {
+  if @scissors?.jar == jar { @scissors = none }
+}

@@ -143,12 +143,28 @@ pub fn Strip.develop(edit self, milliseconds: u16) {
 // The solvent goes on drying off the top edge after it gets there, so every dye arrives in the end.
 // They all come to rest in the last few millimeters, as muddy as they began.
 fn Grain.height_after(self, climb: Int, solvent: Solvent, front: Height, top: Int) -> Height {
-  resting_place = top - (320 - @lean) * 6000
-
   // A band spreads quickly at first and slowly later, so it takes patience to part two of them.
   pace = 1000 + @lean * 26 / (front / millimeter + 4)
   stride = climb * solvent.carries(@dye) * pace / 100_000
-  max(@height, min(@height + stride, min(front, resting_place)))
+  max(@height, min(@height + stride, min(front, @resting_place(top))))
+}
+
+fn Grain.resting_place(self, top: Int) -> Int { top - (320 - @lean) * 6000 }
+
+pub table Stage | label: Str {
+  climbing      | "climbing"
+  crowding      | "crowding the edge"
+  stopped       | "stopped"
+  spent         | "no color left"
+}
+
+pub fn Strip.stage(self) -> Stage {
+  top = @wick_top() * millimeter
+  colored = @grains.filter(grain => grain.dye != :soot)
+  wet = colored.filter(grain => grain.height < top)
+  if colored.is_empty() { return :spent }
+  if wet.is_empty() { return :stopped }
+  if wet.any(grain => grain.height >= grain.resting_place(top)) { :crowding } else { :climbing }
 }
 
 // The moment when the bands are as far apart as they get, just before the solvent reaches the top.

@@ -67,3 +67,13 @@ test "the paper that's left is whatever no cut has covered" {
   for (low, high) in [(80, 100), (30, 40), (35, 50), (36, 38)] { _ = strip.cut(Span { low, high }) }
   expect strip.pieces() == [Span { low: 0, high: 30 }, Span { low: 50, high: 80 }]
 }
+
+test "a strip says what stage it's at" {
+  var strip = developed(:lamp_black, :water, 20)
+  expect strip.stage() == :climbing
+  expect developed(:lamp_black, :water, 35).stage() == :crowding
+  _ = strip.cut(Span { low: 18, high: 20 })
+  expect strip.stage() == :stopped
+  _ = strip.cut(Span { low: 20, high: 100 })
+  expect strip.stage() == :spent
+}

@@ -48,6 +48,7 @@ pub type Workshop {
   next_order: Size,
   pub readonly book: List<Swatch> = [],
   pub readonly coins: Amount = 0,
+  pub readonly has_cut: Bool = false,
   // The pairs of ink and solvent that the player has tried.
   pub readonly trials: List<(Ink, Solvent)> = [],
 }
@@ -141,6 +142,9 @@ pub fn Workshop.hang(edit self, jar: Size, pot: PotNumber, solvent: Solvent) {
   @pots_opened += 1
 }
 
+// Until the player has found the scissors, a strip waits at its best and doesn't spoil.
+pub fn Workshop.is_holding(self, strip: Strip) -> Bool { not @has_cut and strip.is_ripe() }
+
 pub fn Workshop.pass_time(edit self, milliseconds: u16) {
   claim @tray == old @tray and @bottles == old @bottles and @waste == old @waste
 
@@ -148,6 +152,7 @@ pub fn Workshop.pass_time(edit self, milliseconds: u16) {
     invariant @jars.size == old @jars.size
     invariant every dye: Dye { on_strips(@jars, dye) == on_strips(old @jars, dye) }
 
+    if @jars[jar] is some(strip) and @is_holding(strip) { continue }
     if edit @jars[jar] is some(strip) { strip.develop(milliseconds) }
   }
 }
@@ -170,6 +175,7 @@ pub fn Workshop.cut(edit self, jar: Size, span: Span) -> TraySlot {
   slot = @tray.find_where(cutting => cutting is none) else fail Refusal.tray_full
   @tray[slot] = strip.cut(span)
   @jars[jar] = strip
+  @has_cut = true
   slot
 }
 

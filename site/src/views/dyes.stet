@@ -2,6 +2,7 @@
 import ../rules/dye { Mix }
 
 pub fn describe(mix: Mix) -> Text {
+  if mix.total() == 0 { return "no dye" }
   mix.dyes()
     .map(dye => if mix.percent(dye) == 0 {
       "a trace of {dye.name}"

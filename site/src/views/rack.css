@@ -53,3 +53,9 @@
 .solvent:hover { filter: brightness(1.1); }
 .water { background: var(--water); }
 .spirit { background: var(--spirit); }
+
+/* The loupe has to show over the next jar. */
+.station:hover, .station:focus-within { z-index: 1; }
+
+.tag small { display: block; font-size: 0.75rem; color: #d3bd9a; }
+.tag .crowding { font-weight: 600; color: #ffab7a; }

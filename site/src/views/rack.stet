@@ -1,5 +1,6 @@
 // The rack of jars.
 import icons { Icon }
+import ./blade { Blade }
 import ./forecast { Forecast }
 import ./picture { Picture }
 import ../game
@@ -27,7 +28,8 @@ view Jar(number: Size, contents: Strip?) {
         height={jar.height}
         aria-hidden="true"
       />
-      if contents is not none {
+      if contents is some(strip) {
+        <Blade number={number} strip={strip}/>
         <button
           class="discard icon ghost small"
           aria-label="Throw away the strip in {@name}"
@@ -42,7 +44,12 @@ view Jar(number: Size, contents: Strip?) {
     </div>
     <div class="ledge">
       if contents is some(strip) {
-        <p class="tag"><strong>{strip.ink.label}</strong>" in {strip.solvent.name}"</p>
+        <p class="tag">
+          <span><strong>{strip.ink.label}</strong>" in {strip.solvent.name}"</span>
+          <small class.crowding={strip.stage() == :crowding}>
+            if game.workshop.is_holding(strip) { "waiting for you" } else { {strip.stage().label} }
+          </small>
+        </p>
       } else {
         for solvent in Solvent.all {
           <button

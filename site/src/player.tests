@@ -1,0 +1,26 @@
+// The steps that page tests share.
+import test_tabs { BrowserTab, css, open_tab, wait }
+
+// A new game whose two strips have ripened, and are waiting for the first cut.
+pub fn ripe_game() -> BrowserTab {
+  tab = open_tab("/")
+  tab.set_frame_rate(4)
+  wait(24s)
+  tab
+}
+
+pub fn scissors(jar: Int) -> Text { "Scissors on strip {jar}" }
+
+pub fn point_at_mark(tab: BrowserTab, jar: Int, mark: Int) {
+  box = tab.bounding_box(scissors(jar))
+  tab.point_at(scissors(jar), box.width / 2.0, box.height * (1.0 - F64(mark) / 100.0))
+}
+
+pub fn cut(tab: BrowserTab, jar: Int, from: Int, to: Int) {
+  point_at_mark(tab, jar, from)
+  tab.pointer_down()
+  point_at_mark(tab, jar, to)
+  tab.pointer_up()
+}
+
+pub fn cuttings(tab: BrowserTab) -> List<Text> { tab.texts(css(".cutting")) }

@@ -1,0 +1,112 @@
+// The scissors, which lie over a strip and follow the pointer or the arrow keys.
+import icons { Icon }
+import ./dyes { describe }
+import ../game
+import ../paint/jar
+import ../rules/dye { Mix, in_milliliters }
+import ../rules/light { Density }
+import ../rules/strip { Mark, Span, Strip, strip_length }
+
+const top_percent = jar.strip_top / jar.height * 100.0
+const height_percent = jar.strip_height / jar.height * 100.0
+
+fn mark_at(height: Int) -> Mark { height.clamp(0, strip_length) }
+
+fn mark_under(event: PointerEvent) -> Mark {
+  mark_at(((1.0 - event.y / event.height) * F64(strip_length)).round().to_int_clamped())
+}
+
+pub view Blade(number: Size, strip: Strip) {
+  // Only the pointer that began a cut can finish it, so a second finger does no harm.
+  var pointer: Int? = none
+
+  live scissors = if game.scissors?.jar == number { game.scissors } else { none }
+  live blade = @scissors?.blade else 50
+  live span = @scissors?.span()
+
+  fn press(event: PointerEvent) {
+    if event.button != 0 or is_other_pointer(event) { return }
+    @pointer = event.id
+    game.aim(number, mark_under(event))
+    game.press_scissors(number)
+  }
+
+  fn release(event: PointerEvent) {
+    if @pointer != event.id { return }
+    @pointer = none
+    game.release_scissors(number)
+  }
+
+  fn abandon() {
+    @pointer = none
+    game.put_down_scissors(number)
+  }
+
+  fn is_other_pointer(event: PointerEvent) -> Bool { @pointer is some(id) and id != event.id }
+
+  fn handle_key(event: KeyEvent) {
+    step = if event.shift { 5 } else { 1 }
+    match event.key {
+      "ArrowUp" => game.aim(number, mark_at(@blade + step))
+      "ArrowDown" => game.aim(number, mark_at(@blade - step))
+      "Home" => game.aim(number, 0)
+      "End" => game.aim(number, strip_length)
+      "Enter" | " " => if not event.repeat { snip() }
+      "Escape" => abandon()
+      else => return
+    }
+
+    event.prevent_default()
+  }
+
+  fn snip() {
+    game.aim(number, @blade)
+    game.press_scissors(number)
+    game.release_scissors(number)
+  }
+
+  <div
+    class="reach"
+    style.top="{top_percent}%"
+    style.height="{height_percent}%"
+    role="slider"
+    tabindex="0"
+    aria-label="Scissors on strip {number + 1}"
+    aria-orientation="vertical"
+    aria-valuemin="0"
+    aria-valuemax={strip_length}
+    aria-valuenow={@blade}
+    aria-valuetext="{@blade} mm, {describe(strip.dyes_between(@span else around(@blade)))}"
+    on.pointerdown={press(event)}
+    on.pointermove={if not is_other_pointer(event) { game.aim(number, mark_under(event)) }}
+    on.pointerup={release(event)}
+    on.pointercancel={abandon()}
+    on.pointerleave={if not event.touch and @pointer is none { abandon() }}
+    on.blur={abandon()}
+    on.keydown={handle_key(event)}
+  >
+    if @scissors is some(scissors) {
+      if @span is some(span) {
+        <div class="selection" style.bottom="{span.low}%" style.height="{span.high - span.low}%">
+          <Loupe dyes={strip.dyes_between(span)} is_on_left={number >= 2}/>
+        </div>
+      }
+      if scissors.first_cut is some(cut) { <div class="cut-line" style.bottom="{cut}%"></div> }
+      <div class="cut-line" style.bottom="{scissors.blade}%"><Icon name={icons.scissors}/></div>
+    }
+  </div>
+}
+
+fn around(mark: Mark) -> Span { Span { low: mark_at(mark - 2), high: mark_at(mark + 2) } }
+
+// What the cutting would hold if it were cut just now.
+view Loupe(dyes: Mix, is_on_left: Bool) {
+  <div class="loupe" class.on-left={is_on_left}>
+    <span
+      class="drop"
+      style.background-color="{Density.of_solution(dyes, dyes.total()).color()}"
+    ></span>
+    <strong>{in_milliliters(dyes.total())}</strong>
+    <small>{describe(dyes)}</small>
+  </div>
+}

@@ -1,0 +1,82 @@
+import test_tabs { css, wait }
+import ../player { cut, cuttings, point_at_mark, ripe_game, scissors }
+
+with test_tabs
+
+// On the first strip, crimson waits at 34 to 44 mm, yellow at 51 to 66 and blue at 71 to 89.
+
+test "the loupe shows what a cutting will hold, and the tray gets just that" {
+  tab = ripe_game()
+  point_at_mark(tab, 1, 95)
+  tab.pointer_down()
+  point_at_mark(tab, 1, 48)
+  expect tab.texts(css(".loupe")) == ["12.0 ml 54% blue, 45% yellow"]
+  tab.pointer_up()
+  expect tab.is_visible("Soak cutting 1: 12.0 ml, 54% blue, 45% yellow")
+  expect tab.count(css(".loupe")) == 0
+}
+
+test "the strip is painted where its dye is, and has a gap where it was cut" {
+  tab = ripe_game()
+  canvas = css(".station:first-child .hanging > canvas")
+  box = tab.bounding_box(canvas)
+  heights = [80.0, 59.0, 39.0, 26.0].map(mark => box.height * (500.0 - mark * 4.7) / 520.0)
+  [blue, yellow, crimson, bare] =
+    heights.map(y => tab.color_at(canvas, box.width / 2.0, y))[..] else panic("there are four")
+  expect blue.r < 90 and blue.b > 190
+  expect yellow.r > 210 and yellow.g > 170 and yellow.b < 70
+  expect crimson.r > 170 and crimson.g < 50
+  expect min(bare.r, min(bare.g, bare.b)) > 220
+
+  cut(tab, 1, 68, 95)
+  expect tab.color_at(canvas, box.width / 2.0, heights[0]).a < 30
+}
+
+test "the keyboard can make both cuts, and Escape takes the first one back" {
+  tab = ripe_game()
+  tab.press_in(scissors(1), "enter")
+  tab.press("escape")
+  for _ in 0..4 { tab.press("shift+up") }
+  tab.press("enter")
+  expect cuttings(tab) == []
+  tab.press("end")
+  expect tab.attribute(scissors(1), "aria-valuetext") == "100 mm, 100% blue"
+  tab.press("enter")
+  expect cuttings(tab) == ["6.5 ml"]
+}
+
+test "a touch that's interrupted cuts nothing, and nor does a second finger" {
+  tab = ripe_game()
+  box = tab.bounding_box(scissors(1))
+  tab.finger_down(scissors(1), 30.0, box.height * 0.05)
+  tab.finger_move(scissors(1), 30.0, box.height * 0.32)
+  tab.cancel_touch()
+  expect cuttings(tab) == [] and tab.count(css(".cut-line")) == 0
+
+  tab.finger_down(scissors(1), 30.0, box.height * 0.05)
+  tab.finger_move(scissors(1), 30.0, box.height * 0.32)
+  tab.finger_down(scissors(1), 30.0, box.height * 0.7, finger: 2)
+  tab.finger_up(finger: 2)
+  expect cuttings(tab) == []
+  tab.finger_up()
+  expect tab.is_visible("Soak cutting 1: 6.5 ml, 100% blue")
+}
+
+test "cutting bare paper is explained, and harms nothing" {
+  tab = ripe_game()
+  cut(tab, 1, 22, 28)
+  expect tab.is_visible("There's no ink between those two cuts.") and cuttings(tab) == []
+  expect tab.texts(css(".tag small")) == ["waiting for you", "waiting for you"]
+}
+
+test "after the first cut, a strip that's left too long crowds together" {
+  tab = ripe_game()
+  cut(tab, 1, 68, 95)
+  wait(15s)
+  expect tab.texts(css(".tag small")) == ["crowding the edge", "crowding the edge"]
+  cut(tab, 2, 94, 100)
+  expect tab.name_of(css("li:nth-child(2) .cutting")).contains("crimson")
+  expect tab.name_of(css("li:nth-child(2) .cutting")).contains("orange")
+  tab.click("Throw away cutting 1")
+  expect tab.count(css(".cutting")) == 1 and tab.count(css("li:first-child .cutting")) == 0
+}
