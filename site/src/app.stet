@@ -1,5 +1,6 @@
 import widgets/toasts
 import widgets/tooltips
+import ./views/bottles { Bottles }
 import ./views/rack { Rack }
 import ./views/shelf { Shelf }
 import ./views/tray { Tray }
@@ -16,6 +17,7 @@ view Page() {
       </div>
       <div class="bench">
         <Tray/>
+        <Bottles/>
       </div>
     </main>
     <toasts.ToastList/>

@@ -1,18 +1,24 @@
 // The game that's being played, and the clock that drives it.
 import widgets/toasts
+import ./rules/dye { milliliter }
 import ./rules/ink { Solvent }
 import ./rules/scissors { Scissors }
 import ./rules/strip { Mark }
-import ./rules/workshop { PotNumber, Refusal, TraySlot, Workshop }
+import ./rules/workshop { BottleNumber, PotNumber, Refusal, TraySlot, Workshop }
 
 // Time runs this many times slower in the middle of a cut, so that a band can be aimed at.
 const slowing = 4.0
 
+pub const dropper_size = milliliter / 2
+
 pub var workshop = Workshop.opening(u32.wrap(Random.below(1_000_000_000)))
 pub var chosen_pot: PotNumber = 0
+pub var chosen_bottle: BottleNumber = 0
 pub var scissors: Scissors? = none
 
 pub live tray = @workshop.tray
+pub live bottles = @workshop.bottles
+pub live bottle = @bottles[@chosen_bottle]
 pub live chosen_ink = @workshop.shelf[@chosen_pot]
 
 task keep_time {
@@ -61,3 +67,17 @@ pub fn release_scissors(jar: Size) {
 pub fn put_down_scissors(jar: Size) {
   if @scissors?.jar == jar { @scissors = none }
 }
+
+pub fn choose_bottle(number: BottleNumber) { @chosen_bottle = number }
+
+pub fn soak(slot: TraySlot) {
+  @workshop.soak(slot, @chosen_bottle) catch refusal { explain(refusal) }
+}
+
+pub fn drip_from(source: BottleNumber) {
+  @workshop.pour(source, @chosen_bottle, dropper_size) catch refusal { explain(refusal) }
+}
+
+pub fn set_water(amount: Int) { @workshop.set_water(@chosen_bottle, max(amount, 0)) }
+
+pub fn rinse() { @workshop.rinse(@chosen_bottle) }

@@ -24,3 +24,15 @@ pub fn cut(tab: BrowserTab, jar: Int, from: Int, to: Int) {
 }
 
 pub fn cuttings(tab: BrowserTab) -> List<Text> { tab.texts(css(".cutting")) }
+
+// Soaks the cutting in this slot of the tray, counting from 1.
+pub fn soak(tab: BrowserTab, slot: Int) { tab.click(css("li:nth-child({slot}) .cutting")) }
+
+// A new game with 6.5 ml of blue, 5.5 ml of yellow and 6 ml of crimson in the tray, in that order.
+pub fn game_with_cuttings() -> BrowserTab {
+  tab = ripe_game()
+  cut(tab, 1, 69, 100)
+  cut(tab, 1, 49, 69)
+  cut(tab, 1, 30, 49)
+  tab
+}

@@ -1,6 +1,7 @@
 // The tray where cuttings wait to be soaked.
 import browser
 import icons { Icon }
+import ./bottles { letter_of }
 import ./dyes { DyeBar, describe }
 import ./picture { Picture }
 import ../game
@@ -15,7 +16,9 @@ const picture_height = 15.0
 
 pub view Tray() {
   <section aria-labelledby="tray-title">
-    <h2 id="tray-title">"Cuttings"</h2>
+    <h2 id="tray-title">
+      "Cuttings "<small>"pick one to soak it in {letter_of(game.chosen_bottle)}"</small>
+    </h2>
     <ul class="tray" tabindex="-1">
       for slot in 0..tray_size {
         <li>
@@ -34,6 +37,7 @@ view Piece(slot: TraySlot, cutting: Cutting) {
     class="cutting plain"
     aria-label="Soak cutting {slot + 1}: {@amount}, {describe(@dyes)}"
     data-tip={describe(@dyes)}
+    on.click={game.soak(slot)}
   >
     <Picture
       subject={cutting}
