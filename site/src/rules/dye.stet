@@ -68,6 +68,10 @@ pub fn Mix.plus(self, other: Mix) -> Mix {
   Mix.by(dye => @amount(dye) + other.amount(dye))
 }
 
+pub fn Mix.with_amount(self, dye: Dye, amount: Amount) -> Mix {
+  Mix.by(other => if other == dye { amount } else { @amount(other) })
+}
+
 // The dyes that are present, with the most plentiful first.
 pub fn Mix.dyes(self) -> List<Dye> {
   Dye.all.filter(dye => @amount(dye) > 0).sorted_by(dye => -@amount(dye))

@@ -1,0 +1,89 @@
+// What a customer says about a bottle, to steer it toward the color that they want.
+import ./bottle { Bottle }
+import ./dye { Dye, Mix, in_milliliters }
+import ./light { Density, likeness }
+import ./order { Order, fair_match, perfect_match }
+
+pub type Advice =
+  | no_dye
+  | ready
+  | short(Int)
+  | start_from(Dye)
+  | more(Dye)
+  | less(Dye)
+  | more_water
+  | less_water
+
+// A change isn't worth suggesting unless it would bring the match up to this.
+const worth_trying = 80
+
+pub fn advise(order: Order, bottle: Bottle) -> Advice {
+  claim (result == :ready) == order.accepts(bottle)
+
+  if order.accepts(bottle) { return :ready }
+  if bottle.dyes.total() == 0 { return :no_dye }
+  if order.match_of(bottle) >= fair_match { return :short(order.quantity() - bottle.volume()) }
+
+  recipe = order.shade().dyes
+  if recipe.amount(bottle.dyes.dyes()[0]) == 0 { return :start_from(recipe.dyes()[0]) }
+  match best_change(order, bottle) {
+    some(:dye_added(dye)) => :more(dye)
+    some(:dye_removed(dye)) => :less(dye)
+    some(:water_added) => :more_water
+    some(:water_removed) => :less_water
+    none => :start_from(recipe.dyes()[0])
+  }
+}
+
+type Change = dye_added(Dye) | dye_removed(Dye) | water_added | water_removed
+
+// Tries each change in several sizes, and picks the one that comes closest.
+fn best_change(order: Order, bottle: Bottle) -> Change? {
+  var changes: List<Change> = [:water_removed, :water_added]
+  for dye in Dye.all {
+    is_wanted = order.shade().dyes.amount(dye) > 0
+    changes.push(if is_wanted { :dye_added(dye) } else { :dye_removed(dye) })
+  }
+
+  var best: Change? = none, best_match = max(worth_trying - 1, order.match_of(bottle))
+  for change in changes {
+    for percent in [10, 25, 50, 75, 100, 200, 300] {
+      (dyes, water) = change.applied_to(bottle, percent)
+      closeness = likeness(Density.of_solution(dyes, dyes.total() + water).color(), order.color())
+      if dyes.total() > 0 and closeness > best_match { (best, best_match) = (change, closeness) }
+    }
+  }
+
+  best
+}
+
+// The dyes and the water that the change would leave, whether or not they'd fit in a bottle.
+fn Change.applied_to(self, bottle: Bottle, percent: Int) -> (Mix, Int) {
+  Bottle { dyes, water } = bottle
+  extra = dyes.total() * percent / 100
+  kept = max(100 - percent, 0)
+  match self {
+    :dye_added(dye) => (dyes.with_amount(dye, dyes.amount(dye) + extra), water)
+    :dye_removed(dye) => (dyes.with_amount(dye, dyes.amount(dye) * kept / 100), water)
+    :water_added => (dyes, water + extra)
+    :water_removed => (dyes, water * kept / 100)
+  }
+}
+
+pub fn Advice.sentence(self, order: Order, bottle: Bottle) -> Text {
+  match self {
+    :no_dye => "Soak a cutting to compare it."
+    :ready => if order.match_of(bottle) >= perfect_match {
+      "That's the very color!"
+    } else {
+      "That will do nicely."
+    }
+    // It's rounded up, so that adding this much is always enough.
+    :short(amount) => "Good, but {in_milliliters(amount + 99)} short."
+    :start_from(dye) => "Not close. Start from {dye.name}."
+    :more(dye) => "It needs more {dye.name}."
+    :less(dye) => "There's too much {dye.name}."
+    :more_water => "Too strong. Add water."
+    :less_water => "Too pale. Use less water."
+  }
+}

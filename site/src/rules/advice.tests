@@ -1,0 +1,27 @@
+import ./catalog { Shade }
+
+fn says(shade: Shade, dyes: Mix, water: Int = 0) -> Text {
+  (order, bottle) = (Order { number: Int(shade) }, Bottle { dyes, water })
+  advise(order, bottle).sentence(order, bottle)
+}
+
+expect says(:kingfisher, Mix {}, water: 5000) == "Soak a cutting to compare it."
+expect says(:kingfisher, Mix { blue: 4000 }) == "That's the very color!"
+expect says(:kingfisher, Mix { blue: 4000, yellow: 200 }) == "That will do nicely."
+expect says(:kingfisher, Mix { blue: 2950 }) == "Good, but 1.1 ml short."
+expect says(:kingfisher, Mix { blue: 4000, yellow: 1500 }) == "There's too much yellow."
+expect says(:kingfisher, Mix { blue: 4000 }, water: 4000) == "Too pale. Use less water."
+expect says(:buttercup, Mix { blue: 4000 }) == "Not close. Start from yellow."
+expect says(:raspberry, Mix { yellow: 4000 }) == "Not close. Start from crimson."
+expect says(:meadow, Mix { blue: 4000 }) == "It needs more yellow."
+expect says(:meadow, Mix { blue: 1000, yellow: 6000 }) == "It needs more blue."
+expect says(:rose, Mix { crimson: 4000 }) == "Too strong. Add water."
+
+test "nobody is told to take out what isn't there" {
+  order = Order { number: each(0..24) }
+  dyes = order.shade().dyes.plus(Mix {}.with_amount(each(Dye.green, Dye.soot), each(0, 1)))
+  bottle = Bottle { dyes: Mix.by(dye => dyes.amount(dye) * 100), water: each(0, 2000) }
+  advice = advise(order, bottle)
+  if advice is :less(dye) { expect bottle.dyes.amount(dye) > 0 }
+  if advice is :less_water { expect bottle.water > 0 }
+}
