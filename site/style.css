@@ -31,6 +31,8 @@ body { background: radial-gradient(110% 80% at 28% 20%, #26383c, var(--wall) 60%
   background: none;
 }
 
+h1, h2, h3 { font-family: var(--font-heading); letter-spacing: 0; }
+
 .masthead { display: flex; align-items: center; gap: 0.4rem; }
 .masthead h1 { margin: 0 auto 0 0; font-size: 1.65rem; font-weight: 400; white-space: nowrap; }
 
@@ -52,3 +54,8 @@ body { background: radial-gradient(110% 80% at 28% 20%, #26383c, var(--wall) 60%
 @media (prefers-reduced-motion: reduce) {
   * { animation: none !important; transition: none !important; }
 }
+
+.purse { margin: 0 0.6rem; font-size: 1.1rem; color: var(--brass); }
+
+/* In their usual corner, toasts would cover an order's button. */
+.toasts { --toasts-inset: 0.5rem auto auto 1.25rem; }

@@ -2,6 +2,7 @@
 import widgets/toasts
 import ./rules/dye { milliliter }
 import ./rules/ink { Solvent }
+import ./rules/order { Order }
 import ./rules/scissors { Scissors }
 import ./rules/strip { Mark }
 import ./rules/workshop { BottleNumber, PotNumber, Refusal, TraySlot, Workshop }
@@ -19,6 +20,8 @@ pub var scissors: Scissors? = none
 pub live tray = @workshop.tray
 pub live bottles = @workshop.bottles
 pub live bottle = @bottles[@chosen_bottle]
+pub live orders = @workshop.orders
+pub live coins = @workshop.coins
 pub live chosen_ink = @workshop.shelf[@chosen_pot]
 
 task keep_time {
@@ -81,3 +84,13 @@ pub fn drip_from(source: BottleNumber) {
 pub fn set_water(amount: Int) { @workshop.set_water(@chosen_bottle, max(amount, 0)) }
 
 pub fn rinse() { @workshop.rinse(@chosen_bottle) }
+
+pub fn deliver(order: Order) {
+  swatch = @workshop.deliver(order, @chosen_bottle) catch refusal { return explain(refusal) }
+  tip = swatch.paid - order.shade().price
+  payment = if tip > 0 { "{swatch.paid} coins, with a tip of {tip}" } else { "{swatch.paid} coins" }
+  toasts.show(
+    "{order.shade().label} joins your swatch book. You're paid {payment}.",
+    kind: :success,
+  )
+}

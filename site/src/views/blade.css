@@ -36,4 +36,5 @@
 
 .loupe.on-left { left: auto; right: calc(100% + 1.5rem); }
 .loupe small { grid-column: 1 / -1; font-size: 0.78rem; line-height: 1.25; color: inherit; }
+.loupe small span { display: block; }
 .drop { width: 1.5rem; height: 1.5rem; border-radius: 50%; box-shadow: inset 0 0 0 1px #0003; }

@@ -1,6 +1,6 @@
 // The scissors, which lie over a strip and follow the pointer or the arrow keys.
 import icons { Icon }
-import ./dyes { describe }
+import ./dyes { describe, shares_of }
 import ../game
 import ../paint/jar
 import ../rules/dye { Mix, in_milliliters }
@@ -107,6 +107,8 @@ view Loupe(dyes: Mix, is_on_left: Bool) {
       style.background-color="{Density.of_solution(dyes, dyes.total()).color()}"
     ></span>
     <strong>{in_milliliters(dyes.total())}</strong>
-    <small>{describe(dyes)}</small>
+    <small>
+      for part in shares_of(dyes) { <span>{part}</span> }
+    </small>
   </div>
 }

@@ -10,7 +10,7 @@ test "the loupe shows what a cutting will hold, and the tray gets just that" {
   point_at_mark(tab, 1, 95)
   tab.pointer_down()
   point_at_mark(tab, 1, 48)
-  expect tab.texts(css(".loupe")) == ["12.0 ml 54% blue, 45% yellow"]
+  expect tab.texts(css(".loupe")) == ["12.0 ml 54% blue 45% yellow"]
   tab.pointer_up()
   expect tab.is_visible("Soak cutting 1: 12.0 ml, 54% blue, 45% yellow")
   expect tab.count(css(".loupe")) == 0

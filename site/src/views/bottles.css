@@ -1,6 +1,6 @@
 .bottles { display: flex; flex: 1; flex-direction: column; min-height: 0; }
 
-.stand { display: grid; grid-template: minmax(0, 1fr) / repeat(3, minmax(0, 1fr)); flex: 1; min-height: 9.5rem; max-height: 17rem; }
+.stand { display: grid; grid-template: minmax(0, 1fr) / repeat(3, minmax(0, 1fr)); flex: 1; min-height: 9.5rem; max-height: 22rem; }
 .place { display: grid; grid-template-rows: minmax(0, 1fr) auto; }
 
 .flask { position: relative; width: 100%; height: 100%; border-radius: 10px 10px 0 0; }
@@ -21,6 +21,6 @@
 h3 { margin: 0; font-size: 1.2rem; font-weight: 400; }
 .contents { min-height: 2.6em; margin: 0; font-size: 0.85rem; line-height: 1.3; color: var(--muted-foreground); }
 
-label { display: grid; grid-template-columns: auto minmax(0, 1fr) 3.2rem; align-items: center; gap: 0.6rem; font-size: 0.85rem; }
-input { width: 100%; accent-color: var(--water); }
-.water { font-variant-numeric: tabular-nums; text-align: end; white-space: nowrap; }
+label { display: flex; align-items: center; gap: 0.6rem; font-size: 0.85rem; }
+input { flex: 1; min-width: 0; --primary: var(--water); }
+.water { width: 3.2rem; font-variant-numeric: tabular-nums; text-align: end; white-space: nowrap; }

@@ -1,0 +1,38 @@
+import test_tabs { css }
+import ../player { game_with_cuttings, soak }
+
+with test_tabs
+
+test "only the order that the bottle matches will take it, and it pays once" {
+  tab = game_with_cuttings()
+  expect tab.texts(css(".ticket h3")) == ["Kingfisher", "Buttercup", "Raspberry"]
+  expect tab.texts(css(".terms")) == List.filled(3, "4.0 ml for 8 coins")
+  expect tab.is_disabled("Deliver Buttercup")
+  soak(tab, 2)
+  expect tab.texts(css(".advice"))
+    == ["Not close. Start from blue.", "That's the very color!", "Not close. Start from crimson."]
+  expect tab.texts(css(".ready .match strong")) == ["100%"]
+  expect tab.is_disabled("Deliver Kingfisher") and tab.is_disabled("Deliver Raspberry")
+
+  tab.double_click("Deliver Buttercup")
+  expect tab.is_visible("Buttercup joins your swatch book. You're paid 12 coins, with a tip of 4.")
+  expect tab.texts(css(".purse")) == ["12 coins"]
+  expect tab.texts(css(".ticket h3")) == ["Kingfisher", "Meadow", "Raspberry"]
+  expect tab.texts(css(".label h3")) == ["A · 0.0 ml"]
+}
+
+test "an order follows the bottle in use, and says how short it is" {
+  tab = game_with_cuttings()
+  soak(tab, 1)
+  tab.click("Bottle B")
+  for _ in 0..7 { tab.click("Drip A into B") }
+  expect tab.texts(css(".advice"))[0] == "Good, but 0.5 ml short."
+  expect tab.is_disabled("Deliver Kingfisher")
+  tab.type("Water", "3000")
+  expect tab.texts(css(".advice"))[0] == "Too pale. Use less water."
+  tab.type("Water", "0")
+  tab.click("Drip A into B")
+  tab.click("Deliver Kingfisher")
+  tab.click("Bottle A")
+  expect tab.texts(css(".label h3")) == ["A · 2.5 ml"]
+}
