@@ -1,6 +1,8 @@
+import icons { Icon }
 import widgets/toasts
 import widgets/tooltips
 import ./views/bottles { Bottles }
+import ./clock
 import ./game
 import ./views/marks { Coins }
 import ./views/tickets { Tickets }
@@ -13,6 +15,13 @@ view Page() {
     <header class="masthead">
       <h1>"Colors from Black Ink"</h1>
       <p class="purse"><Coins count={game.coins}/></p>
+      <button class="ghost" on.click={game.toggle_pause()}>
+        if game.is_paused {
+          <Icon name={icons.play}/>"Resume"
+        } else {
+          <Icon name={icons.pause}/>"Pause"
+        }
+      </button>
     </header>
     <main>
       <div class="wet-side">

@@ -1,22 +1,26 @@
-// The game that's being played, and the clock that drives it.
+// The game that's being played. Every change to the workshop is made here, and saved.
+import storage
 import widgets/toasts
 import ./rules/dye { milliliter }
 import ./rules/ink { Solvent }
 import ./rules/order { Order }
 import ./rules/scissors { Scissors }
-import ./rules/strip { Mark }
+import ./rules/strip { Mark, Span }
 import ./rules/workshop { BottleNumber, PotNumber, Refusal, TraySlot, Workshop }
-
-// Time runs this many times slower in the middle of a cut, so that a band can be aimed at.
-const slowing = 4.0
 
 pub const dropper_size = milliliter / 2
 
-pub var workshop = Workshop.opening(u32.wrap(Random.below(1_000_000_000)))
+live saved = storage.slot("workshop", Workshop(0), on.outside_change: follow_other_tab())
+
+pub var workshop = @saved.found else new_workshop()
 pub var chosen_pot: PotNumber = 0
 pub var chosen_bottle: BottleNumber = 0
 pub var scissors: Scissors? = none
 
+// Someone who comes back to strips in mid-climb gets a moment to look at them first.
+pub var is_paused = @workshop.has_cut and @workshop.is_developing()
+
+// The workshop changes in every frame. A view that reads these is only drawn when they do.
 pub live tray = @workshop.tray
 pub live bottles = @workshop.bottles
 pub live bottle = @bottles[@chosen_bottle]
@@ -24,33 +28,45 @@ pub live orders = @workshop.orders
 pub live coins = @workshop.coins
 pub live chosen_ink = @workshop.shelf[@chosen_pot]
 
-task keep_time {
-  var last_frame = await Window.next_frame()
-  loop {
-    now = await Window.next_frame()
+fn new_workshop() -> Workshop { Workshop.opening(u32(Random.below(1_000_000_000))) }
 
-    // A hidden tab gets no frames, so a long gap counts as a short one.
-    passed = min(now - last_frame, 250.0)
-      / if @scissors?.is_cutting() == true { slowing } else { 1.0 }
-    last_frame = now
-    @workshop.pass_time(u16(passed.round().to_int_clamped(0, 250)))
-  }
+pub fn save() { @saved.set(@workshop) }
+
+// Only one tab plays at a time. The others show what it has saved, and wait.
+fn follow_other_tab() {
+  @workshop = @saved.found else return
+  @scissors = none
+  @is_paused = true
 }
 
 fn explain(refusal: Refusal) { toasts.show(refusal.message, kind: :warning) }
 
+pub fn pass_time(milliseconds: u16) { @workshop.pass_time(milliseconds) }
+
+pub fn toggle_pause() {
+  @is_paused = not @is_paused
+  save()
+}
+
 pub fn choose_pot(pot: PotNumber) { @chosen_pot = pot }
+pub fn choose_bottle(number: BottleNumber) { @chosen_bottle = number }
 
 pub fn hang(jar: Size, solvent: Solvent) {
-  @workshop.hang(jar, @chosen_pot, solvent) catch refusal { explain(refusal) }
+  @workshop.hang(jar, @chosen_pot, solvent) catch refusal { return explain(refusal) }
+  save()
+  @is_paused = false
 }
 
 pub fn discard_strip(jar: Size) {
   put_down_scissors(jar)
   @workshop.discard_strip(jar)
+  save()
 }
 
-pub fn discard_cutting(slot: TraySlot) { @workshop.discard_cutting(slot) }
+pub fn discard_cutting(slot: TraySlot) {
+  @workshop.discard_cutting(slot)
+  save()
+}
 
 pub fn aim(jar: Size, mark: Mark) {
   if @scissors?.jar != jar { @scissors = Scissors(jar, mark) }
@@ -63,7 +79,7 @@ pub fn press_scissors(jar: Size) {
 
 pub fn release_scissors(jar: Size) {
   if edit @scissors is some(scissors) and scissors.jar == jar and scissors.release() is some(span) {
-    _ = @workshop.cut(jar, span) catch refusal { explain(refusal) }
+    cut(jar, span)
   }
 }
 
@@ -71,22 +87,34 @@ pub fn put_down_scissors(jar: Size) {
   if @scissors?.jar == jar { @scissors = none }
 }
 
-pub fn choose_bottle(number: BottleNumber) { @chosen_bottle = number }
+fn cut(jar: Size, span: Span) {
+  _ = @workshop.cut(jar, span) catch refusal { return explain(refusal) }
+  save()
+}
 
 pub fn soak(slot: TraySlot) {
-  @workshop.soak(slot, @chosen_bottle) catch refusal { explain(refusal) }
+  @workshop.soak(slot, @chosen_bottle) catch refusal { return explain(refusal) }
+  save()
 }
 
 pub fn drip_from(source: BottleNumber) {
-  @workshop.pour(source, @chosen_bottle, dropper_size) catch refusal { explain(refusal) }
+  @workshop.pour(source, @chosen_bottle, dropper_size) catch refusal { return explain(refusal) }
+  save()
 }
 
-pub fn set_water(amount: Int) { @workshop.set_water(@chosen_bottle, max(amount, 0)) }
+pub fn set_water(amount: Int) {
+  @workshop.set_water(@chosen_bottle, max(amount, 0))
+  save()
+}
 
-pub fn rinse() { @workshop.rinse(@chosen_bottle) }
+pub fn rinse() {
+  @workshop.rinse(@chosen_bottle)
+  save()
+}
 
 pub fn deliver(order: Order) {
   swatch = @workshop.deliver(order, @chosen_bottle) catch refusal { return explain(refusal) }
+  save()
   tip = swatch.paid - order.shade().price
   payment = if tip > 0 { "{swatch.paid} coins, with a tip of {tip}" } else { "{swatch.paid} coins" }
   toasts.show(

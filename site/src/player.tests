@@ -1,13 +1,26 @@
 // The steps that page tests share.
-import test_tabs { BrowserTab, css, open_tab, wait }
+import json
+import test_tabs { BrowserTab, css, open_blank_tab }
+import ./rules/strip { Span }
+import ./rules/workshop { Workshop }
 
-// A new game whose two strips have ripened, and are waiting for the first cut.
-pub fn ripe_game() -> BrowserTab {
-  tab = open_tab("/")
+// Opens the page on a saved game. Few frames are drawn, so that waiting is cheap.
+pub fn resume(workshop: Workshop) -> BrowserTab {
+  tab = open_blank_tab()
+  tab.store(:local, "workshop", json.encode(workshop))
+  tab.visit("/")
   tab.set_frame_rate(4)
-  wait(24s)
   tab
 }
+
+// A new workshop whose two strips have ripened, and are waiting for the first cut.
+pub fn ripe_workshop() -> Workshop {
+  var workshop = Workshop.opening(7)
+  while workshop.is_developing() { workshop.pass_time(100) }
+  workshop
+}
+
+pub fn ripe_game() -> BrowserTab { resume(ripe_workshop()) }
 
 pub fn scissors(jar: Int) -> Text { "Scissors on strip {jar}" }
 
@@ -30,9 +43,7 @@ pub fn soak(tab: BrowserTab, slot: Int) { tab.click(css("li:nth-child({slot}) .c
 
 // A new game with 6.5 ml of blue, 5.5 ml of yellow and 6 ml of crimson in the tray, in that order.
 pub fn game_with_cuttings() -> BrowserTab {
-  tab = ripe_game()
-  cut(tab, 1, 69, 100)
-  cut(tab, 1, 49, 69)
-  cut(tab, 1, 30, 49)
-  tab
+  var workshop = ripe_workshop()
+  for (low, high) in [(69, 100), (49, 69), (30, 49)] { _ = workshop.cut(0, Span { low, high }) }
+  resume(workshop)
 }

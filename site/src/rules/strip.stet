@@ -151,6 +151,13 @@ fn Grain.height_after(self, climb: Int, solvent: Solvent, front: Height, top: In
 
 fn Grain.resting_place(self, top: Int) -> Int { top - (320 - @lean) * 6000 }
 
+// Whether there's nothing more to watch. Soot would creep on for an hour, so it doesn't count.
+pub fn Strip.is_at_rest(self) -> Bool {
+  top = @wick_top() * millimeter
+  @front >= top
+    and @grains.all(grain => grain.dye == :soot or grain.height >= grain.resting_place(top))
+}
+
 pub table Stage | label: Str {
   climbing      | "climbing"
   crowding      | "crowding the edge"

@@ -145,6 +145,10 @@ pub fn Workshop.hang(edit self, jar: Size, pot: PotNumber, solvent: Solvent) {
 // Until the player has found the scissors, a strip waits at its best and doesn't spoil.
 pub fn Workshop.is_holding(self, strip: Strip) -> Bool { not @has_cut and strip.is_ripe() }
 
+pub fn Workshop.is_developing(self) -> Bool {
+  @jars.any(jar => jar is some(strip) and not @is_holding(strip) and not strip.is_at_rest())
+}
+
 pub fn Workshop.pass_time(edit self, milliseconds: u16) {
   claim @tray == old @tray and @bottles == old @bottles and @waste == old @waste
 

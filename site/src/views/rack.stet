@@ -46,9 +46,7 @@ view Jar(number: Size, contents: Strip?) {
       if contents is some(strip) {
         <p class="tag">
           <span><strong>{strip.ink.label}</strong>" in {strip.solvent.name}"</span>
-          <small class.crowding={strip.stage() == :crowding}>
-            if game.workshop.is_holding(strip) { "waiting for you" } else { {strip.stage().label} }
-          </small>
+          <small class.crowding={strip.stage() == :crowding}>{status_of(strip)}</small>
         </p>
       } else {
         for solvent in Solvent.all {
@@ -63,4 +61,10 @@ view Jar(number: Size, contents: Strip?) {
       }
     </div>
   </div>
+}
+
+fn status_of(strip: Strip) -> Str {
+  stage = strip.stage()
+  if game.workshop.is_holding(strip) { return "waiting for you" }
+  if game.is_paused and stage == :climbing { "paused" } else { stage.label }
 }
