@@ -59,3 +59,16 @@ h1, h2, h3 { font-family: var(--font-heading); letter-spacing: 0; }
 
 /* In their usual corner, toasts would cover an order's button. */
 .toasts { --toasts-inset: 0.5rem auto auto 1.25rem; }
+
+/* A dialog that looks like a leaf of paper. */
+dialog.leaf {
+  width: min(62rem, 100vw - 1rem);
+  max-width: none;
+  height: min(46rem, 100dvh - 1.5rem);
+  max-height: none;
+  background: var(--paper);
+  color: var(--paper-ink);
+}
+
+dialog.leaf > header { display: flex; align-items: center; justify-content: space-between; }
+dialog.leaf h2 { margin: 0; font-size: 1.7rem; font-weight: 400; }

@@ -1,6 +1,7 @@
 import icons { Icon }
 import widgets/toasts
 import widgets/tooltips
+import ./views/book { Book, BookButton }
 import ./views/bottles { Bottles }
 import ./clock
 import ./game
@@ -15,6 +16,7 @@ view Page() {
     <header class="masthead">
       <h1>"Colors from Black Ink"</h1>
       <p class="purse"><Coins count={game.coins}/></p>
+      <BookButton/>
       <button class="ghost" on.click={game.toggle_pause()}>
         if game.is_paused {
           <Icon name={icons.play}/>"Resume"
@@ -34,6 +36,7 @@ view Page() {
       </div>
       <Tickets/>
     </main>
+    if game.overlay == :book { <Book/> }
     <toasts.ToastList/>
     <tooltips.Tooltips/>
   </div>

@@ -9,7 +9,7 @@ const longest_frame = 250.0
 
 const saving_interval = 2s
 
-live is_running = not game.is_paused and game.workshop.is_developing()
+live is_running = not game.is_paused and game.overlay is none and game.workshop.is_developing()
 
 task keep_time {
   run while @is_running

@@ -10,12 +10,16 @@ import ./rules/workshop { BottleNumber, PotNumber, Refusal, TraySlot, Workshop }
 
 pub const dropper_size = milliliter / 2
 
+// What can be laid over the workshop. Time stands still behind it.
+pub type Overlay = book
+
 live saved = storage.slot("workshop", Workshop(0), on.outside_change: follow_other_tab())
 
 pub var workshop = @saved.found else new_workshop()
 pub var chosen_pot: PotNumber = 0
 pub var chosen_bottle: BottleNumber = 0
 pub var scissors: Scissors? = none
+pub var overlay: Overlay? = none
 
 // Someone who comes back to strips in mid-climb gets a moment to look at them first.
 pub var is_paused = @workshop.has_cut and @workshop.is_developing()
@@ -25,6 +29,7 @@ pub live tray = @workshop.tray
 pub live bottles = @workshop.bottles
 pub live bottle = @bottles[@chosen_bottle]
 pub live orders = @workshop.orders
+pub live book = @workshop.book
 pub live coins = @workshop.coins
 pub live chosen_ink = @workshop.shelf[@chosen_pot]
 
@@ -47,6 +52,9 @@ pub fn toggle_pause() {
   @is_paused = not @is_paused
   save()
 }
+
+pub fn open(overlay: Overlay) { @overlay = overlay }
+pub fn close() { @overlay = none }
 
 pub fn choose_pot(pot: PotNumber) { @chosen_pot = pot }
 pub fn choose_bottle(number: BottleNumber) { @chosen_bottle = number }
@@ -113,8 +121,11 @@ pub fn rinse() {
 }
 
 pub fn deliver(order: Order) {
+  was_complete = @workshop.has_every_shade()
   swatch = @workshop.deliver(order, @chosen_bottle) catch refusal { return explain(refusal) }
   save()
+  if @workshop.has_every_shade() and not was_complete { return open(:book) }
+
   tip = swatch.paid - order.shade().price
   payment = if tip > 0 { "{swatch.paid} coins, with a tip of {tip}" } else { "{swatch.paid} coins" }
   toasts.show(

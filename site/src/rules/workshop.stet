@@ -1,6 +1,7 @@
 // The whole workshop, and every move that a player can make in it.
 import json { Json }
 import ./bottle { Bottle }
+import ./catalog { Shade }
 import ./dye { Amount, Dye, Mix }
 import ./ink { Ink, Solvent, grain_size, ink_in_stream }
 import ./light { Percent }
@@ -228,6 +229,10 @@ pub fn Workshop.pour(edit self, from: BottleNumber, to: BottleNumber, volume: Am
 pub fn Workshop.rinse(edit self, bottle: BottleNumber) {
   @waste = @waste.plus(@bottles[bottle].dyes)
   @bottles[bottle] = Bottle {}
+}
+
+pub fn Workshop.has_every_shade(self) -> Bool {
+  Shade.all.all(shade => @book.any(swatch => swatch.order.shade() == shade))
 }
 
 // Hands over the whole bottle. The next customer takes this one's place.

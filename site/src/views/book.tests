@@ -1,0 +1,53 @@
+import test_tabs { css, role, wait }
+import ../player { cut, game_with_cuttings, soak }
+
+with test_tabs
+
+test "a swatch shows the bottle that was delivered, and not the color that was ordered" {
+  tab = game_with_cuttings()
+  tab.click("Swatch book, 0 of 24 colors")
+  expect tab.is_visible("Each bottle that you deliver leaves a stroke of its color here.")
+  tab.click("Close")
+  soak(tab, 1)
+  tab.type("Water", "600")
+  tab.click("Deliver Kingfisher")
+  tab.click("Swatch book, 1 of 24 colors")
+  expect tab.texts(css(".swatch h3, .swatch small"))
+    == ["Kingfisher", "7.1 ml for the bird painter", "100% blue, with 0.6 ml of water"]
+  expect tab.texts(css(".swatch p")) == ["★★★ 95%"] and tab.count(css(".swatch .earned")) == 2
+  expect tab.texts(css(".progress")) == ["1 of 24 colors, and 2 stars."]
+
+  // Blue at 65 parts in 71 is (24, 147, 225).
+  box = tab.bounding_box(css(".swatch canvas"))
+  color = tab.color_at(css(".swatch canvas"), box.width / 2.0, box.height / 2.0)
+  expect (color.r, color.g, color.b) == (24, 147, 225)
+}
+
+test "the ledger follows each dye to where it went" {
+  tab = game_with_cuttings()
+  soak(tab, 1)
+  tab.click("Deliver Kingfisher")
+  soak(tab, 2)
+  tab.click("Throw away the strip in jar 1")
+  tab.click(css(".book-button"))
+  tab.click(role(:tab, "Ledger"))
+  expect tab.texts(css("tbody tr")) == [
+    "Yellow 5.5 0.0 0.0 5.5 0.0 0.0",
+    "Orange 8.5 8.5 0.0 0.0 0.0 0.0",
+    "Crimson 12.0 6.0 6.0 0.0 0.0 0.0",
+    "Violet 0.0 0.0 0.0 0.0 0.0 0.0",
+    "Blue 10.0 3.5 0.0 0.0 6.5 0.0",
+    "Green 0.0 0.0 0.0 0.0 0.0 0.0",
+    "Soot 4.0 2.0 0.0 0.0 0.0 2.0",
+  ]
+}
+
+test "the ink waits while the book is open" {
+  tab = game_with_cuttings()
+  tab.click("Resume")
+  tab.click(css(".book-button"))
+  wait(30s)
+  tab.press("escape")
+  cut(tab, 2, 69, 95)
+  expect tab.name_of(css("li:nth-child(4) .cutting")).contains("100% crimson")
+}
