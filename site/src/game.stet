@@ -6,6 +6,7 @@ import ./rules/ink { Solvent }
 import ./rules/order { Order }
 import ./rules/scissors { Scissors }
 import ./rules/strip { Mark, Span }
+import ./rules/upgrade { Upgrade }
 import ./rules/workshop { BottleNumber, PotNumber, Refusal, TraySlot, Workshop }
 
 pub const dropper_size = milliliter / 2
@@ -132,4 +133,10 @@ pub fn deliver(order: Order) {
     "{order.shade().label} joins your swatch book. You're paid {payment}.",
     kind: :success,
   )
+}
+
+pub fn buy(upgrade: Upgrade) {
+  @workshop.buy(upgrade) catch refusal { return explain(refusal) }
+  save()
+  toasts.show("{upgrade.label} is yours.", kind: :success)
 }

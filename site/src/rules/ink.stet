@@ -20,6 +20,11 @@ pub table Ink | label: Str   | recipe: Mix {
 
 pub Ink is Json
 
+// The grains that a nib puts down.
+pub fn Ink.spot(self, is_broad: Bool = false) -> Mix {
+  if is_broad { Mix.by(dye => @recipe.amount(dye) * 3 / 2) } else { @recipe }
+}
+
 // Ink in the pot is far stronger than anything that's soaked out of paper.
 const pot_strength = 2.1
 

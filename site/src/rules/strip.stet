@@ -61,15 +61,15 @@ pub type Strip {
 pub Strip is Json
 
 // A strip with a fresh spot of ink on its pencil line.
-pub fn Strip.new(ink: Ink, solvent: Solvent) -> Strip {
+pub fn Strip.new(ink: Ink, solvent: Solvent, is_broad: Bool = false) -> Strip {
   claim every dye: Dye {
-    amount_in(result.grains, dye) == ink.recipe.amount(dye) * grain_size
+    amount_in(result.grains, dye) == ink.spot(is_broad: is_broad).amount(dye) * grain_size
   }
 
-  Strip { ink, solvent, grains: spot(ink.recipe) }
+  Strip { ink, solvent, grains: grains_of(ink.spot(is_broad: is_broad)) }
 }
 
-fn spot(recipe: Mix) -> List<Grain> {
+fn grains_of(recipe: Mix) -> List<Grain> {
   claim every dye: Dye {
     result.count(grain => grain.dye == dye) == recipe.amount(dye)
   }

@@ -6,6 +6,7 @@ import ./dye { Amount, Dye, Mix }
 import ./ink { Ink, Solvent, grain_size, ink_in_stream }
 import ./light { Percent }
 import ./order { Order, fair_match }
+import ./upgrade { Upgrade }
 import ./strip { Cutting, Span, Strip, amount_in, dyes_in, millimeter }
 
 pub const pot_count = 4
@@ -27,6 +28,8 @@ pub table Refusal | message: Str {
   bottle_full     | "That won't fit in the bottle."
   order_closed    | "That order has already been filled."
   not_accepted    | "That isn't what the customer asked for."
+  not_for_sale    | "That isn't for sale."
+  too_poor        | "You haven't the coins for that yet."
 }
 
 // A page of the swatch book keeps the very bottle that was delivered.
@@ -49,6 +52,8 @@ pub type Workshop {
   next_order: Size,
   pub readonly book: List<Swatch> = [],
   pub readonly coins: Amount = 0,
+  spent: Amount = 0,
+  upgrades_bought: Size = 0,
   pub readonly has_cut: Bool = false,
   // The pairs of ink and solvent that the player has tried.
   pub readonly trials: List<(Ink, Solvent)> = [],
@@ -81,7 +86,7 @@ pub type Workshop {
       and every earlier in 0..later { @orders[earlier] != @orders[later] }
   }
   // Every coin was paid for a swatch in the book.
-  claim @coins == @book.sum(swatch => swatch.paid)
+  claim @coins + @spent == @book.sum(swatch => swatch.paid)
 
 pub Workshop is Json
 
@@ -126,7 +131,7 @@ pub fn Workshop.opening(seed: u32) -> Workshop {
 
 // Spots a strip from one of the pots, and hangs it in a jar. The next ink takes that pot's place.
 pub fn Workshop.hang(edit self, jar: Size, pot: PotNumber, solvent: Solvent) {
-  spec recipe = (old @shelf)[pot].recipe
+  spec recipe = (old @shelf)[pot].spot(is_broad: old @has_broad_nib())
   claim if fails { identical(self, old self) }
   claim if succeeds {
     every dye: Dye {
@@ -135,7 +140,7 @@ pub fn Workshop.hang(edit self, jar: Size, pot: PotNumber, solvent: Solvent) {
   }
 
   if jar >= @jars.size or @jars[jar] is not none { fail Refusal.no_free_jar }
-  strip = Strip(@shelf[pot], solvent)
+  strip = Strip(@shelf[pot], solvent, is_broad: @has_broad_nib())
   if not @trials.has((strip.ink, solvent)) { @trials.push((strip.ink, solvent)) }
   @spotted = @spotted.plus(dyes_in(strip.grains))
   @jars[jar] = strip
@@ -269,4 +274,20 @@ pub fn Workshop.deliver(edit self, order: Order, bottle: BottleNumber) -> Swatch
   @orders[place] = Order { number: @next_order }
   @next_order += 1
   swatch
+}
+
+pub fn Workshop.for_sale(self) -> Upgrade? { Upgrade.all.get(@upgrades_bought) }
+
+fn Workshop.has_broad_nib(self) -> Bool { @upgrades_bought > Int(Upgrade.broad_nib) }
+
+pub fn Workshop.buy(edit self, upgrade: Upgrade) {
+  claim succeeds == (old @for_sale() == upgrade and old @coins >= upgrade.price)
+  claim if fails { identical(self, old self) } else { @coins == old @coins - upgrade.price }
+
+  if @for_sale() != upgrade { fail Refusal.not_for_sale }
+  if @coins < upgrade.price { fail Refusal.too_poor }
+  @coins -= upgrade.price
+  @spent += upgrade.price
+  @upgrades_bought += 1
+  if upgrade is :fourth_jar | :fifth_jar { @jars.push(none) }
 }

@@ -1,4 +1,5 @@
 import json
+import ./apprentice
 
 const blue_band = Span { low: 68, high: 100 }
 const yellow_band = Span { low: 48, high: 66 }
@@ -72,4 +73,25 @@ test "a pot that has been used gives way to the next ink in the stream" {
   workshop.hang(1, 2, :spirit)
   expect workshop.shelf == [ink_in_stream(1, 4), :walnut, ink_in_stream(1, 5), :raven]
   expect workshop.trials == [(:lamp_black, :water), (:sepia, :spirit)] and workshop.has_seen(:sepia)
+}
+
+test "upgrades are bought in turn, with coins that have been earned" {
+  var beginner = with_parted_strip()
+  expect beginner.buy(:fourth_jar) fails Refusal.too_poor
+  takings = [Swatch { order: Order { number: 3 }, bottle: Bottle {}, paid: 300 }]
+  var workshop = Workshop { ..with_parted_strip(), next_order: 4, book: takings, coins: 300 }
+  expect workshop.buy(:fifth_jar) fails Refusal.not_for_sale
+  for upgrade in Upgrade.all { workshop.buy(upgrade) }
+  expect workshop.coins == 20 and workshop.jars.size == 5 and workshop.for_sale() is none
+
+  // Walnut has 8.5 ml of orange in an ordinary spot.
+  workshop.hang(4, 1, :water)
+  expect workshop.spotted.orange == 12_700
+}
+
+test "every order can be filled from the stream of inks, and so can its repeat" {
+  set_time_limit(120s)
+  workshop = apprentice.after_orders(48)
+  expect workshop.has_every_shade() and workshop.book.size == 48
+  expect workshop.book.all(swatch => swatch.closeness() >= 95)
 }

@@ -1,5 +1,7 @@
 import test_tabs { css, role, wait }
-import ../player { cut, game_with_cuttings, soak }
+import ../player { cut, game_with_cuttings, resume, soak }
+import ../rules/apprentice
+import ../rules/order { Order }
 
 with test_tabs
 
@@ -50,4 +52,17 @@ test "the ink waits while the book is open" {
   tab.press("escape")
   cut(tab, 2, 69, 95)
   expect tab.name_of(css("li:nth-child(4) .cutting")).contains("100% crimson")
+}
+
+test "the last color opens the finished book, and the customers come round again" {
+  set_time_limit(120s)
+  var workshop = apprentice.after_orders(23)
+  apprentice.blend(edit workshop, Order { number: 23 })
+  tab = resume(workshop)
+  tab.click("Deliver True black")
+  expect tab.has_text(css(".progress"), "Every color, and all from black and brown.")
+  expect tab.count(css(".swatch")) == 24 and tab.count(css(".blank")) == 0
+  tab.click("Close")
+  expect tab.texts(css(".ticket h3")) == ["Kingfisher", "Buttercup", "Raspberry"]
+  expect tab.texts(css(".terms"))[0] == "8.0 ml for 8 coins"
 }

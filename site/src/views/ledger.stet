@@ -15,7 +15,9 @@ pub view Ledger() {
     + headings.map(((field, label)) => data_table.column(field, label, numeric: true))
   live table = data_table.table(@accounts, account => account.dye, @columns, is_paged: false)
 
-  <p>"Dye is never made or lost. Each milliliter that you've spotted is in one of the other five columns."</p>
+  <p>
+    "Dye is never made or lost. Each milliliter that you've spotted is in one of the other five columns."
+  </p>
   <data_table.Table table={@table} label="Milliliters of each dye" cards={false}>
     view cell(account, field) {
       match field {

@@ -59,3 +59,9 @@
 
 .tag small { display: block; font-size: 0.75rem; color: #d3bd9a; }
 .tag .crowding { font-weight: 600; color: #ffab7a; }
+
+.offer { display: grid; align-self: end; justify-items: center; gap: 0.2rem; width: min(7rem, 92%); margin: 0 auto; padding: 0.7rem 0.3rem; border: 1px dashed #fff3; border-bottom: 0; border-radius: 8px 8px 0 0; font: 0.95rem/1.15 var(--font-heading); text-align: center; color: var(--muted-foreground); }
+.offer.affordable { border-color: var(--brass); color: var(--brass); }
+.offer strong { font-weight: 400; }
+.offer small { font-size: 0.8rem; font-style: italic; }
+.offer :global(svg) { width: 1.4rem; height: 1.4rem; }

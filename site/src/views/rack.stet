@@ -2,17 +2,20 @@
 import icons { Icon }
 import ./blade { Blade }
 import ./forecast { Forecast }
+import ./marks { Coins }
 import ./picture { Picture }
 import ../game
 import ../paint/jar
 import ../rules/ink { Solvent }
 import ../rules/strip { Strip }
+import ../rules/upgrade { Upgrade }
 
 pub view Rack() {
   <section class="rack" aria-label="Rack">
     for number, contents in game.workshop.jars key number {
       <Jar number={number} contents={contents}/>
     }
+    if game.workshop.for_sale() is some(upgrade) { <ForSale upgrade={upgrade}/> }
   </section>
 }
 
@@ -59,6 +62,26 @@ view Jar(number: Size, contents: Strip?) {
           </button>
         }
       }
+    </div>
+  </div>
+}
+
+view ForSale(upgrade: Upgrade) {
+  <div class="station">
+    <div class="offer" class.affordable={game.coins >= upgrade.price}>
+      <Icon name={if upgrade == :broad_nib { icons.pen_tool } else { icons.beaker }}/>
+      <strong>{upgrade.label}</strong>
+      <small>{upgrade.benefit}</small>
+    </div>
+    <div class="ledge">
+      <button
+        class="small"
+        disabled={game.coins < upgrade.price}
+        aria-label="Buy {upgrade.label.lower_ascii()} for {upgrade.price} coins"
+        on.click={game.buy(upgrade)}
+      >
+        "Buy "<Coins count={upgrade.price}/>
+      </button>
     </div>
   </div>
 }
