@@ -72,3 +72,5 @@ dialog.leaf {
 
 dialog.leaf > header { display: flex; align-items: center; justify-content: space-between; }
 dialog.leaf h2 { margin: 0; font-size: 1.7rem; font-weight: 400; }
+
+.parted { background: linear-gradient(100deg, #4db5f7, #58d6a0 28%, #fad016 50%, #ff9440 70%, #ff5c98); background-clip: text; color: transparent; }

@@ -1,33 +1,31 @@
+// The page, which lays the workshop out in the order that ink passes through it.
 import icons { Icon }
+import widgets/dialog
 import widgets/toasts
 import widgets/tooltips
+import ./clock
+import ./commands
+import ./game
 import ./views/book { Book, BookButton }
 import ./views/bottles { Bottles }
-import ./clock
-import ./game
+import ./views/coach { Coach }
+import ./views/help { Help }
 import ./views/marks { Coins }
-import ./views/tickets { Tickets }
 import ./views/rack { Rack }
 import ./views/shelf { Shelf }
+import ./views/tickets { Tickets }
 import ./views/tray { Tray }
 
+// A swatch book is never thrown away without asking.
+claim before game.start_over() { dialog.confirm returned true }
+
 view Page() {
-  <div class="workshop dark">
-    <header class="masthead">
-      <h1>"Colors from Black Ink"</h1>
-      <p class="purse"><Coins count={game.coins}/></p>
-      <BookButton/>
-      <button class="ghost" on.click={game.toggle_pause()}>
-        if game.is_paused {
-          <Icon name={icons.play}/>"Resume"
-        } else {
-          <Icon name={icons.pause}/>"Pause"
-        }
-      </button>
-    </header>
+  <div class="workshop dark" on.keydown={commands.handle_key(event)}>
+    <Masthead/>
     <main>
       <div class="wet-side">
         <Shelf/>
+        <Coach/>
         <Rack/>
       </div>
       <div class="bench">
@@ -37,7 +35,37 @@ view Page() {
       <Tickets/>
     </main>
     if game.overlay == :book { <Book/> }
+    if game.overlay == :help { <Help/> }
+    <dialog.ConfirmDialog/>
     <toasts.ToastList/>
     <tooltips.Tooltips/>
   </div>
+}
+
+view Masthead() {
+  live pause_label = if game.is_paused { "Resume" } else { "Pause" }
+
+  <header class="masthead">
+    <h1><span class="parted">"Colors"</span>" from Black Ink"</h1>
+    <p class="purse"><Coins count={game.coins}/></p>
+    <BookButton/>
+    <button
+      class="icon ghost"
+      aria-label={@pause_label}
+      data-tip={@pause_label}
+      data-tip-keys="P"
+      on.click={game.toggle_pause()}
+    >
+      <Icon name={if game.is_paused { icons.play } else { icons.pause }}/>
+    </button>
+    <button
+      class="icon ghost"
+      aria-label="How to play"
+      data-tip="How to play"
+      data-tip-keys="?"
+      on.click={game.open(:help)}
+    >
+      <Icon name={icons.circle_help}/>
+    </button>
+  </header>
 }

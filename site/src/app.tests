@@ -1,4 +1,5 @@
-import test_tabs { css, open_tab }
+import test_tabs { css, open_tab, role, wait }
+import ./player { cut, cuttings, game_with_cuttings, soak }
 
 with test_tabs
 
@@ -9,4 +10,48 @@ test "a strip can be thrown away, and another hung in its jar" {
   expect tab.texts(css(".tag span")) == ["Walnut in spirit"]
   tab.click("Spirit in jar 1")
   expect tab.texts(css(".tag span"))[0].ends_with("in spirit")
+}
+
+test "a newcomer who does as the page says is paid, however long they take" {
+  set_time_limit(120s)
+  tab = open_tab("/")
+  tab.set_frame_rate(4)
+  expect tab.has_text(css(".coach"), "Watch them part")
+  wait(3m)
+  expect tab.has_text(css(".coach"), "Drag along a strip")
+  cut(tab, 1, 95, 69)
+  expect tab.has_text(css(".coach"), "pick your cutting")
+  soak(tab, 1)
+  expect tab.has_text(css(".coach"), "Deliver it!")
+  tab.click("Deliver Kingfisher")
+  expect tab.texts(css(".purse")) == ["12 coins"]
+    and tab.has_text(css(".coach"), "Cut from the top")
+}
+
+test "each shortcut does what the help says" {
+  tab = game_with_cuttings()
+  tab.press("c")
+  expect tab.texts(css(".label h3")) == ["C · 0.0 ml"]
+  expect tab.is_visible("The ink is paused.")
+  tab.press("p")
+  expect not tab.is_visible("The ink is paused.")
+  tab.press("s")
+  expect tab.is_visible(role(:dialog, "Swatch book"))
+  tab.press("escape")
+  tab.press("?")
+  expect tab.texts(css("figure:first-child li"))
+    == ["Blue", "Green", "Yellow", "Orange", "Crimson", "Violet", "Soot"]
+}
+
+test "starting over asks first" {
+  tab = game_with_cuttings()
+  tab.click("How to play")
+  tab.click("Start a new workshop…")
+  tab.click("Cancel")
+  expect cuttings(tab).size == 3
+  tab.click("Start a new workshop…")
+  tab.click("Start over")
+  expect cuttings(tab) == []
+  tab.reload()
+  expect cuttings(tab) == []
 }

@@ -12,7 +12,7 @@ import ./rules/workshop { BottleNumber, PotNumber, Refusal, TraySlot, Workshop }
 pub const dropper_size = milliliter / 2
 
 // What can be laid over the workshop. Time stands still behind it.
-pub type Overlay = book
+pub type Overlay = book | help
 
 live saved = storage.slot("workshop", Workshop(0), on.outside_change: follow_other_tab())
 
@@ -46,6 +46,16 @@ fn follow_other_tab() {
 }
 
 fn explain(refusal: Refusal) { toasts.show(refusal.message, kind: :warning) }
+
+pub fn start_over() {
+  @workshop = new_workshop()
+  @chosen_pot = 0
+  @chosen_bottle = 0
+  @scissors = none
+  @overlay = none
+  @is_paused = false
+  save()
+}
 
 pub fn pass_time(milliseconds: u16) { @workshop.pass_time(milliseconds) }
 
