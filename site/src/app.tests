@@ -1,5 +1,5 @@
 import test_tabs { css, open_tab, role, wait }
-import ./player { cut, cuttings, game_with_cuttings, soak }
+import ./player { cut, cuttings, game_with_cuttings, paused_game, soak }
 
 with test_tabs
 
@@ -25,11 +25,11 @@ test "a newcomer who does as the page says is paid, however long they take" {
   expect tab.has_text(css(".coach"), "Deliver it!")
   tab.click("Deliver Kingfisher")
   expect tab.texts(css(".purse")) == ["12 coins"]
-    and tab.has_text(css(".coach"), "Cut from the top")
+    and tab.has_text(css(".coach"), "the ink won't wait")
 }
 
 test "each shortcut does what the help says" {
-  tab = game_with_cuttings()
+  tab = paused_game()
   tab.press("c")
   expect tab.texts(css(".label h3")) == ["C · 0.0 ml"]
   expect tab.is_visible("The ink is paused.")

@@ -23,7 +23,7 @@ pub var scissors: Scissors? = none
 pub var overlay: Overlay? = none
 
 // Someone who comes back to strips in mid-climb gets a moment to look at them first.
-pub var is_paused = @workshop.has_cut and @workshop.is_developing()
+pub var is_paused = not @workshop.book.is_empty() and @workshop.is_developing()
 
 // The workshop changes in every frame. A view that reads these is only drawn when they do.
 pub live tray = @workshop.tray

@@ -1,5 +1,5 @@
 import test_tabs { css, open_blank_tab, open_tab, wait }
-import ./player { cuttings, game_with_cuttings }
+import ./player { cuttings, game_with_cuttings, paused_game }
 
 with test_tabs
 
@@ -16,7 +16,7 @@ test "a reload keeps the cuttings, the bottles and the coins, and doesn't reopen
 }
 
 test "a saved game waits until it's resumed, and can be paused again" {
-  tab = game_with_cuttings()
+  tab = paused_game()
   wait(30s)
   expect tab.texts(css(".tag small"))[1] == "paused"
   tab.click("Resume")
@@ -25,21 +25,22 @@ test "a saved game waits until it's resumed, and can be paused again" {
   tab.click("Pause")
   wait(30s)
   player.cut(tab, 2, 69, 95)
-  expect tab.name_of(css("li:nth-child(4) .cutting")).contains("6.0 ml, 100% crimson")
+  expect tab.name_of(css(".cutting")).contains("6.0 ml, 100% crimson")
 }
 
 test "a second tab can't sell the same bottle again" {
-  first = game_with_cuttings()
+  first = paused_game()
+  player.cut(first, 1, 49, 69)
   player.soak(first, 1)
   second = open_tab("/")
-  expect second.is_enabled("Deliver Kingfisher")
+  expect second.is_enabled("Deliver Buttercup")
   first.click("Resume")
   second.click("Resume")
-  first.click("Deliver Kingfisher")
+  first.click("Deliver Buttercup")
   wait(3s)
   for tab in [first, second] {
-    expect tab.texts(css(".purse")) == ["12 coins"]
-    expect tab.texts(css(".ticket h3")) == ["Meadow", "Buttercup", "Raspberry"]
+    expect tab.texts(css(".purse")) == ["24 coins"]
+    expect tab.texts(css(".ticket h3")) == ["Meadow", "Marigold", "Raspberry"]
   }
 }
 

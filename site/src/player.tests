@@ -1,6 +1,7 @@
 // The steps that page tests share.
 import json
 import test_tabs { BrowserTab, css, open_blank_tab }
+import ./rules/order { Order }
 import ./rules/strip { Span }
 import ./rules/workshop { Workshop }
 
@@ -13,7 +14,7 @@ pub fn resume(workshop: Workshop) -> BrowserTab {
   tab
 }
 
-// A new workshop whose two strips have ripened, and are waiting for the first cut.
+// A new workshop whose two strips have ripened, and are waiting to be cut.
 pub fn ripe_workshop() -> Workshop {
   var workshop = Workshop.opening(7)
   while workshop.is_developing() { workshop.pass_time(100) }
@@ -45,5 +46,13 @@ pub fn soak(tab: BrowserTab, slot: Int) { tab.click(css("li:nth-child({slot}) .c
 pub fn game_with_cuttings() -> BrowserTab {
   var workshop = ripe_workshop()
   for (low, high) in [(69, 100), (49, 69), (30, 49)] { _ = workshop.cut(0, Span { low, high }) }
+  resume(workshop)
+}
+
+// A saved game in which the first strip's blue has been sold, so the ink will no longer wait.
+pub fn paused_game() -> BrowserTab {
+  var workshop = ripe_workshop()
+  workshop.soak(workshop.cut(0, Span { low: 69, high: 100 }), 0)
+  _ = workshop.deliver(Order { number: 0 }, 0)
   resume(workshop)
 }

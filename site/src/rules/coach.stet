@@ -3,8 +3,8 @@ import ./bottle { Bottle }
 import ./workshop { Workshop }
 
 const tips: List<Text> = [
-  "Cut from the top down. Solvent can't cross a gap, so whatever is above a cut stops climbing.",
-  "Throw away a spent strip with the bin over it, and its jar is free for another ink.",
+  "From now on the ink won't wait. Snip each band before it crowds in with the others at the top.",
+  "Solvent can't cross a gap. Whatever is above a cut stops, and the cut becomes the new top.",
   "To blend, soak two cuttings in one bottle. For a finer touch, drip one bottle into another.",
   "Dyes that travel together in water may part in spirit, and the other way round.",
   "Pale colors need water, which makes your dye go further too.",
@@ -34,8 +34,12 @@ pub fn guidance(workshop: Workshop, bottle: Bottle) -> Str {
     return "Choose an ink from the shelf, and then water or spirit under an empty jar."
   }
 
+  if strips.all(strip => strip.stage() == :spent) {
+    return "Throw away a spent strip with the bin over it, to free its jar."
+  }
+
   if not workshop.book.is_empty() { return tips[(workshop.book.size - 1) % tips.size] }
-  if strips.all(strip => not strip.is_ripe()) and not workshop.has_cut {
+  if strips.all(strip => not strip.is_ripe() and strip.gaps.is_empty()) {
     return "Black ink is several dyes in disguise. Watch them part as they climb…"
   }
 

@@ -54,7 +54,6 @@ pub type Workshop {
   pub readonly coins: Amount = 0,
   spent: Amount = 0,
   upgrades_bought: Size = 0,
-  pub readonly has_cut: Bool = false,
   // The pairs of ink and solvent that the player has tried.
   pub readonly trials: List<(Ink, Solvent)> = [],
 }
@@ -121,7 +120,7 @@ pub fn Workshop.opening(seed: u32) -> Workshop {
   for jar, (ink, solvent) in [(Ink.lamp_black, Solvent.water), (Ink.walnut, Solvent.spirit)] {
     workshop.shelf[0] = ink
     workshop.hang(jar, 0, solvent) catch _ { panic("a new workshop's jars are empty") }
-    for _ in 0..30 { workshop.pass_time(100) }
+    for _ in 0..20 { workshop.pass_time(100) }
   }
 
   workshop.shelf = [:lamp_black, :bog_oak, :midnight, :raven]
@@ -148,8 +147,8 @@ pub fn Workshop.hang(edit self, jar: Size, pot: PotNumber, solvent: Solvent) {
   @pots_opened += 1
 }
 
-// Until the player has found the scissors, a strip waits at its best and doesn't spoil.
-pub fn Workshop.is_holding(self, strip: Strip) -> Bool { not @has_cut and strip.is_ripe() }
+// Until the first order has been filled, a strip waits at its best and doesn't spoil.
+pub fn Workshop.is_holding(self, strip: Strip) -> Bool { @book.is_empty() and strip.is_ripe() }
 
 pub fn Workshop.is_developing(self) -> Bool {
   @jars.any(jar => jar is some(strip) and not @is_holding(strip) and not strip.is_at_rest())
@@ -185,7 +184,6 @@ pub fn Workshop.cut(edit self, jar: Size, span: Span) -> TraySlot {
   slot = @tray.find_where(cutting => cutting is none) else fail Refusal.tray_full
   @tray[slot] = strip.cut(span)
   @jars[jar] = strip
-  @has_cut = true
   slot
 }
 

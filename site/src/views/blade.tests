@@ -1,5 +1,5 @@
 import test_tabs { css, wait }
-import ../player { cut, cuttings, point_at_mark, ripe_game, scissors }
+import ../player { cut, cuttings, paused_game, point_at_mark, ripe_game, scissors }
 
 with test_tabs
 
@@ -69,11 +69,12 @@ test "cutting bare paper is explained, and harms nothing" {
   expect tab.texts(css(".tag small")) == ["waiting for you", "waiting for you"]
 }
 
-test "after the first cut, a strip that's left too long crowds together" {
-  tab = ripe_game()
-  cut(tab, 1, 68, 95)
+test "after the first sale, a strip that's left too long crowds together" {
+  tab = paused_game()
+  cut(tab, 1, 10, 20)
+  tab.click("Resume")
   wait(15s)
-  expect tab.texts(css(".tag small")) == ["crowding the edge", "crowding the edge"]
+  expect tab.texts(css(".tag small")) == ["stopped", "crowding the edge"]
   cut(tab, 2, 94, 100)
   expect tab.name_of(css("li:nth-child(2) .cutting")).contains("crimson")
   expect tab.name_of(css("li:nth-child(2) .cutting")).contains("orange")

@@ -1,5 +1,5 @@
 import test_tabs { css, role, wait }
-import ../player { cut, game_with_cuttings, resume, soak }
+import ../player { cut, game_with_cuttings, paused_game, resume, soak }
 import ../rules/apprentice
 import ../rules/order { Order }
 
@@ -45,13 +45,13 @@ test "the ledger follows each dye to where it went" {
 }
 
 test "the ink waits while the book is open" {
-  tab = game_with_cuttings()
+  tab = paused_game()
   tab.click("Resume")
   tab.click(css(".book-button"))
   wait(30s)
   tab.press("escape")
   cut(tab, 2, 69, 95)
-  expect tab.name_of(css("li:nth-child(4) .cutting")).contains("100% crimson")
+  expect tab.name_of(css(".cutting")).contains("100% crimson")
 }
 
 test "the last color opens the finished book, and the customers come round again" {
