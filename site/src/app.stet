@@ -6,6 +6,7 @@ import widgets/tooltips
 import ./clock
 import ./commands
 import ./game
+import ./sound
 import ./views/book { Book, BookButton }
 import ./views/bottles { Bottles }
 import ./views/coach { Coach }
@@ -44,6 +45,7 @@ view Page() {
 
 view Masthead() {
   live pause_label = if game.is_paused { "Resume" } else { "Pause" }
+  live sound_label = if sound.is_muted { "Turn sound on" } else { "Turn sound off" }
 
   <header class="masthead">
     <h1><span class="parted">"Colors"</span>" from Black Ink"</h1>
@@ -57,6 +59,14 @@ view Masthead() {
       on.click={game.toggle_pause()}
     >
       <Icon name={if game.is_paused { icons.play } else { icons.pause }}/>
+    </button>
+    <button
+      class="icon ghost"
+      aria-label={@sound_label}
+      data-tip={@sound_label}
+      on.click={sound.toggle()}
+    >
+      <Icon name={if sound.is_muted { icons.volume_x } else { icons.volume_2 }}/>
     </button>
     <button
       class="icon ghost"

@@ -55,3 +55,10 @@ test "starting over asks first" {
   tab.reload()
   expect cuttings(tab) == []
 }
+
+test "the sound stays off once it's turned off" {
+  tab = game_with_cuttings()
+  tab.click("Turn sound off")
+  tab.reload()
+  expect tab.is_visible("Turn sound on")
+}

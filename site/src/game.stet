@@ -1,9 +1,10 @@
 // The game that's being played. Every change to the workshop is made here, and saved.
 import storage
 import widgets/toasts
+import ./sound
 import ./rules/dye { milliliter }
 import ./rules/ink { Solvent }
-import ./rules/order { Order }
+import ./rules/order { Order, stars_for }
 import ./rules/scissors { Scissors }
 import ./rules/strip { Mark, Span }
 import ./rules/upgrade { Upgrade }
@@ -73,6 +74,7 @@ pub fn choose_bottle(number: BottleNumber) { @chosen_bottle = number }
 pub fn hang(jar: Size, solvent: Solvent) {
   @workshop.hang(jar, @chosen_pot, solvent) catch refusal { return explain(refusal) }
   save()
+  sound.splash()
   @is_paused = false
 }
 
@@ -109,16 +111,19 @@ pub fn put_down_scissors(jar: Size) {
 fn cut(jar: Size, span: Span) {
   _ = @workshop.cut(jar, span) catch refusal { return explain(refusal) }
   save()
+  sound.snip()
 }
 
 pub fn soak(slot: TraySlot) {
   @workshop.soak(slot, @chosen_bottle) catch refusal { return explain(refusal) }
   save()
+  sound.drip()
 }
 
 pub fn drip_from(source: BottleNumber) {
   @workshop.pour(source, @chosen_bottle, dropper_size) catch refusal { return explain(refusal) }
   save()
+  sound.drip()
 }
 
 pub fn set_water(amount: Int) {
@@ -129,12 +134,14 @@ pub fn set_water(amount: Int) {
 pub fn rinse() {
   @workshop.rinse(@chosen_bottle)
   save()
+  sound.splash()
 }
 
 pub fn deliver(order: Order) {
   was_complete = @workshop.has_every_shade()
   swatch = @workshop.deliver(order, @chosen_bottle) catch refusal { return explain(refusal) }
   save()
+  sound.chime(stars_for(swatch.closeness()))
   if @workshop.has_every_shade() and not was_complete { return open(:book) }
 
   tip = swatch.paid - order.shade().price
@@ -148,5 +155,6 @@ pub fn deliver(order: Order) {
 pub fn buy(upgrade: Upgrade) {
   @workshop.buy(upgrade) catch refusal { return explain(refusal) }
   save()
+  sound.chime(2)
   toasts.show("{upgrade.label} is yours.", kind: :success)
 }
