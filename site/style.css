@@ -16,7 +16,15 @@
   color-scheme: dark;
 }
 
-body { background: radial-gradient(110% 80% at 28% 20%, #26383c, var(--wall) 60%, #0f171a) fixed var(--wall); }
+html {
+  min-height: 100%;
+  background: radial-gradient(110% 80% at 28% 20%, #26383c, var(--wall) 60%, #0f171a) var(--wall);
+
+  /* On a large screen the whole workshop grows. */
+  font-size: clamp(100%, min(1.2vw, 1.95vh), 170%);
+}
+
+body { background: none; }
 
 .workshop {
   display: flex;
@@ -24,8 +32,8 @@ body { background: radial-gradient(110% 80% at 28% 20%, #26383c, var(--wall) 60%
   gap: 0.75rem;
   max-width: 96rem;
   height: 100dvh;
-  min-height: 42rem;
-  max-height: 66rem;
+  min-height: 40rem;
+  max-height: 56rem;
   margin-inline: auto;
   padding: 0.75rem 1.25rem 1rem;
   background: none;
@@ -45,7 +53,7 @@ h1, h2, h3 { font-family: var(--font-heading); letter-spacing: 0; }
   min-height: 0;
 }
 
-.wet-side { display: flex; flex-direction: column; gap: 0.6rem; }
+.wet-side { container-type: inline-size; display: flex; flex-direction: column; gap: 0.6rem; }
 .bench { display: flex; flex-direction: column; gap: 0.9rem; }
 
 .workshop > main h2 { margin: 0 0 0.45rem; font-size: 1.15rem; font-weight: 400; color: var(--brass); }
@@ -55,7 +63,7 @@ h1, h2, h3 { font-family: var(--font-heading); letter-spacing: 0; }
   * { animation: none !important; transition: none !important; }
 }
 
-.purse { margin: 0 0.6rem; font-size: 1.1rem; color: var(--brass); }
+.purse { display: flex; margin: 0 0.6rem; font-size: 1.1rem; color: var(--brass); }
 
 /* In their usual corner, toasts would cover an order's button. */
 .toasts { --toasts-inset: 0.5rem auto auto 1.25rem; }
@@ -68,9 +76,29 @@ dialog.leaf {
   max-height: none;
   background: var(--paper);
   color: var(--paper-ink);
+  --background: var(--paper);
+  --card: var(--paper);
+  --popover: var(--paper);
 }
 
 dialog.leaf > header { display: flex; align-items: center; justify-content: space-between; }
 dialog.leaf h2 { margin: 0; font-size: 1.7rem; font-weight: 400; }
 
 .parted { background: linear-gradient(100deg, #4db5f7, #58d6a0 28%, #fad016 50%, #ff9440 70%, #ff5c98); background-clip: text; color: transparent; }
+
+/* On a tablet the orders go along the bottom, and the page scrolls. */
+@media (max-width: 72rem) {
+  .workshop { height: auto; min-height: 0; max-height: none; }
+  .workshop > main { grid-template-columns: minmax(0, 1fr) 18rem; grid-template-rows: none; }
+  .wet-side { height: clamp(36rem, 100dvh - 5rem, 46rem); }
+}
+
+/* On a phone everything is in one column, and Pause stays within reach. */
+@media (max-width: 50rem) {
+  .workshop { gap: 0.3rem; padding: 0 0.5rem 1rem; }
+  .workshop > main { grid-template-columns: minmax(0, 1fr); gap: 0.9rem; }
+  .wet-side { height: clamp(35rem, 100svh - 9rem, 46rem); }
+  .masthead { position: sticky; top: 0; z-index: 3; gap: 0; margin-inline: -0.5rem; padding: 0.25rem 0.5rem; background: var(--wall); }
+  .masthead h1 { font-size: 1.05rem; line-height: 1.05; white-space: normal; }
+  .purse { margin-inline: 0.3rem; font-size: 0.95rem; }
+}

@@ -14,7 +14,7 @@ import ./views/help { Help }
 import ./views/marks { Coins }
 import ./views/rack { Rack }
 import ./views/shelf { Shelf }
-import ./views/tickets { Tickets }
+import ./views/tickets { Reminder, Tickets }
 import ./views/tray { Tray }
 
 // A swatch book is never thrown away without asking.
@@ -25,6 +25,7 @@ view Page() {
     <Masthead/>
     <main>
       <div class="wet-side">
+        <Reminder/>
         <Shelf/>
         <Coach/>
         <Rack/>

@@ -1,5 +1,5 @@
 import test_tabs { css, open_tab, role, wait }
-import ./player { cut, cuttings, game_with_cuttings, paused_game, soak }
+import ./player { busy_workshop, cut, cuttings, game_with_cuttings, paused_game, resume, soak }
 
 with test_tabs
 
@@ -61,4 +61,16 @@ test "the sound stays off once it's turned off" {
   tab.click("Turn sound off")
   tab.reload()
   expect tab.is_visible("Turn sound on")
+}
+
+test "the workshop fits a phone, a tablet and a small laptop" {
+  set_time_limit(120s)
+  tab = resume(busy_workshop())
+  for (width, height) in [(360, 740), (820, 1180), (1280, 650)] {
+    tab.resize(width, height)
+    expect not tab.overflows_horizontally(css("html"))
+  }
+
+  last_order = tab.bounding_boxes(css(".ticket"))[2]
+  expect last_order.y + last_order.height <= 650.0
 }

@@ -1,8 +1,10 @@
 // The steps that page tests share.
 import json
 import test_tabs { BrowserTab, css, open_blank_tab }
+import ./rules/apprentice
 import ./rules/order { Order }
 import ./rules/strip { Span }
+import ./rules/upgrade { Upgrade }
 import ./rules/workshop { Workshop }
 
 // Opens the page on a saved game. Few frames are drawn, so that waiting is cheap.
@@ -55,4 +57,23 @@ pub fn paused_game() -> BrowserTab {
   workshop.soak(workshop.cut(0, Span { low: 69, high: 100 }), 0)
   _ = workshop.deliver(Order { number: 0 }, 0)
   resume(workshop)
+}
+
+// A game that's well along, with every upgrade, strips at each stage and something in the bottles.
+pub fn busy_workshop() -> Workshop {
+  var workshop = apprentice.after_orders(15)
+  for upgrade in Upgrade.all { workshop.buy(upgrade) }
+  for jar in 0..5 { workshop.discard_strip(jar) }
+  for jar in 0..4 {
+    workshop.hang(jar, jar, if jar % 2 == 0 { :water } else { :spirit })
+    for _ in 0..70 { workshop.pass_time(100) }
+  }
+
+  for (jar, low, high) in [(0, 70, 100), (0, 45, 70), (1, 60, 100), (1, 10, 20)] {
+    _ = workshop.cut(jar, Span { low, high })
+  }
+
+  workshop.soak(0, 0)
+  workshop.soak(2, 1)
+  workshop
 }

@@ -1,6 +1,6 @@
 .ribbon { display: flex; gap: 1px; width: clamp(4.5rem, 14vw, 12rem); height: 1.1rem; margin-inline-start: 0.3rem; }
 .ribbon span { flex: 1; border-radius: 1px; background: #ffffff1c; }
-.ribbon .made { animation: join 0.9s ease-out; }
+.ribbon .newest { animation: join 0.9s ease-out; }
 
 .progress { margin: 0 0 1rem; font: italic 1.05rem var(--font-heading); }
 
@@ -16,3 +16,8 @@
 .blank::before { content: ""; display: block; aspect-ratio: 3 / 2; scale: 0.88; border: 1px dashed #c5b89d; border-radius: 22% / 30%; }
 
 @keyframes join { from { scale: 3; } }
+
+@media (max-width: 50rem) {
+  .book-button { padding-inline: 0.5rem; }
+  .ribbon { display: none; }
+}

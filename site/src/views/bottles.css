@@ -1,6 +1,6 @@
 .bottles { display: flex; flex: 1; flex-direction: column; min-height: 0; }
 
-.stand { display: grid; grid-template: minmax(0, 1fr) / repeat(3, minmax(0, 1fr)); flex: 1; min-height: 9.5rem; max-height: 22rem; }
+.stand { display: grid; grid-template: minmax(0, 1fr) / repeat(3, minmax(0, 1fr)); flex: 1; min-height: 9.5rem; max-height: 24rem; }
 .place { display: grid; grid-template-rows: minmax(0, 1fr) auto; }
 
 .flask { position: relative; width: 100%; height: 100%; border-radius: 10px 10px 0 0; }

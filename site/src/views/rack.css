@@ -4,7 +4,7 @@
   grid-auto-flow: column;
   grid-auto-columns: minmax(0, 1fr);
   flex: 1;
-  min-height: 26rem;
+  min-height: 22rem;
 }
 
 /* The brass rail that the pegs hang from. */
@@ -30,7 +30,7 @@
   margin-inline: auto;
 }
 
-.discard { position: absolute; top: 0; right: 6%; z-index: 2; border-radius: 50%; background: var(--wall); color: var(--muted-foreground); }
+.discard { position: absolute; top: -0.25rem; left: calc(50% + 0.7rem); z-index: 2; border-radius: 50%; background: var(--wall); color: var(--muted-foreground); }
 .discard:hover { color: var(--foreground); }
 
 .ledge {
@@ -65,3 +65,11 @@
 .offer strong { font-weight: 400; }
 .offer small { font-size: 0.8rem; font-style: italic; }
 .offer :global(svg) { width: 1.4rem; height: 1.4rem; }
+
+@container (max-width: 36rem) {
+  .ledge { flex-direction: column; gap: 3px; height: 5.3rem; }
+  .solvent { width: min(100%, 5rem); min-height: 0; height: 2rem; padding: 0; }
+  .tag { font-size: 0.72rem; }
+  .tag strong { display: block; }
+  .tag small { font-size: 0.68rem; }
+}

@@ -15,3 +15,9 @@
 
 .name { display: grid; gap: 0.3rem; width: 4.9rem; padding-top: 0.8rem; font: 1rem/1 var(--font-heading); text-align: start; white-space: nowrap; }
 .name small { font: italic 0.8rem/0.6 var(--font-heading); }
+
+@container (max-width: 36rem) {
+  .pot { flex-direction: column-reverse; gap: 0; padding-inline: 0; }
+  .pot :global(canvas) { width: 2.3rem; }
+  .name { width: 4.3rem; height: 1.9rem; padding-top: 0.2rem; font-size: 0.88rem; text-align: center; }
+}

@@ -1,4 +1,4 @@
-.orders { display: grid; grid-template-rows: auto repeat(3, minmax(min-content, 14.5rem)); align-content: start; row-gap: 0.7rem; outline: none; }
+.orders { display: grid; grid-template-rows: auto repeat(3, minmax(min-content, 16rem)); align-content: start; row-gap: 0.7rem; outline: none; }
 .orders h2#orders-title { margin-bottom: -0.25rem; }
 
 .ticket {
@@ -38,3 +38,18 @@ cite { display: block; font-size: 0.85rem; font-style: normal; color: #6d6252; }
 .ready .verdict button { border-color: var(--paper-ink); background: var(--paper-ink); color: var(--paper); }
 
 @keyframes arrive { from { translate: 0 -0.8rem; rotate: 2deg; opacity: 0; } }
+
+.reminder { display: none; justify-content: space-around; gap: 0.4rem; margin: 0; font-size: 0.8rem; }
+.reminder span { display: flex; align-items: center; gap: 0.35rem; }
+.reminder i { flex: none; width: 1.1rem; height: 1.1rem; border-radius: 35%; box-shadow: 0 0 0 1px #fff4; }
+
+@media (max-width: 72rem) {
+  .orders { grid-column: 1 / -1; grid-template: none / repeat(auto-fit, minmax(15.5rem, 1fr)); column-gap: 0.7rem; }
+  .orders h2 { grid-column: 1 / -1; }
+  .sample { width: 5.4rem; }
+  .reminder { display: flex; }
+}
+
+@media (max-height: 44rem) and (min-width: 72.01rem) {
+  cite { display: inline-block; }
+}

@@ -5,7 +5,7 @@ import ../game
 import ../rules/advice { advise }
 import ../rules/bottle { Bottle }
 import ../rules/catalog { request_for }
-import ../rules/dye { in_milliliters }
+import ../rules/dye { in_milliliters, milliliter }
 import ../rules/order { Order, fair_match, stars_for }
 
 pub view Tickets() {
@@ -13,6 +13,15 @@ pub view Tickets() {
     <h2 id="orders-title">"Orders "<small>"a match of {fair_match}% will do"</small></h2>
     for order in game.orders { <Ticket order={order} bottle={game.bottle}/> }
   </section>
+}
+
+// On a small screen the orders are out of sight of the rack, so this sums them up over it.
+pub view Reminder() {
+  <p class="reminder" aria-hidden="true">
+    for order in game.orders {
+      <span><i style.background-color="{order.color()}"></i>"{order.shade().label}, {order.quantity() / milliliter} ml"</span>
+    }
+  </p>
 }
 
 view Ticket(order: Order, bottle: Bottle) {
