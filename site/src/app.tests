@@ -74,3 +74,8 @@ test "the workshop fits a phone, a tablet and a small laptop" {
   last_order = tab.bounding_boxes(css(".ticket"))[2]
   expect last_order.y + last_order.height <= 650.0
 }
+
+test "nothing that a person does at random breaks the page" {
+  set_time_limit(120s)
+  resume(busy_workshop()).run_random_steps(60)
+}

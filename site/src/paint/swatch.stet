@@ -24,6 +24,28 @@ pub fn paint_swatch(pen: Pen, color: Color, seed: Int) {
   trace_blot(pen, seed * 5, 0.9)
   pen.fill()
   pen.stroke()
+  pen.clip()
+  paint_grain(pen, color, seed)
+}
+
+// Pale blooms and specks of paper, which keep clear of the middle.
+fn paint_grain(pen: Pen, color: Color, seed: Int) {
+  pale = (Density.of(color) * 0.45).color()
+  for side in [-1.0, 1.0] {
+    (x, y) = (side * width * 0.36, jitter(seed * 3 + side.to_int_clamped()) * height * 0.35)
+    bloom = pen.create_radial_gradient(x, y, 0, x, y, width * 0.32)
+    bloom.add_color_stop(0, faded(pale, if side < 0.0 { 0.5 } else { 0.22 }))
+    bloom.add_color_stop(1, faded(pale, 0.0))
+    pen.fill_style = bloom
+    pen.fill_rect(-width / 2.0, -height / 2.0, width, height)
+  }
+
+  pen.fill_style = faded(pale, 0.3)
+  for speck in 0..500 {
+    (x, y) =
+      (jitter(seed + speck * 2) * width / 2.0, jitter(seed + speck * 2 + 1001) * height / 2.0)
+    if x.hypot(y) > 12.0 { pen.fill_rect(x, y, 1.2 + jitter(speck), 0.6) }
+  }
 }
 
 fn trace_blot(pen: Pen, seed: Int, size: F64) {

@@ -25,7 +25,7 @@
   grid-template-columns: auto 1fr;
   align-items: center;
   gap: 0.2rem 0.45rem;
-  width: 7.4rem;
+  width: 7.8rem;
   padding: 0.5rem 0.6rem;
   translate: 0 -50%;
   border-radius: 8px;
@@ -37,4 +37,5 @@
 .loupe.on-left { left: auto; right: calc(100% + 1.5rem); }
 .loupe small { grid-column: 1 / -1; font-size: 0.78rem; line-height: 1.25; color: inherit; }
 .loupe small span { display: block; }
+.loupe .suits { font-weight: 600; color: #1c6b3c; }
 .drop { width: 1.5rem; height: 1.5rem; border-radius: 50%; box-shadow: inset 0 0 0 1px #0003; }

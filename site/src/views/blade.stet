@@ -4,7 +4,8 @@ import ./dyes { describe, shares_of }
 import ../game
 import ../paint/jar
 import ../rules/dye { Mix, in_milliliters }
-import ../rules/light { Density }
+import ../rules/light { Density, likeness }
+import ../rules/order { fair_match }
 import ../rules/strip { Mark, Span, Strip, strip_length }
 
 const top_percent = jar.strip_top / jar.height * 100.0
@@ -101,14 +102,15 @@ fn around(mark: Mark) -> Span { Span { low: mark_at(mark - 2), high: mark_at(mar
 
 // What the cutting would hold if it were cut just now.
 view Loupe(dyes: Mix, is_on_left: Bool) {
+  live color = Density.of_solution(dyes, dyes.total()).color()
+  live suited = game.orders.first_where(order => likeness(@color, order.color()) >= fair_match)
+
   <div class="loupe" class.on-left={is_on_left}>
-    <span
-      class="drop"
-      style.background-color="{Density.of_solution(dyes, dyes.total()).color()}"
-    ></span>
+    <span class="drop" style.background-color="{@color}"></span>
     <strong>{in_milliliters(dyes.total())}</strong>
     <small>
       for part in shares_of(dyes) { <span>{part}</span> }
     </small>
+    if @suited is some(order) { <small class="suits">"Suits {order.shade().label}"</small> }
   </div>
 }

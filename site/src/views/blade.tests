@@ -9,6 +9,8 @@ test "the loupe shows what a cutting will hold, and the tray gets just that" {
   tab = ripe_game()
   point_at_mark(tab, 1, 95)
   tab.pointer_down()
+  point_at_mark(tab, 1, 69)
+  expect tab.texts(css(".loupe")) == ["6.5 ml 100% blue Suits Kingfisher"]
   point_at_mark(tab, 1, 48)
   expect tab.texts(css(".loupe")) == ["12.0 ml 54% blue 45% yellow"]
   tab.pointer_up()
@@ -80,4 +82,18 @@ test "after the first sale, a strip that's left too long crowds together" {
   expect tab.name_of(css("li:nth-child(2) .cutting")).contains("orange")
   tab.click("Throw away cutting 1")
   expect tab.count(css(".cutting")) == 1 and tab.count(css("li:first-child .cutting")) == 0
+}
+
+test "two taps make a cut, and time slows down between them" {
+  tab = paused_game()
+  tab.click("Resume")
+  box = tab.bounding_box(scissors(2))
+  for share in [0.02, 0.3] {
+    tab.finger_down(scissors(2), 30.0, box.height * share)
+    tab.finger_up()
+    wait(3s)
+  }
+
+  // At full speed, the head of the orange band would have passed 70 mm in those three seconds.
+  expect tab.name_of(css(".cutting")).ends_with("100% crimson")
 }

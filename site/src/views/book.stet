@@ -35,7 +35,10 @@ pub view BookButton() {
     <span class="ribbon">
       for shade in Shade.all {
         if first_swatch_of(shade) is some(swatch) {
-          <span class.newest={game.book.last() == swatch} style.background-color="{swatch.bottle.color()}"></span>
+          <span
+            class.newest={game.book.last() == swatch}
+            style.background-color="{swatch.bottle.color()}"
+          ></span>
         } else {
           <span></span>
         }

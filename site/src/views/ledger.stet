@@ -18,7 +18,7 @@ pub view Ledger() {
   <p>
     "Dye is never made or lost. Each milliliter that you've spotted is in one of the other five columns."
   </p>
-  <data_table.Table table={@table} label="Milliliters of each dye" cards={false}>
+  <data_table.Table table={@table} label="Milliliters of each dye">
     view cell(account, field) {
       match field {
         "spotted" => <strong>{figure(account.spotted)}</strong>

@@ -18,7 +18,7 @@
   box-shadow: 0 5px 8px #0006;
 }
 
-.station { display: grid; grid-template-rows: minmax(0, 1fr) auto; }
+.station { outline: none; display: grid; grid-template-rows: minmax(0, 1fr) auto; }
 
 .hanging { position: relative; container-type: size; }
 

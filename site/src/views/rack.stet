@@ -22,7 +22,7 @@ pub view Rack() {
 view Jar(number: Size, contents: Strip?) {
   live name = "jar {number + 1}"
 
-  <div class="station" role="group" aria-label="Jar {number + 1}">
+  <div class="station" role="group" tabindex="-1" aria-label="Jar {number + 1}">
     <div class="hanging">
       <Picture
         subject={contents}

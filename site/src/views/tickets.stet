@@ -19,7 +19,10 @@ pub view Tickets() {
 pub view Reminder() {
   <p class="reminder" aria-hidden="true">
     for order in game.orders {
-      <span><i style.background-color="{order.color()}"></i>"{order.shade().label}, {order.quantity() / milliliter} ml"</span>
+      <span>
+        <i style.background-color="{order.color()}"></i>
+        "{order.shade().label}, {order.quantity() / milliliter} ml"
+      </span>
     }
   </p>
 }
