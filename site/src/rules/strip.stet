@@ -57,6 +57,11 @@ pub type Strip {
   pub readonly front: Height = solvent_depth * millimeter,
   pub readonly gaps: List<Span> = [],
 }
+  // No dye is left hanging where the paper has been cut away.
+  // allow(slow-guard): a strip has a few hundred grains, and each gap took some of them.
+  claim every grain in @grains {
+    every gap in @gaps { not grain.lies_in(gap) }
+  }
 
 pub Strip is Json
 
@@ -107,6 +112,8 @@ fn lean_at(rank: Int, count: Int) -> Lean {
 
 // The solvent can't cross a gap, so the lowest cut is the new top of the strip.
 pub fn Strip.wick_top(self) -> Mark {
+  claim every gap in @gaps { result <= gap.low }
+
   var top: Mark = strip_length
   for gap in @gaps { top = min(top, gap.low) }
   top

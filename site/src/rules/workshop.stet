@@ -67,9 +67,11 @@ pub type Workshop {
         + delivered(@book, dye)
         + @waste.amount(dye)
   }
-  // Only spotting a strip brings dye in, and only a delivery touches the book.
+  // Only spotting a strip brings dye in, and only a delivery touches the book or earns coins.
   claim every method except [hang] { @spotted == old @spotted }
-  claim every method except [deliver] { @book == old @book }
+  claim every method except [deliver] { @book == old @book and @coins <= old @coins }
+  // Dye only goes to waste when the player throws something away.
+  claim every method except [discard_strip, discard_cutting, rinse] { @waste == old @waste }
   // No order is in the book twice, and none that's in the book is still open.
   // allow(slow-guard): a save is the player's own, and its book grows by a swatch a minute at most.
   claim every later in 0..@book.size {
@@ -131,6 +133,7 @@ pub fn Workshop.opening(seed: u32) -> Workshop {
 // Spots a strip from one of the pots, and hangs it in a jar. The next ink takes that pot's place.
 pub fn Workshop.hang(edit self, jar: Size, pot: PotNumber, solvent: Solvent) {
   spec recipe = (old @shelf)[pot].spot(is_broad: old @has_broad_nib())
+  claim succeeds == (jar < old @jars.size and (old @jars)[jar] is none)
   claim if fails { identical(self, old self) }
   claim if succeeds {
     every dye: Dye {
@@ -155,7 +158,7 @@ pub fn Workshop.is_developing(self) -> Bool {
 }
 
 pub fn Workshop.pass_time(edit self, milliseconds: u16) {
-  claim @tray == old @tray and @bottles == old @bottles and @waste == old @waste
+  claim @tray == old @tray and @bottles == old @bottles
 
   for jar in 0..@jars.size {
     invariant @jars.size == old @jars.size
@@ -170,6 +173,11 @@ pub fn Workshop.has_seen(self, ink: Ink) -> Bool { @trials.any(((tried, _)) => t
 
 // Cuts a piece out of a jar's strip, and returns the slot of the tray where it was put.
 pub fn Workshop.cut(edit self, jar: Size, span: Span) -> TraySlot {
+  claim succeeds
+    == (jar < old @jars.size
+      and (old @jars)[jar] is some(strip)
+      and strip.dyes_between(span).total() > 0
+      and (old @tray).any(slot => slot is none))
   claim if fails { identical(self, old self) }
   claim if succeeds {
     (old @tray)[result] is none
@@ -202,6 +210,9 @@ pub fn Workshop.discard_cutting(edit self, slot: TraySlot) {
 
 // All of a cutting's dye goes into the bottle, impurities and all.
 pub fn Workshop.soak(edit self, slot: TraySlot, bottle: BottleNumber) {
+  claim succeeds
+    == ((old @tray)[slot] is some(cutting)
+      and cutting.dyes().total() <= (old @bottles)[bottle].room())
   claim if fails { identical(self, old self) }
   claim if succeeds {
     (old @tray)[slot] is some(cutting)
