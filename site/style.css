@@ -56,8 +56,18 @@ h1, h2, h3 { font-family: var(--font-heading); letter-spacing: 0; }
 .wet-side { container-type: inline-size; display: flex; flex-direction: column; gap: 0.6rem; }
 .bench { display: flex; flex-direction: column; gap: 0.9rem; }
 
-.workshop > main h2 { margin: 0 0 0.45rem; font-size: 1.15rem; font-weight: 400; color: var(--brass); }
-.workshop > main h2 small { margin-inline-start: 0.4rem; font: italic 0.88rem var(--font-heading); color: var(--muted-foreground); }
+.workshop > main h2 {
+  margin: 0 0 0.45rem;
+  font-size: 1.15rem;
+  font-weight: 400;
+  color: var(--brass);
+}
+
+.workshop > main h2 small {
+  margin-inline-start: 0.4rem;
+  font: italic 0.88rem var(--font-heading);
+  color: var(--muted-foreground);
+}
 
 @media (prefers-reduced-motion: reduce) {
   * { animation: none !important; transition: none !important; }
@@ -84,7 +94,11 @@ dialog.leaf {
 dialog.leaf > header { display: flex; align-items: center; justify-content: space-between; }
 dialog.leaf h2 { margin: 0; font-size: 1.7rem; font-weight: 400; }
 
-.parted { background: linear-gradient(100deg, #4db5f7, #58d6a0 28%, #fad016 50%, #ff9440 70%, #ff5c98); background-clip: text; color: transparent; }
+.parted {
+  background: linear-gradient(100deg, #4db5f7, #58d6a0 28%, #fad016 50%, #ff9440 70%, #ff5c98);
+  background-clip: text;
+  color: transparent;
+}
 
 /* On a tablet the orders go along the bottom, and the page scrolls. */
 @media (max-width: 72rem) {
@@ -98,7 +112,17 @@ dialog.leaf h2 { margin: 0; font-size: 1.7rem; font-weight: 400; }
   .workshop { gap: 0.3rem; padding: 0 0.5rem 1rem; }
   .workshop > main { grid-template-columns: minmax(0, 1fr); gap: 0.9rem; }
   .wet-side { height: clamp(35rem, 100svh - 9rem, 46rem); }
-  .masthead { position: sticky; top: 0; z-index: 3; gap: 0; margin-inline: -0.5rem; padding: 0.25rem 0.5rem; background: var(--wall); }
+
+  .masthead {
+    position: sticky;
+    top: 0;
+    z-index: 3;
+    gap: 0;
+    margin-inline: -0.5rem;
+    padding: 0.25rem 0.5rem;
+    background: var(--wall);
+  }
+
   .masthead h1 { font-size: 1.05rem; line-height: 1.05; white-space: normal; }
   .purse { margin-inline: 0.3rem; font-size: 0.95rem; }
 }

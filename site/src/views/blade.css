@@ -12,10 +12,29 @@
 
 .reach * { pointer-events: none; }
 
-.cut-line { position: absolute; inset-inline: 0; height: 2px; margin-bottom: -1px; background: repeating-linear-gradient(90deg, #111 0 5px, #fff 5px 9px); }
-.cut-line :global(svg) { position: absolute; top: -9px; left: -20px; width: 20px; height: 20px; color: var(--brass); }
+.cut-line {
+  position: absolute;
+  inset-inline: 0;
+  height: 2px;
+  margin-bottom: -1px;
+  background: repeating-linear-gradient(90deg, #111 0 5px, #fff 5px 9px);
+}
 
-.selection { position: absolute; inset-inline: 0; border-inline: 2px solid var(--brass); background: #e6bd6a14; }
+.cut-line :global(svg) {
+  position: absolute;
+  top: -9px;
+  left: -20px;
+  width: 20px;
+  height: 20px;
+  color: var(--brass);
+}
+
+.selection {
+  position: absolute;
+  inset-inline: 0;
+  border-inline: 2px solid var(--brass);
+  background: #e6bd6a14;
+}
 
 .loupe {
   position: absolute;

@@ -11,6 +11,31 @@ p { margin: 0 0 0.5rem; }
 .races { display: grid; grid-template-columns: 1fr 1fr; margin: 0.8rem 0 1.5rem; }
 figure { margin: 0; }
 figcaption { margin-top: 0.8rem; font: italic 1rem var(--font-heading); }
-figure ol { position: relative; width: 2.6rem; height: 26rem; padding: 0; background: white; box-shadow: 0 1px 4px #0004; list-style: none; }
-figure li { position: absolute; display: flex; align-items: center; gap: 0.7rem; margin: 0; font-size: 0.85rem; line-height: 1; }
-figure span { width: 2.2rem; height: 1rem; margin-inline-start: 0.2rem; border-radius: 40%; filter: blur(2px); }
+
+figure ol {
+  position: relative;
+  width: 2.6rem;
+  height: 26rem;
+  padding: 0;
+  background: white;
+  box-shadow: 0 1px 4px #0004;
+  list-style: none;
+}
+
+figure li {
+  position: absolute;
+  display: flex;
+  align-items: center;
+  gap: 0.7rem;
+  margin: 0;
+  font-size: 0.85rem;
+  line-height: 1;
+}
+
+figure span {
+  width: 2.2rem;
+  height: 1rem;
+  margin-inline-start: 0.2rem;
+  border-radius: 40%;
+  filter: blur(2px);
+}

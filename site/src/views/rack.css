@@ -30,7 +30,16 @@
   margin-inline: auto;
 }
 
-.discard { position: absolute; top: -0.25rem; left: calc(50% + 0.7rem); z-index: 2; border-radius: 50%; background: var(--wall); color: var(--muted-foreground); }
+.discard {
+  position: absolute;
+  top: -0.25rem;
+  left: calc(50% + 0.7rem);
+  z-index: 2;
+  border-radius: 50%;
+  background: var(--wall);
+  color: var(--muted-foreground);
+}
+
 .discard:hover { color: var(--foreground); }
 
 .ledge {
@@ -49,7 +58,15 @@
 
 .tag { margin: 0; font-size: 0.8rem; line-height: 1.25; text-align: center; color: #f4e6cf; }
 
-.solvent { min-width: 0; padding-inline: 0.6em; border: 0; font-size: 0.85rem; font-weight: 600; color: #13202a; }
+.solvent {
+  min-width: 0;
+  padding-inline: 0.6em;
+  border: 0;
+  font-size: 0.85rem;
+  font-weight: 600;
+  color: #13202a;
+}
+
 .solvent:hover { filter: brightness(1.1); }
 .water { background: var(--water); }
 .spirit { background: var(--spirit); }
@@ -60,7 +77,22 @@
 .tag small { display: block; font-size: 0.75rem; color: #d3bd9a; }
 .tag .crowding { font-weight: 600; color: #ffab7a; }
 
-.offer { display: grid; align-self: end; justify-items: center; gap: 0.2rem; width: min(7rem, 92%); margin: 0 auto; padding: 0.7rem 0.3rem; border: 1px dashed #fff3; border-bottom: 0; border-radius: 8px 8px 0 0; font: 0.95rem/1.15 var(--font-heading); text-align: center; color: var(--muted-foreground); }
+.offer {
+  display: grid;
+  align-self: end;
+  justify-items: center;
+  gap: 0.2rem;
+  width: min(7rem, 92%);
+  margin: 0 auto;
+  padding: 0.7rem 0.3rem;
+  border: 1px dashed #fff3;
+  border-bottom: 0;
+  border-radius: 8px 8px 0 0;
+  font: 0.95rem/1.15 var(--font-heading);
+  text-align: center;
+  color: var(--muted-foreground);
+}
+
 .offer.affordable { border-color: var(--brass); color: var(--brass); }
 .offer strong { font-weight: 400; }
 .offer small { font-size: 0.8rem; font-style: italic; }
