@@ -17,3 +17,12 @@ test "an empty jar shows how the ink behaved, but only in a solvent that has bee
   )
   expect tab.is_visible(role(:img, "Lamp black is untried in spirit"))
 }
+
+test "the notes paint the bands where they really ended up" {
+  tab = open_tab("/")
+  trial = css(".trial.water canvas")
+  box = tab.bounding_box(trial)
+  blue = tab.color_at(trial, box.width / 2.0, box.height * 0.2)
+  crimson = tab.color_at(trial, box.width / 2.0, box.height * 0.61)
+  expect blue.r < 90 and blue.b > 190 and crimson.r > 170 and crimson.g < 50
+}

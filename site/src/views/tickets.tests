@@ -36,3 +36,18 @@ test "an order follows the bottle in use, and says how short it is" {
   tab.click("Bottle A")
   expect tab.texts(css(".label h3")) == ["A · 2.5 ml"]
 }
+
+test "each order shows its own color, with the bottle's laid over it" {
+  tab = game_with_cuttings()
+  soak(tab, 2)
+  sample = css(".ticket[aria-label=Raspberry] canvas")
+  box = tab.bounding_box(sample)
+  color = tab.color_at(sample, box.width / 2.0, box.height / 2.0)
+  expect (color.r, color.g, color.b) == (222, 26, 98)
+  expect tab.attribute(css(".ticket[aria-label=Raspberry] .yours"), "style")
+    == "background-color: rgb(250, 208, 22);"
+
+  tab.resize(390, 800)
+  expect tab.texts(css(".reminder span"))
+    == ["Kingfisher, 4 ml", "Buttercup, 4 ml", "Raspberry, 4 ml"]
+}
