@@ -28,6 +28,14 @@ test "a saved game waits until it's resumed, and can be paused again" {
   expect tab.name_of(css(".cutting")).contains("6.0 ml, 100% crimson")
 }
 
+test "a reload doesn't turn the clock back on a strip" {
+  tab = paused_game()
+  tab.click("Resume")
+  wait(9s)
+  tab.reload()
+  expect tab.texts(css(".tag small"))[1] == "crowding the edge"
+}
+
 test "a second tab can't sell the same bottle again" {
   first = paused_game()
   player.cut(first, 1, 49, 69)

@@ -33,6 +33,7 @@ test "an order follows the bottle in use, and says how short it is" {
   tab.type("Water", "0")
   tab.click("Drip A into B")
   tab.click("Deliver Kingfisher")
+  expect tab.texts(css(".purse, .label h3")) == ["12 coins", "B · 0.0 ml"]
   tab.click("Bottle A")
   expect tab.texts(css(".label h3")) == ["A · 2.5 ml"]
 }
