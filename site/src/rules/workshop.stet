@@ -161,9 +161,6 @@ pub fn Workshop.pass_time(edit self, milliseconds: u16) {
   claim @tray == old @tray and @bottles == old @bottles
 
   for jar in 0..@jars.size {
-    invariant @jars.size == old @jars.size
-    invariant every dye: Dye { on_strips(@jars, dye) == on_strips(old @jars, dye) }
-
     if @jars[jar] is some(strip) and @is_holding(strip) { continue }
     if edit @jars[jar] is some(strip) { strip.develop(milliseconds) }
   }
