@@ -30,7 +30,9 @@ These are proved, for every move that returns. The claims are in site/src/rules/
   measured match is at least 90%. Measuring the color and the match is only tested.
 - **An order is paid only once.** No order is in the swatch book twice, a delivered bottle is left
   empty, and every coin in the purse or spent was paid for a swatch in the book.
-- A move that's refused changes nothing, and starting over always asks first.
+- A move that's refused changes nothing.
+
+app.stet also proves that starting over asks first, which relies on Stet's model of a page.
 
 These are only tested:
 
