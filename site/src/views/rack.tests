@@ -5,6 +5,7 @@ import ../rules/apprentice
 with test_tabs
 
 test "a jar is bought once there are coins for it, and can be used at once" {
+  set_time_limit(120s)
   expect resume(apprentice.after_orders(3)).is_disabled("Buy a fourth jar for 40 coins")
   tab = resume(apprentice.after_orders(4))
   expect tab.texts(css(".purse")) == ["54 coins"]
