@@ -72,6 +72,13 @@ pub type Workshop {
   claim every method except [deliver] { @book == old @book and @coins <= old @coins }
   // Dye only goes to waste when the player throws something away.
   claim every method except [discard_strip, discard_cutting, rinse] { @waste == old @waste }
+  // Until the first sale, a strip that's been cut or is at its best stays just as it is, unless the
+  // player cuts it or throws it away.
+  claim every method except [cut, discard_strip] {
+    every jar, contents in old @jars {
+      if (old @book).is_empty() and is_cut_or_ripe(contents) { @jars.get(jar) == some(contents) }
+    }
+  }
   // No order is in the book twice, and none that's in the book is still open.
   // allow(slow-guard): a save is the player's own, and its book grows by a swatch a minute at most.
   claim every later in 0..@book.size {
@@ -90,6 +97,10 @@ pub type Workshop {
   claim @coins + @spent == @book.sum(swatch => swatch.paid)
 
 pub Workshop is Json
+
+spec fn is_cut_or_ripe(jar: Strip?) -> Bool {
+  jar is some(strip) and (strip.gaps.size > 0 or strip.is_ripe())
+}
 
 spec fn on_strips(jars: [Strip?], dye: Dye) -> Int {
   jars.sum(jar => if jar is some(strip) { amount_in(strip.grains, dye) } else { 0 })
@@ -182,6 +193,8 @@ pub fn Workshop.cut(edit self, jar: Size, span: Span) -> TraySlot {
       and @tray[result]
         == Cutting { span, grains: strip.grains.filter(grain => grain.lies_in(span)) }
   }
+
+  claim if succeeds { @jars[jar] is some(strip) and strip.gaps.has(span) }
 
   if jar >= @jars.size { fail Refusal.no_strip }
   var strip = @jars[jar] else fail Refusal.no_strip

@@ -95,3 +95,38 @@ test "every order can be filled from the stream of inks, and so can its repeat" 
   expect workshop.has_every_shade() and workshop.book.size == 48
   expect workshop.book.all(swatch => swatch.closeness() >= 95)
 }
+
+type Seconds = Int where 0 <= it <= 40
+type Snips = List<(Seconds, Span)> where it.size <= 3
+
+// The page's frames are a quarter of a second at the longest.
+fn dawdle(edit workshop: Workshop, seconds: Int) {
+  for _ in 0..seconds * 4 { workshop.pass_time(250) }
+}
+
+fn first_strip(workshop: Workshop) -> Strip { workshop.jars[0] else panic("nothing was hung") }
+
+test "before the first sale, no strip spoils however long it's left" (snips: Snips) {
+  set_time_limit(120s)
+  var workshop = Workshop(1)
+  workshop.shelf[0] = each(Ink.all)
+  workshop.hang(0, 0, each(Solvent.all))
+
+  // What the player saw on the strip as they last put down the scissors.
+  var as_left: Strip? = none
+  for (seconds, span) in snips {
+    dawdle(edit workshop, seconds)
+    if as_left is some(strip) { expect first_strip(workshop) == strip }
+    _ = workshop.cut(0, span) catch :blank_paper { continue }
+    as_left = first_strip(workshop)
+  }
+
+  workshop = json.decode<Workshop>(json.encode(workshop))
+  dawdle(edit workshop, 60)
+  strip = first_strip(workshop)
+  if as_left is some(left) {
+    expect strip == left
+  } else {
+    expect strip.is_ripe() and strip.stage() == :climbing
+  }
+}
