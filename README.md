@@ -30,6 +30,8 @@ These are proved, for every move that returns. The claims are in site/src/rules/
   measured match is at least 90%. Measuring the color and the match is only tested.
 - **An order is paid only once.** No order is in the swatch book twice, a delivered bottle is left
   empty, and every coin in the purse or spent was paid for a swatch in the book.
+- **Until the first sale, a strip that has been cut or is at its best stays just as it is,** through
+  the passing of time and every move but a cut or throwing a strip away.
 - A move that's refused changes nothing.
 
 app.stet also proves that starting over asks first, which relies on Stet's model of a page.
@@ -37,6 +39,8 @@ app.stet also proves that starting over asks first, which relies on Stet's model
 These are only tested:
 
 - How fast dyes climb, and that bands part and then crowd together.
+- That an uncut strip is at its best before any band crowds, and that the first sale sets waiting
+  strips climbing again.
 - That a mix has the color that Beer's law gives it, and that the dropper takes a fair sample.
 - That all 24 orders and their first repeats can be filled, for one stream of inks. Unseparated ink
   at full strength fills none.
@@ -49,8 +53,13 @@ Nothing checks how the sounds sound.
 
 - Solvent can't cross a gap. Whatever is above a cut stops, and the cut becomes the new top.
 - Dye that's exactly on a cut goes with the paper above it. A cut that holds no dye is refused.
-- Until the first sale, a strip waits when it's at its best. Time runs at a quarter speed in the
-  middle of a cut. It stops behind a dialog, in a hidden tab and on Pause, when you can still cut.
+- Until the first sale, no strip spoils. An uncut strip climbs to its best and waits there. A strip
+  that has been cut waits from the moment of that cut, however early, and a refused cut doesn't
+  count. Nothing on a waiting strip moves, even after a reload, and it can still be cut or thrown
+  away. It says "waiting for you", or "no color left" if only soot or nothing remains on it. From
+  the first sale on, every strip climbs.
+- Time runs at a quarter speed in the middle of a cut. It stops behind a dialog, in a hidden tab and
+  on Pause, when you can still cut.
 - Ink and water are free, and orders have no deadline, so nobody can get stuck.
 - The match is 100, less 250 times the distance between the two colors in Oklab, rounded. It's 95
   for a tip of a quarter of the price, and 98 for a half. The customer takes the whole bottle.

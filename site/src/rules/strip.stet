@@ -167,11 +167,13 @@ pub fn Strip.is_at_rest(self) -> Bool {
 
 pub table Stage | label: Str {
   climbing      | "climbing"
+  waiting       | "waiting for you"
   crowding      | "crowding the edge"
   stopped       | "stopped"
   spent         | "no color left"
 }
 
+// The stage that the ink has reached. Only the workshop knows whether a strip is waiting.
 pub fn Strip.stage(self) -> Stage {
   top = @wick_top() * millimeter
   colored = @grains.filter(grain => grain.dye != :soot)

@@ -7,7 +7,7 @@ import ./ink { Ink, Solvent, grain_size, ink_in_stream }
 import ./light { Percent }
 import ./order { Order, fair_match }
 import ./upgrade { Upgrade }
-import ./strip { Cutting, Span, Strip, amount_in, dyes_in, millimeter }
+import ./strip { Cutting, Span, Stage, Strip, amount_in, dyes_in, millimeter }
 
 pub const pot_count = 4
 pub const tray_size = 8
@@ -161,8 +161,16 @@ pub fn Workshop.hang(edit self, jar: Size, pot: PotNumber, solvent: Solvent) {
   @pots_opened += 1
 }
 
-// Until the first order has been filled, a strip waits at its best and doesn't spoil.
-pub fn Workshop.is_holding(self, strip: Strip) -> Bool { @book.is_empty() and strip.is_ripe() }
+// Until the first order has been filled, a strip waits at its best and doesn't spoil. One that's
+// been cut waits from then on, since its bands would crowd against the cut before it ever ripened.
+fn Workshop.is_holding(self, strip: Strip) -> Bool {
+  @book.is_empty() and (strip.is_ripe() or not strip.gaps.is_empty())
+}
+
+pub fn Workshop.stage_of(self, strip: Strip) -> Stage {
+  stage = strip.stage()
+  if stage != :spent and @is_holding(strip) { :waiting } else { stage }
+}
 
 pub fn Workshop.is_developing(self) -> Bool {
   @jars.any(jar => jar is some(strip) and not @is_holding(strip) and not strip.is_at_rest())

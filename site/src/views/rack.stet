@@ -7,7 +7,7 @@ import ./picture { Picture }
 import ../game
 import ../paint/jar
 import ../rules/ink { Solvent }
-import ../rules/strip { Strip }
+import ../rules/strip { Stage, Strip }
 import ../rules/upgrade { Upgrade }
 
 pub view Rack() {
@@ -47,9 +47,10 @@ view Jar(number: Size, contents: Strip?) {
     </div>
     <div class="ledge">
       if contents is some(strip) {
+        stage = game.workshop.stage_of(strip)
         <p class="tag">
           <span><strong>{strip.ink.label}</strong>" in {strip.solvent.name}"</span>
-          <small class.crowding={strip.stage() == :crowding}>{status_of(strip)}</small>
+          <small class.crowding={stage == :crowding}>{status_of(stage)}</small>
         </p>
       } else {
         for solvent in Solvent.all {
@@ -86,8 +87,6 @@ view ForSale(upgrade: Upgrade) {
   </div>
 }
 
-fn status_of(strip: Strip) -> Str {
-  stage = strip.stage()
-  if game.workshop.is_holding(strip) { return "waiting for you" }
+fn status_of(stage: Stage) -> Str {
   if game.is_paused and stage == :climbing { "paused" } else { stage.label }
 }

@@ -52,7 +52,7 @@ test "a cut strip still waits after a reload, while an uncut one climbs to its b
   expect statuses(tab) == ["waiting for you", "waiting for you"]
   cut(tab, 1, 38, 52)
   expect tab.is_visible("Soak cutting 2: 5.5 ml, 100% yellow")
-  cut(tab, 2, 69, 95)
+  cut(tab, 2, 65, 95)
   expect tab.is_visible("Soak cutting 3: 6.0 ml, 100% crimson")
 }
 
@@ -88,7 +88,7 @@ test "a waiting strip says so wherever its color lies, and not once it has none"
   expect statuses(tab)[0] == "waiting for you" and tab.count(css(".tag .crowding")) == 0
 
   // Now all of the color is above a gap.
-  cut(tab, 1, 0, 30)
+  cut(tab, 1, 5, 30)
   expect statuses(tab)[0] == "waiting for you"
   cut(tab, 1, 30, 64)
   expect statuses(tab) == ["no color left", "waiting for you"]
