@@ -17,6 +17,13 @@ expect says(:meadow, Mix { blue: 4000 }) == "It needs more yellow."
 expect says(:meadow, Mix { blue: 1000, yellow: 6000 }) == "It needs more blue."
 expect says(:rose, Mix { crimson: 4000 }) == "Too strong. Add water."
 
+// These are near misses, at 87% and 81%, whose main dye isn't in the order's recipe.
+expect says(:meadow, Mix { green: 8000 }) == "It needs more yellow."
+expect says(:marigold, Mix { yellow: 5500, crimson: 1000 }) == "It needs more orange."
+
+// This one is at 89%, and no change that the customer thinks of does better.
+expect says(:coral, Mix { orange: 3000, crimson: 300 }) == "Close, but not quite."
+
 test "nobody is told to take out what isn't there" {
   order = Order { number: each(0..24) }
   dyes = order.shade().dyes.plus(Mix {}.with_amount(each(Dye.green, Dye.soot), each(0, 1)))

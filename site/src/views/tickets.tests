@@ -1,5 +1,6 @@
-import test_tabs { css }
-import ../player { game_with_cuttings, soak }
+import test_tabs { BrowserTab, css }
+import ../player { game_with_cuttings, resume, ripe_workshop, soak }
+import ../rules/strip { Span }
 
 with test_tabs
 
@@ -51,4 +52,31 @@ test "each order shows its own color, with the bottle's laid over it" {
   tab.resize(390, 800)
   expect tab.texts(css(".reminder span"))
     == ["Kingfisher, 4 ml", "Buttercup, 4 ml", "Raspberry, 4 ml"]
+}
+
+// An order's match, and then its advice.
+fn verdict(tab: BrowserTab, label: Literal) -> List<Text> {
+  tab.texts(css(".ticket[aria-label={label}] :is(.match strong, .advice)"))
+}
+
+test "a near miss is told what to add, and sells once that's done" {
+  set_time_limit(120s)
+  var workshop = ripe_workshop()
+  workshop.hang(2, workshop.shelf.find(:raven) else panic("it's there from the start"), :water)
+  while workshop.is_developing() { workshop.pass_time(100) }
+  for bottle, (jar, low, high) in [(0, 69, 100), (2, 50, 100), (0, 49, 69)] {
+    workshop.soak(workshop.cut(jar, Span { low, high }), bottle)
+  }
+
+  tab = resume(workshop)
+  expect tab.texts(css(".label h3, .contents")) == ["A · 6.5 ml", "100% blue"]
+  expect verdict(tab, "Buttercup") == ["0%", "Not close. Start from yellow."]
+  tab.click("Deliver Kingfisher")
+  tab.click("Bottle B")
+  expect tab.texts(css(".label h3, .contents")) == ["B · 8.0 ml", "100% green"]
+  expect verdict(tab, "Meadow") == ["87%", "It needs more yellow."]
+  for _ in 0..2 { tab.click("Drip C into B") }
+  expect verdict(tab, "Meadow") == ["92%", "That will do nicely."]
+  tab.click("Deliver Meadow")
+  expect tab.texts(css(".purse")) == ["24 coins"]
 }
