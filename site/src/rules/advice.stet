@@ -20,6 +20,9 @@ const worth_trying = 80
 pub fn advise(order: Order, bottle: Bottle) -> Advice {
   claim (result == :ready) == order.accepts(bottle)
 
+  // Nobody is told to start again with a bottle that's close.
+  claim if order.match_of(bottle) >= 80 { result is not :start_from(_) }
+
   if order.accepts(bottle) { return :ready }
   if bottle.dyes.total() == 0 { return :no_dye }
   if order.match_of(bottle) >= fair_match { return :short(order.quantity() - bottle.volume()) }
@@ -71,6 +74,8 @@ fn Change.applied_to(self, bottle: Bottle, percent: Int) -> (Mix, Int) {
 }
 
 pub fn Advice.sentence(self, order: Order, bottle: Bottle) -> Text {
+  claim result.starts_with("Not close") == (self is :start_from(_))
+
   match self {
     :no_dye => "Soak a cutting to compare it."
     :ready => if order.match_of(bottle) >= perfect_match {

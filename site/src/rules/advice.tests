@@ -1,3 +1,5 @@
+import random
+import ./bottle { capacity }
 import ./catalog { Shade }
 
 fn says(shade: Shade, dyes: Mix, water: Int = 0) -> Text {
@@ -31,4 +33,47 @@ test "nobody is told to take out what isn't there" {
   advice = advise(order, bottle)
   if advice is :less(dye) { expect bottle.dyes.amount(dye) > 0 }
   if advice is :less_water { expect bottle.water > 0 }
+}
+
+// Blends dyes at random, with no regard to any recipe, until some order is at 80% to 89%.
+fn near_miss(seed: u32) -> (Order, Bottle) {
+  var rng = random.new(seed)
+  loop {
+    var dyes = Mix {}
+    for _ in 0..=rng.below(4) {
+      dyes = dyes.with_amount(Dye.all[rng.below(Dye.all.size)], 100 + 100 * rng.below(70))
+    }
+
+    water = rng.below(2) * rng.below(capacity - dyes.total())
+    (order, bottle) = (Order { number: rng.below(Shade.all.size) }, Bottle { dyes, water })
+    if 80 <= order.match_of(bottle) <= 89 { return (order, bottle) }
+  }
+}
+
+// Whether doing as the words say raises the match, in any amount. Only the proportions matter,
+// since a player can make room by dripping some of a bottle into another.
+fn is_helpful(words: Str, order: Order, bottle: Bottle) -> Bool {
+  for amount in 10..=3 * capacity by 10 {
+    var dyes = bottle.dyes, water = bottle.water
+    if words == "Too strong. Add water." { water += amount }
+    if words == "Too pale. Use less water." { water = max(water - amount, 0) }
+    for dye in Dye.all {
+      had = dyes.amount(dye)
+      if words == "It needs more {dye.name}." { dyes = dyes.with_amount(dye, had + amount) }
+      if words == "There's too much {dye.name}." {
+        dyes = dyes.with_amount(dye, max(had - amount, 0))
+      }
+    }
+
+    color = Density.of_solution(dyes, dyes.total() + water).color()
+    if likeness(color, order.color()) > order.match_of(bottle) { return true }
+  }
+
+  false
+}
+
+test "a near miss is given a change that helps, or else is called close" (seed: u32) {
+  (order, bottle) = near_miss(seed)
+  words = advise(order, bottle).sentence(order, bottle)
+  expect words == "Close, but not quite." or is_helpful(words, order, bottle)
 }
