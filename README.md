@@ -32,6 +32,7 @@ These are proved, for every move that returns. The claims are in site/src/rules/
   empty, and every coin in the purse or spent was paid for a swatch in the book.
 - **Until the first sale, a strip that has been cut or is at its best stays just as it is,** through
   the passing of time and every move but a cut or throwing a strip away.
+- **No order calls a measured match of 80% or more "Not close".**
 - A move that's refused changes nothing.
 
 app.stet also proves that starting over asks first, which relies on Stet's model of a page.
@@ -42,10 +43,11 @@ These are only tested:
 - That an uncut strip is at its best before any band crowds, and that the first sale sets waiting
   strips climbing again.
 - That a mix has the color that Beer's law gives it, and that the dropper takes a fair sample.
+- That the change an order names for a near miss raises the match.
 - That all 24 orders and their first repeats can be filled, for one stream of inks. Unseparated ink
   at full strength fills none.
-- Everything on the screen: the drawings and figures, turning a gesture into two cuts, the
-  customers' advice, saving, and a second tab.
+- Everything on the screen: the drawings and figures, turning a gesture into two cuts, the rest
+  of the customers' advice, saving, and a second tab.
 
 Nothing checks how the sounds sound.
 
@@ -63,6 +65,10 @@ Nothing checks how the sounds sound.
 - Ink and water are free, and orders have no deadline, so nobody can get stuck.
 - The match is 100, less 250 times the distance between the two colors in Oklab, rounded. It's 95
   for a tip of a quarter of the price, and 98 for a half. The customer takes the whole bottle.
+- At a match of 80% to 89%, whichever dyes are in the bottle, an order names one change that raises
+  the match. It looks at more or less water, more of a dye in its recipe and less of any other, and
+  if it finds nothing that helps, it says "Close, but not quite." It judges by proportions, so a
+  full bottle may need some dripped out first. Only a match below 80% is called "Not close".
 - After the 24th order the customers come round again, and want 4 ml more. Those are new orders.
 - The game is saved in the browser after each move, and every two seconds while ink climbs. If it's
   open in two tabs, the last to save wins, and the other follows it and pauses. A save whose dye or

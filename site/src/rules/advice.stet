@@ -13,9 +13,10 @@ pub type Advice =
   | less(Dye)
   | more_water
   | less_water
+  | not_quite
 
-// A change isn't worth suggesting unless it would bring the match up to this.
-const worth_trying = 80
+// A bottle is close from this match up. A change isn't worth suggesting unless it gets that far.
+const close_match = 80
 
 pub fn advise(order: Order, bottle: Bottle) -> Advice {
   claim (result == :ready) == order.accepts(bottle)
@@ -28,13 +29,17 @@ pub fn advise(order: Order, bottle: Bottle) -> Advice {
   if order.match_of(bottle) >= fair_match { return :short(order.quantity() - bottle.volume()) }
 
   recipe = order.shade().dyes
-  if recipe.amount(bottle.dyes.dyes()[0]) == 0 { return :start_from(recipe.dyes()[0]) }
+  is_close = order.match_of(bottle) >= close_match
+  if not is_close and recipe.amount(bottle.dyes.dyes()[0]) == 0 {
+    return :start_from(recipe.dyes()[0])
+  }
+
   match best_change(order, bottle) {
     some(:dye_added(dye)) => :more(dye)
     some(:dye_removed(dye)) => :less(dye)
     some(:water_added) => :more_water
     some(:water_removed) => :less_water
-    none => :start_from(recipe.dyes()[0])
+    none => if is_close { :not_quite } else { :start_from(recipe.dyes()[0]) }
   }
 }
 
@@ -48,7 +53,7 @@ fn best_change(order: Order, bottle: Bottle) -> Change? {
     changes.push(if is_wanted { :dye_added(dye) } else { :dye_removed(dye) })
   }
 
-  var best: Change? = none, best_match = max(worth_trying - 1, order.match_of(bottle))
+  var best: Change? = none, best_match = max(close_match - 1, order.match_of(bottle))
   for change in changes {
     for percent in [10, 25, 50, 75, 100, 200, 300] {
       (dyes, water) = change.applied_to(bottle, percent)
@@ -90,5 +95,6 @@ pub fn Advice.sentence(self, order: Order, bottle: Bottle) -> Text {
     :less(dye) => "There's too much {dye.name}."
     :more_water => "Too strong. Add water."
     :less_water => "Too pale. Use less water."
+    :not_quite => "Close, but not quite."
   }
 }

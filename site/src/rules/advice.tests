@@ -19,9 +19,8 @@ expect says(:meadow, Mix { blue: 4000 }) == "It needs more yellow."
 expect says(:meadow, Mix { blue: 1000, yellow: 6000 }) == "It needs more blue."
 expect says(:rose, Mix { crimson: 4000 }) == "Too strong. Add water."
 
-// These are near misses, at 87% and 81%, whose main dye isn't in the order's recipe.
+// This is a near miss, at 87%, whose main dye isn't in the order's recipe.
 expect says(:meadow, Mix { green: 8000 }) == "It needs more yellow."
-expect says(:marigold, Mix { yellow: 5500, crimson: 1000 }) == "It needs more orange."
 
 // This one is at 89%, and no change that the customer thinks of does better.
 expect says(:coral, Mix { orange: 3000, crimson: 300 }) == "Close, but not quite."
@@ -70,6 +69,23 @@ fn is_helpful(words: Str, order: Order, bottle: Bottle) -> Bool {
   }
 
   false
+}
+
+test "a near miss with none of the recipe's dye is given a change that helps" {
+  order = Order { number: Int(Shade.marigold) }
+  bottle = Bottle { dyes: Mix { yellow: 5500, crimson: 1000 } }
+  words = advise(order, bottle).sentence(order, bottle)
+  expect order.match_of(bottle) == 81
+  expect words == "There's too much yellow." and is_helpful(words, order, bottle)
+}
+
+test "only a match below 80% is told to start again" {
+  order = Order { number: Int(Shade.marigold) }
+  bottles = List.filled_by(200, step => Bottle { dyes: Mix { yellow: 9000, crimson: step * 10 } })
+  expect [79, 80].all(edge => bottles.any(bottle => order.match_of(bottle) == edge))
+  for bottle in bottles {
+    expect (advise(order, bottle) == :start_from(:orange)) == (order.match_of(bottle) < 80)
+  }
 }
 
 test "a near miss is given a change that helps, or else is called close" (seed: u32) {
