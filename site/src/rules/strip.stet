@@ -194,6 +194,13 @@ pub fn Strip.ripened(ink: Ink, solvent: Solvent) -> Strip {
 
 // What scissors would take from this span just now.
 pub fn Strip.dyes_between(self, span: Span) -> Mix {
+  spec low = span.low * millimeter
+  spec high = span.high * millimeter
+  claim every dye: Dye {
+    result.amount(dye)
+      == amount_in(@grains.filter(grain => low <= grain.height and grain.height < high), dye)
+  }
+
   dyes_in(@grains.filter(grain => grain.lies_in(span)))
 }
 
@@ -203,6 +210,8 @@ pub fn Strip.cut(edit self, span: Span) -> Cutting {
   claim result.span == span
   claim result.grains == (old @grains).filter(grain => low <= grain.height and grain.height < high)
   claim @grains == (old @grains).filter(grain => grain.height < low or high <= grain.height)
+  claim @gaps == old @gaps + [span]
+  claim (@ink, @solvent, @front) == old (@ink, @solvent, @front)
   claim every dye: Dye {
     amount_in(@grains, dye) + amount_in(result.grains, dye) == amount_in(old @grains, dye)
   }

@@ -77,3 +77,12 @@ test "a strip says what stage it's at" {
   _ = strip.cut(Span { low: 20, high: 100 })
   expect strip.stage() == :spent
 }
+
+test "dye that's exactly on a cut goes with the paper above it" {
+  on_the_line = Grain { dye: :blue, lean: 0, height: 40 * millimeter }
+  just_below = Grain { dye: :yellow, lean: 0, height: 40 * millimeter - 1 }
+  var strip = Strip { ink: :lamp_black, solvent: :water, grains: [on_the_line, just_below] }
+  expect strip.dyes_between(Span { low: 30, high: 40 }) == Mix { yellow: 100 }
+  expect strip.cut(Span { low: 40, high: 50 }).grains == [on_the_line]
+  expect strip.grains == [just_below]
+}

@@ -73,7 +73,7 @@ pub type Workshop {
   // Dye only goes to waste when the player throws something away.
   claim every method except [discard_strip, discard_cutting, rinse] { @waste == old @waste }
   // Until the first sale, a strip that's been cut or is at its best stays just as it is, unless the
-  // player cuts it or throws it away.
+  // player cuts it or throws it away. Those two moves claim that they touch no other strip.
   claim every method except [cut, discard_strip] {
     every jar, contents in old @jars {
       if (old @book).is_empty() and is_cut_or_ripe(contents) { @jars.get(jar) == some(contents) }
@@ -202,7 +202,20 @@ pub fn Workshop.cut(edit self, jar: Size, span: Span) -> TraySlot {
         == Cutting { span, grains: strip.grains.filter(grain => grain.lies_in(span)) }
   }
 
+  // The strip keeps the rest, just where it was.
   claim if succeeds { @jars[jar] is some(strip) and strip.gaps.has(span) }
+  claim if succeeds {
+    (old @jars)[jar] is some(whole)
+      and @jars[jar] is some(rest)
+      and rest.grains == whole.grains.filter(grain => not grain.lies_in(span))
+      and rest.gaps == whole.gaps + [span]
+      and (rest.ink, rest.solvent, rest.front) == (whole.ink, whole.solvent, whole.front)
+  }
+
+  // No other strip or cutting is touched, and nor is anything else.
+  claim if succeeds { @jars == (old @jars).with_item_at(jar, @jars[jar]) }
+  claim if succeeds { @tray == (old @tray).with_item_at(result, @tray[result]) }
+  claim identical(self, Workshop { ..old self, jars: @jars, tray: @tray })
 
   if jar >= @jars.size { fail Refusal.no_strip }
   var strip = @jars[jar] else fail Refusal.no_strip
@@ -214,6 +227,16 @@ pub fn Workshop.cut(edit self, jar: Size, span: Span) -> TraySlot {
 }
 
 pub fn Workshop.discard_strip(edit self, jar: Size) {
+  claim if jar < old @jars.size and (old @jars)[jar] is some(strip) {
+    @jars == (old @jars).with_item_at(jar, none) and every dye: Dye {
+      @waste.amount(dye) == old @waste.amount(dye) + amount_in(strip.grains, dye)
+    }
+  } else {
+    identical(self, old self)
+  }
+
+  claim identical(self, Workshop { ..old self, jars: @jars, waste: @waste })
+
   if jar < @jars.size and @jars[jar] is some(strip) {
     @waste = @waste.plus(dyes_in(strip.grains))
     @jars[jar] = none
@@ -221,6 +244,15 @@ pub fn Workshop.discard_strip(edit self, jar: Size) {
 }
 
 pub fn Workshop.discard_cutting(edit self, slot: TraySlot) {
+  claim @tray == (old @tray).with_item_at(slot, none)
+  claim every dye: Dye {
+    @waste.amount(dye)
+      == old @waste.amount(dye)
+        + if (old @tray)[slot] is some(cutting) { amount_in(cutting.grains, dye) } else { 0 }
+  }
+
+  claim identical(self, Workshop { ..old self, tray: @tray, waste: @waste })
+
   cutting = @tray[slot] else return
   @waste = @waste.plus(cutting.dyes())
   @tray[slot] = none

@@ -39,6 +39,7 @@ test "moves that make no sense are refused" {
   expect workshop.hang(0, 0, :spirit) fails Refusal.no_free_jar
   expect workshop.hang(3, 0, :spirit) fails Refusal.no_free_jar
   expect workshop.cut(1, blue_band) fails Refusal.no_strip
+  expect workshop.cut(3, blue_band) fails Refusal.no_strip
   expect workshop.cut(0, Span { low: 0, high: 5 }) fails Refusal.blank_paper
   expect workshop.soak(0, 0) fails Refusal.no_cutting
 
@@ -129,4 +130,31 @@ test "before the first sale, no strip spoils however long it's left" (snips: Sni
   } else {
     expect strip.is_ripe() and strip.stage() == :climbing
   }
+}
+
+test "cutting a strip, or throwing it away, leaves the other strips as they were" {
+  var workshop = Workshop.opening(7)
+  workshop.hang(2, 0, :spirit)
+  dawdle(edit workshop, 5)
+  jar = each(0..3)
+  before = copy workshop.jars
+  _ = workshop.cut(jar, Span { low: 20, high: 100 })
+  for other in 0..3 {
+    expect (workshop.jars[other] == before[other]) == (other != jar)
+  }
+
+  workshop.discard_strip(jar)
+  for other in 0..3 {
+    expect workshop.jars[other] == if other == jar { none } else { before[other] }
+  }
+}
+
+test "throwing away what isn't there changes nothing" {
+  var workshop = with_parted_strip()
+  _ = workshop.cut(0, blue_band)
+  before = copy workshop
+  workshop.discard_strip(1)
+  workshop.discard_strip(3)
+  workshop.discard_cutting(1)
+  expect workshop == before
 }
