@@ -9,9 +9,25 @@ pub const capacity = 30 * milliliter
 pub data Bottle { dyes: Mix = Mix {}, water: Amount = 0 } where dyes.total() + water <= capacity
 pub Bottle is Json
 
-pub fn Bottle.volume(self) -> Amount { @dyes.total() + @water }
-pub fn Bottle.room(self) -> Amount { capacity - @volume() }
-pub fn Bottle.is_empty(self) -> Bool { @volume() == 0 }
+// The moves and their claims both measure a bottle by these, so each has a claim of its own.
+pub fn Bottle.volume(self) -> Amount {
+  claim result == Dye.all.sum(dye => @dyes.amount(dye)) + @water
+
+  @dyes.total() + @water
+}
+
+pub fn Bottle.room(self) -> Amount {
+  claim @volume() + result == 30_000
+
+  capacity - @volume()
+}
+
+pub fn Bottle.is_empty(self) -> Bool {
+  claim result == (self == Bottle {})
+
+  @volume() == 0
+}
+
 pub fn Bottle.color(self) -> Color { Density.of_solution(@dyes, @volume()).color() }
 
 // It's none if the bottle would overflow.

@@ -46,7 +46,10 @@ pub fn Mix.by(amount_of: pure fn(Dye) -> Amount) -> Mix {
   }
 }
 
+// Every account is kept by this, so it mustn't read one dye for another.
 pub fn Mix.amount(self, dye: Dye) -> Amount {
+  claim result == [@yellow, @orange, @crimson, @violet, @blue, @green, @soot][Int(dye)]
+
   match dye {
     :yellow => @yellow
     :orange => @orange
@@ -59,6 +62,8 @@ pub fn Mix.amount(self, dye: Dye) -> Amount {
 }
 
 pub fn Mix.total(self) -> Amount {
+  claim result == Dye.all.sum(dye => @amount(dye))
+
   @yellow + @orange + @crimson + @violet + @blue + @green + @soot
 }
 

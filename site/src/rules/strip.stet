@@ -47,7 +47,11 @@ pub fn dyes_in(grains: [Grain]) -> Mix {
 pub data Cutting { span: Span, grains: List<Grain> }
 pub Cutting is Json
 
-pub fn Cutting.dyes(self) -> Mix { dyes_in(@grains) }
+pub fn Cutting.dyes(self) -> Mix {
+  claim every dye: Dye { result.amount(dye) == amount_in(@grains, dye) }
+
+  dyes_in(@grains)
+}
 
 pub type Strip {
   pub readonly ink: Ink,

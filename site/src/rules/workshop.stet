@@ -1,6 +1,6 @@
 // The whole workshop, and every move that a player can make in it.
 import json { Json }
-import ./bottle { Bottle }
+import ./bottle { Bottle, capacity }
 import ./catalog { Shade }
 import ./dye { Amount, Dye, Mix }
 import ./ink { Ink, Solvent, grain_size, ink_in_stream }
@@ -269,18 +269,47 @@ pub fn Workshop.soak(edit self, slot: TraySlot, bottle: BottleNumber) {
       and @bottles[bottle].dyes == (old @bottles)[bottle].dyes.plus(cutting.dyes())
   }
 
+  claim @bottles[bottle].water == (old @bottles)[bottle].water
+  claim @bottles == (old @bottles).with_item_at(bottle, @bottles[bottle])
+  claim if succeeds { @tray == (old @tray).with_item_at(slot, none) }
+  claim identical(self, Workshop { ..old self, tray: @tray, bottles: @bottles })
+
   cutting = @tray[slot] else fail Refusal.no_cutting
   @bottles[bottle] = @bottles[bottle].with_added(cutting.dyes()) else fail Refusal.bottle_full
   @tray[slot] = none
 }
 
 pub fn Workshop.set_water(edit self, bottle: BottleNumber, water: Amount) {
+  spec dyes = (old @bottles)[bottle].dyes
+  claim @bottles[bottle].dyes == dyes
+  claim @bottles[bottle].water == min(water, capacity - dyes.total())
+  claim @bottles == (old @bottles).with_item_at(bottle, @bottles[bottle])
+  claim identical(self, Workshop { ..old self, bottles: @bottles })
+
   @bottles[bottle] = @bottles[bottle].with_water(water)
 }
 
 // Moves this much from one bottle to another, or all that there is if that's less.
 pub fn Workshop.pour(edit self, from: BottleNumber, to: BottleNumber, volume: Amount) {
-  claim if fails { identical(self, old self) }
+  spec giver = (old @bottles)[from]
+  spec taker = (old @bottles)[to]
+  spec moved = min(volume, giver.volume())
+  claim succeeds == (from == to or moved <= taker.room())
+  claim if fails or from == to { identical(self, old self) }
+  claim if succeeds and from != to {
+    @bottles[from].volume() == giver.volume() - moved
+      and @bottles[to].volume() == taker.volume() + moved
+  }
+
+  // Whatever leaves the one bottle arrives in the other, and nothing flows back.
+  claim 0 <= giver.water - @bottles[from].water == @bottles[to].water - taker.water
+  claim every dye: Dye {
+    given = giver.dyes.amount(dye) - @bottles[from].dyes.amount(dye)
+    given >= 0 and @bottles[to].dyes.amount(dye) == taker.dyes.amount(dye) + given
+  }
+
+  claim @bottles == (old @bottles).with_item_at(from, @bottles[from]).with_item_at(to, @bottles[to])
+  claim identical(self, Workshop { ..old self, bottles: @bottles })
 
   if from == to { return }
   var source = @bottles[from]
@@ -291,6 +320,13 @@ pub fn Workshop.pour(edit self, from: BottleNumber, to: BottleNumber, volume: Am
 }
 
 pub fn Workshop.rinse(edit self, bottle: BottleNumber) {
+  claim @bottles == (old @bottles).with_item_at(bottle, Bottle {})
+  claim every dye: Dye {
+    @waste.amount(dye) == old @waste.amount(dye) + (old @bottles)[bottle].dyes.amount(dye)
+  }
+
+  claim identical(self, Workshop { ..old self, bottles: @bottles, waste: @waste })
+
   @waste = @waste.plus(@bottles[bottle].dyes)
   @bottles[bottle] = Bottle {}
 }

@@ -158,3 +158,49 @@ test "throwing away what isn't there changes nothing" {
   workshop.discard_cutting(1)
   expect workshop == before
 }
+
+// The first bottle has 6.5 ml of blue in 3.5 ml of water, and the second has 5.5 ml of yellow.
+fn with_two_bottles() -> Workshop {
+  var workshop = with_parted_strip()
+  workshop.set_water(0, 3500)
+  workshop.soak(workshop.cut(0, blue_band), 0)
+  workshop.soak(workshop.cut(0, yellow_band), 1)
+  workshop
+}
+
+test "a cutting is soaked in the water that's already in the bottle" {
+  expect with_two_bottles().bottles == [
+    Bottle { dyes: Mix { blue: 6500 }, water: 3500 },
+    Bottle { dyes: Mix { yellow: 5500 } },
+    Bottle {},
+  ]
+}
+
+test "pouring moves water along with dye, and a bottle poured into itself stays as it is" {
+  var workshop = with_two_bottles()
+  workshop.pour(0, 1, 1000)
+  workshop.pour(1, 1, 1000)
+  expect workshop.bottles == [
+    Bottle { dyes: Mix { blue: 5850 }, water: 3150 },
+    Bottle { dyes: Mix { yellow: 5500, blue: 650 }, water: 350 },
+    Bottle {},
+  ]
+}
+
+test "a pour is refused by what would move, and not by what was asked for" {
+  var workshop = with_two_bottles()
+  workshop.set_water(2, 24_501)
+  expect workshop.pour(1, 2, 9000) fails Refusal.bottle_full
+  expect workshop.bottles[1].volume() == 5500
+  workshop.set_water(2, 24_500)
+  workshop.pour(1, 2, 9000)
+  expect workshop.bottles[1] == Bottle {}
+  expect workshop.bottles[2] == Bottle { dyes: Mix { yellow: 5500 }, water: 24_500 }
+}
+
+test "rinsing takes a bottle's water too, and only its dye counts as waste" {
+  var workshop = with_two_bottles()
+  workshop.rinse(0)
+  expect workshop.bottles == [Bottle {}, Bottle { dyes: Mix { yellow: 5500 } }, Bottle {}]
+  expect workshop.waste == Mix { blue: 6500 }
+}
