@@ -51,6 +51,10 @@ pub fn Bottle.draw_off(edit self, volume: Amount) -> Bottle {
     result.dyes.amount(dye) + @dyes.amount(dye) == old @dyes.amount(dye)
   }
 
+  claim every dye: Dye {
+    is_fair_share(result.dyes.amount(dye), old @dyes.amount(dye), result.volume(), old @volume())
+  }
+
   var sampler = Sampler { wanted: min(volume, @volume()), left: @volume() }
   drawn = Mix {
     yellow: sampler.share_of(@dyes.yellow),
@@ -67,6 +71,16 @@ pub fn Bottle.draw_off(edit self, volume: Amount) -> Bottle {
   Bottle { dyes: drawn, water: sampler.wanted }
 }
 
+// Whether `share` is within 7 microliters of what `drawn` parts in `whole` of `part` would be.
+pub spec fn is_fair_share(share: Int, part: Int, drawn: Int, whole: Int) -> Bool {
+  excess(share, part, drawn, whole).abs() <= 7 * whole
+}
+
+// How far `share` is over that, times `whole`, so that nothing has to be rounded.
+spec fn excess(share: Int, part: Int, drawn: Int, whole: Int) -> Int {
+  share * whole - part * drawn
+}
+
 // Takes a share of each part of a liquid in turn. What one share loses to rounding is spread over
 // those that follow, so together they come to exactly what was wanted.
 type Sampler { wanted: Amount, left: Amount } where wanted <= left
@@ -75,8 +89,43 @@ fn Sampler.share_of(edit self, part: Amount) -> Amount {
   require part <= @left
   claim result <= part and @left == old @left - part and @wanted == old @wanted - result
 
+  // A share is at most a microliter short, and is over by no more than the earlier ones were short.
+  claim every drawn: Amount {
+    every whole: Amount {
+      owed = excess(old @wanted, old @left, drawn, whole)
+      if owed >= 0 { -whole <= excess(result, part, drawn, whole) <= owed }
+    }
+  }
+
   if part == 0 { return 0 }
   share = part * @wanted / @left
+  prove every drawn: Amount {
+    every whole: Amount {
+      owed = excess(@wanted, @left, drawn, whole)
+      if owed >= 0 { -whole <= excess(share, part, drawn, whole) <= owed }
+    }
+  } by {
+    rounding_is_bounded(share, part, @wanted, @left, drawn, whole)
+  }
+
   self = Sampler { wanted: @wanted - share, left: @left - part }
   share
+}
+
+proof fn rounding_is_bounded(
+  share: Int,
+  part: Int,
+  wanted: Int,
+  left: Int,
+  drawn: Int,
+  whole: Int,
+) {
+  require 0 < part <= left and whole >= 0 and share * left <= part * wanted < (share + 1) * left
+
+  spec owed = excess(wanted, left, drawn, whole)
+  spec over = excess(share, part, drawn, whole)
+  claim if owed >= 0 { -whole <= over <= owed }
+
+  prove left * over <= part * owed <= left * (over + whole)
+  prove if owed >= 0 { 0 <= part * owed <= left * owed }
 }

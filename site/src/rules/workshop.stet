@@ -1,6 +1,6 @@
 // The whole workshop, and every move that a player can make in it.
 import json { Json }
-import ./bottle { Bottle, capacity }
+import ./bottle { Bottle, capacity, is_fair_share }
 import ./catalog { Shade }
 import ./dye { Amount, Dye, Mix }
 import ./ink { Ink, Solvent, grain_size, ink_in_stream }
@@ -306,6 +306,14 @@ pub fn Workshop.pour(edit self, from: BottleNumber, to: BottleNumber, volume: Am
   claim every dye: Dye {
     given = giver.dyes.amount(dye) - @bottles[from].dyes.amount(dye)
     given >= 0 and @bottles[to].dyes.amount(dye) == taker.dyes.amount(dye) + given
+  }
+
+  // It's a fair sample, so pouring can't leave the impurities behind.
+  claim if succeeds and from != to {
+    every dye: Dye {
+      given = giver.dyes.amount(dye) - @bottles[from].dyes.amount(dye)
+      is_fair_share(given, giver.dyes.amount(dye), moved, giver.volume())
+    }
   }
 
   claim @bottles == (old @bottles).with_item_at(from, @bottles[from]).with_item_at(to, @bottles[to])
