@@ -16,9 +16,15 @@ pub data Order { key number: Size }
 pub Order is Json
 
 // Once every shade has been asked for, the same customers come round again.
-pub fn Order.shade(self) -> Shade { Shade.all[@number % Shade.all.size] }
+pub fn Order.shade(self) -> Shade {
+  claim Int(result) == @number % 24
+
+  Shade.all[@number % Shade.all.size]
+}
 
 pub fn Order.quantity(self) -> Amount {
+  claim result == @shade().milliliters * 1000 + if @number < 24 { 0 } else { 4000 }
+
   is_repeat = @number >= Shade.all.size
   (@shade().milliliters + if is_repeat { 4 } else { 0 }) * milliliter
 }
@@ -31,6 +37,7 @@ pub fn Order.color(self) -> Color {
 pub fn Order.match_of(self, bottle: Bottle) -> Percent { likeness(bottle.color(), @color()) }
 
 pub fn Order.accepts(self, bottle: Bottle) -> Bool {
+  claim result == (bottle.volume() >= @quantity() and @match_of(bottle) >= 90)
   claim if result { not bottle.is_empty() }
 
   bottle.volume() >= @quantity() and @match_of(bottle) >= fair_match
@@ -42,6 +49,9 @@ pub fn stars_for(closeness: Percent) -> Int {
 
 // Each star after the first adds a quarter of the price as a tip.
 pub fn Order.payment(self, closeness: Percent) -> Amount {
+  spec asked = @shade().price
+  claim result
+    == asked + if closeness >= 98 { asked / 2 } else if closeness >= 95 { asked / 4 } else { 0 }
   claim @shade().price <= result <= @shade().price * 3 / 2
 
   price = @shade().price

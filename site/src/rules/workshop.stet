@@ -5,7 +5,7 @@ import ./catalog { Shade }
 import ./dye { Amount, Dye, Mix }
 import ./ink { Ink, Solvent, grain_size, ink_in_stream }
 import ./light { Percent }
-import ./order { Order, fair_match }
+import ./order { Order }
 import ./upgrade { Upgrade }
 import ./strip { Cutting, Span, Stage, Strip, amount_in, dyes_in, millimeter }
 
@@ -70,6 +70,9 @@ pub type Workshop {
   // Only spotting a strip brings dye in, and only a delivery touches the book or earns coins.
   claim every method except [hang] { @spotted == old @spotted }
   claim every method except [deliver] { @book == old @book and @coins <= old @coins }
+  // Ink and water are free, and an order has no deadline.
+  claim every method except [deliver, buy] { @coins == old @coins }
+  claim every method except [deliver] { @orders == old @orders }
   // Dye only goes to waste when the player throws something away.
   claim every method except [discard_strip, discard_cutting, rinse] { @waste == old @waste }
   // Until the first sale, a strip that's been cut or is at its best stays just as it is, unless the
@@ -92,6 +95,13 @@ pub type Workshop {
   claim every later in 0..@orders.size {
     @orders[later].number < @next_order
       and every earlier in 0..later { @orders[earlier] != @orders[later] }
+  }
+  // No order is skipped or lost: each one that has been issued is open, or is in the book.
+  claim @orders.size == open_order_count
+  // allow(slow-guard): it stops at the first number that's missing, so it's no slower than the above.
+  claim every number in 0..@next_order {
+    @orders.any(order => order.number == number)
+      or @book.any(swatch => swatch.order.number == number)
   }
   // Every coin was paid for a swatch in the book.
   claim @coins + @spent == @book.sum(swatch => swatch.paid)
@@ -349,19 +359,35 @@ pub fn Workshop.deliver(edit self, order: Order, bottle: BottleNumber) -> Swatch
   claim succeeds
     == ((old @orders).has(order)
       and offered.volume() >= order.quantity()
-      and order.match_of(offered) >= fair_match)
+      and order.match_of(offered) >= 90)
   claim if fails { identical(self, old self) }
   claim if succeeds {
     @book == old @book + [result] and result.order == order and result.bottle == offered
   }
 
   claim if succeeds {
-    @coins == old @coins + order.payment(order.match_of(offered))
+    result.paid == order.payment(order.match_of(offered)) and @coins == old @coins + result.paid
   }
 
   // Nobody pays twice, and no bottle is sold twice.
   claim if (old @book).any(swatch => swatch.order == order) { fails }
-  claim if succeeds { @bottles[bottle].is_empty() }
+  claim if succeeds { @bottles == (old @bottles).with_item_at(bottle, Bottle {}) }
+
+  // The next order by number takes this one's place, and the others stay where they are.
+  claim if succeeds {
+    next = Order { number: old @next_order }
+    @orders == (old @orders).map(open => if open == order { next } else { open })
+      and @next_order == old @next_order + 1
+  }
+
+  claim identical(self, Workshop {
+    ..old self,
+    bottles: @bottles,
+    orders: @orders,
+    next_order: @next_order,
+    book: @book,
+    coins: @coins,
+  })
 
   place = @orders.find(order) else fail Refusal.order_closed
   if not order.accepts(@bottles[bottle]) { fail Refusal.not_accepted }

@@ -204,3 +204,67 @@ test "rinsing takes a bottle's water too, and only its dye counts as waste" {
   expect workshop.bottles == [Bottle {}, Bottle { dyes: Mix { yellow: 5500 } }, Bottle {}]
   expect workshop.waste == Mix { blue: 6500 }
 }
+
+// Puts the order's very recipe in a bottle, as if it had been spotted, cut and soaked.
+fn conjure(edit workshop: Workshop, order: Order, bottle: BottleNumber) {
+  shade = order.shade()
+  part = order.quantity().ceil_div(shade.dyes.total() + shade.water)
+  dyes = Mix.by(dye => shade.dyes.amount(dye) * part)
+  var bottles = copy workshop.bottles
+  bottles[bottle] = Bottle { dyes, water: shade.water * part }
+  workshop = Workshop { ..workshop, bottles, spotted: workshop.spotted.plus(dyes) }
+}
+
+test "no order is skipped in a long career, and one that's left stays open" {
+  var workshop = Workshop(1)
+  for sale in 0..200 {
+    order = workshop.orders[1 + sale % 2]
+    expect order.number == sale + 1
+    conjure(edit workshop, order, 2)
+    _ = workshop.deliver(order, 2)
+  }
+
+  expect workshop.orders.map(order => order.number) == [0, 201, 202]
+  expect json.try_decode<Workshop>(json.encode(workshop)) == workshop
+}
+
+test "a match of 89% is turned down, and a closer one is paid by its stars" {
+  var paid = Map<Int, Int>()
+  for water in 0..=1500 by 10 {
+    dyes = Mix { blue: 4000 }
+    bottle = Bottle { dyes, water }
+    var workshop = Workshop {
+      ..Workshop(1),
+      bottles: [bottle, Bottle {}, Bottle {}],
+      spotted: dyes,
+    }
+
+    _ = workshop.deliver(Order { number: 0 }, 0) catch :not_accepted {}
+    paid[Order { number: 0 }.match_of(bottle)] = workshop.coins
+  }
+
+  expect [89, 90, 94, 95, 97, 98].map(closeness => paid.get(closeness)) == [0, 8, 8, 10, 10, 12]
+}
+
+// The game wrote this before it claimed that no order is skipped. Orders 4, 6 and 7 are open.
+const earlier_save: Str = embed "golden/earlier-save.json"
+
+test "a game that an earlier version saved still loads" {
+  workshop = json.decode<Workshop>(earlier_save)
+  expect workshop.book.map(swatch => swatch.order.number) == [0, 1, 2, 3, 5]
+  expect workshop.coins == 32 and workshop.jars.size == 4 and workshop.for_sale() == :broad_nib
+  expect workshop.bottles[1].volume() == 21_400
+}
+
+test "a save that loses, reopens or repeats an order isn't loaded" {
+  (sound, damaged) = each(
+    (`"next_order":8`, `"next_order":9`),
+    (`"next_order":8`, `"next_order":70000000000000000`),
+    (`,{"number":7}`, ""),
+    (`{"number":4}`, `{"number":5}`),
+    (`{"number":4}`, `{"number":6}`),
+    (`"order":{"number":5}`, `"order":{"number":3}`),
+  )
+  expect earlier_save.contains(sound)
+  expect json.try_decode<Workshop>(earlier_save.replace(sound, damaged)) is none
+}
