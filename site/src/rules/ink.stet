@@ -22,6 +22,10 @@ pub Ink is Json
 
 // The grains that a nib puts down.
 pub fn Ink.spot(self, is_broad: Bool = false) -> Mix {
+  claim every dye: Dye {
+    result.amount(dye) == @recipe.amount(dye) + if is_broad { @recipe.amount(dye) / 2 } else { 0 }
+  }
+
   if is_broad { Mix.by(dye => @recipe.amount(dye) * 3 / 2) } else { @recipe }
 }
 

@@ -2,7 +2,7 @@
 import fields
 import ./dye { Dye }
 import ./strip { amount_in }
-import ./workshop { Workshop }
+import ./workshop { Workshop, delivered, in_bottles, in_cuttings, on_strips }
 
 pub data Account {
   dye: Text,
@@ -19,6 +19,13 @@ pub Account is fields.Fields
 pub fn account_for(shop: Workshop, dye: Dye) -> Account {
   claim result.spotted
     == result.strips + result.cuttings + result.bottles + result.delivered + result.waste
+
+  // Each figure is in its own column.
+  claim result.spotted == shop.spotted.amount(dye) and result.waste == shop.waste.amount(dye)
+  claim result.strips == on_strips(shop.jars, dye)
+    and result.cuttings == in_cuttings(shop.tray, dye)
+  claim result.bottles == in_bottles(shop.bottles, dye)
+  claim result.delivered == delivered(shop.book, dye)
 
   Account {
     dye: dye.label,

@@ -30,6 +30,8 @@ pub Grain is Json
 
 // A grain that's just on a cut goes with the paper above it.
 pub fn Grain.lies_in(self, span: Span) -> Bool {
+  claim result == (span.low <= @height / millimeter < span.high)
+
   span.low * millimeter <= @height < span.high * millimeter
 }
 
@@ -69,8 +71,20 @@ pub type Strip {
 
 pub Strip is Json
 
+// Whether the strip is whole, and still has all of its ink on the pencil line.
+pub spec fn Strip.is_fresh(self) -> Bool {
+  @gaps.is_empty() and @front == solvent_depth * millimeter and is_one_spot(@grains)
+}
+
+spec fn is_one_spot(grains: [Grain]) -> Bool {
+  every grain in grains {
+    (grain.height - pencil_line * millimeter).abs() < 3 * millimeter
+  }
+}
+
 // A strip with a fresh spot of ink on its pencil line.
 pub fn Strip.new(ink: Ink, solvent: Solvent, is_broad: Bool = false) -> Strip {
+  claim result.ink == ink and result.solvent == solvent and result.is_fresh()
   claim every dye: Dye {
     amount_in(result.grains, dye) == ink.spot(is_broad: is_broad).amount(dye) * grain_size
   }
@@ -79,6 +93,7 @@ pub fn Strip.new(ink: Ink, solvent: Solvent, is_broad: Bool = false) -> Strip {
 }
 
 fn grains_of(recipe: Mix) -> List<Grain> {
+  claim is_one_spot(result)
   claim every dye: Dye {
     result.count(grain => grain.dye == dye) == recipe.amount(dye)
   }
@@ -97,6 +112,7 @@ fn grains_of(recipe: Mix) -> List<Grain> {
 }
 
 fn band(dye: Dye, count: Amount) -> List<Grain> {
+  claim is_one_spot(result)
   claim every other: Dye {
     result.count(grain => grain.dye == other) == if other == dye { count } else { 0 }
   }

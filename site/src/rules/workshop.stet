@@ -112,19 +112,19 @@ spec fn is_cut_or_ripe(jar: Strip?) -> Bool {
   jar is some(strip) and (strip.gaps.size > 0 or strip.is_ripe())
 }
 
-spec fn on_strips(jars: [Strip?], dye: Dye) -> Int {
+pub spec fn on_strips(jars: [Strip?], dye: Dye) -> Int {
   jars.sum(jar => if jar is some(strip) { amount_in(strip.grains, dye) } else { 0 })
 }
 
-spec fn in_cuttings(tray: [Cutting?], dye: Dye) -> Int {
+pub spec fn in_cuttings(tray: [Cutting?], dye: Dye) -> Int {
   tray.sum(slot => if slot is some(cutting) { amount_in(cutting.grains, dye) } else { 0 })
 }
 
-spec fn in_bottles(bottles: [Bottle], dye: Dye) -> Int {
+pub spec fn in_bottles(bottles: [Bottle], dye: Dye) -> Int {
   bottles.sum(bottle => bottle.dyes.amount(dye))
 }
 
-spec fn delivered(book: [Swatch], dye: Dye) -> Int {
+pub spec fn delivered(book: [Swatch], dye: Dye) -> Int {
   book.sum(swatch => swatch.bottle.dyes.amount(dye))
 }
 
@@ -161,6 +161,24 @@ pub fn Workshop.hang(edit self, jar: Size, pot: PotNumber, solvent: Solvent) {
       @spotted.amount(dye) == old @spotted.amount(dye) + recipe.amount(dye) * grain_size
     }
   }
+
+  // The jar gets a whole strip of the chosen ink, and no other jar or pot is touched.
+  claim if succeeds {
+    @jars[jar] is some(strip)
+      and (strip.ink, strip.solvent) == ((old @shelf)[pot], solvent)
+      and strip.is_fresh()
+  }
+
+  claim if succeeds { @jars == (old @jars).with_item_at(jar, @jars[jar]) }
+  claim @shelf == (old @shelf).with_item_at(pot, @shelf[pot])
+  claim identical(self, Workshop {
+    ..old self,
+    jars: @jars,
+    spotted: @spotted,
+    shelf: @shelf,
+    pots_opened: @pots_opened,
+    trials: @trials,
+  })
 
   if jar >= @jars.size or @jars[jar] is not none { fail Refusal.no_free_jar }
   strip = Strip(@shelf[pot], solvent, is_broad: @has_broad_nib())
@@ -405,13 +423,35 @@ pub fn Workshop.deliver(edit self, order: Order, bottle: BottleNumber) -> Swatch
   swatch
 }
 
-pub fn Workshop.for_sale(self) -> Upgrade? { Upgrade.all.get(@upgrades_bought) }
+pub fn Workshop.for_sale(self) -> Upgrade? {
+  claim every upgrade: Upgrade { (result == upgrade) == (Int(upgrade) == @upgrades_bought) }
 
-fn Workshop.has_broad_nib(self) -> Bool { @upgrades_bought > Int(Upgrade.broad_nib) }
+  Upgrade.all.get(@upgrades_bought)
+}
+
+fn Workshop.has_broad_nib(self) -> Bool {
+  claim result == (@for_sale() is none | some(:fifth_jar))
+
+  @upgrades_bought > Int(Upgrade.broad_nib)
+}
 
 pub fn Workshop.buy(edit self, upgrade: Upgrade) {
   claim succeeds == (old @for_sale() == upgrade and old @coins >= upgrade.price)
   claim if fails { identical(self, old self) } else { @coins == old @coins - upgrade.price }
+
+  // What's paid for is handed over, and is never for sale again.
+  claim if succeeds { @upgrades_bought == old @upgrades_bought + 1 }
+  claim if succeeds {
+    @jars == if upgrade == :broad_nib { old @jars } else { old @jars + [none] }
+  }
+
+  claim identical(self, Workshop {
+    ..old self,
+    jars: @jars,
+    coins: @coins,
+    spent: @spent,
+    upgrades_bought: @upgrades_bought,
+  })
 
   if @for_sale() != upgrade { fail Refusal.not_for_sale }
   if @coins < upgrade.price { fail Refusal.too_poor }
