@@ -133,6 +133,7 @@ fn lean_at(rank: Int, count: Int) -> Lean {
 // The solvent can't cross a gap, so the lowest cut is the new top of the strip.
 pub fn Strip.wick_top(self) -> Mark {
   claim every gap in @gaps { result <= gap.low }
+  claim result == strip_length or any gap in @gaps { result == gap.low }
 
   var top: Mark = strip_length
   for gap in @gaps { top = min(top, gap.low) }
@@ -151,6 +152,23 @@ pub fn Strip.pieces(self) -> List<Span> {
   pieces
 }
 
+// Solvent can't cross a gap, so whatever is above a cut stops, and nothing below one gets to it.
+pub spec fn Strip.stops_at_cuts(self, later: Strip) -> Bool {
+  later.gaps == @gaps and later.grains.size == @grains.size and every i, grain in @grains {
+    every gap in @gaps {
+      cut = gap.low * millimeter
+      if grain.height >= cut { later.grains[i] == grain } else { later.grains[i].height < cut }
+    }
+  }
+}
+
+// The strip as it will be after this long, for a claim to compare with.
+pub fn Strip.developed(self, milliseconds: u16) -> Strip {
+  var strip = copy self
+  strip.develop(milliseconds)
+  strip
+}
+
 pub fn Strip.develop(edit self, milliseconds: u16) {
   claim @grains.size == old @grains.size
   claim every i in 0..@grains.size {
@@ -158,6 +176,22 @@ pub fn Strip.develop(edit self, milliseconds: u16) {
   }
 
   claim every dye: Dye { amount_in(@grains, dye) == amount_in(old @grains, dye) }
+  claim (old self).stops_at_cuts(self)
+  claim @ink == old @ink and @solvent == old @solvent
+
+  // The solvent climbs at its own pace to the top or the lowest cut, and no dye outruns it.
+  claim @front
+    == max(old @front, min(old @front + @solvent.pace * milliseconds, @wick_top() * millimeter))
+  claim every i, grain in old @grains { @grains[i].height <= max(grain.height, @front) }
+
+  // Dye that's wet does climb, until it's within 4 mm of the top.
+  claim if milliseconds > 0 and @front >= solvent_depth * millimeter {
+    every i, grain in old @grains {
+      if grain.height < min(@front, (@wick_top() - 4) * millimeter) {
+        @grains[i].height > grain.height
+      }
+    }
+  }
 
   top = @wick_top() * millimeter
   climb = @solvent.pace * milliseconds

@@ -86,3 +86,14 @@ test "dye that's exactly on a cut goes with the paper above it" {
   expect strip.cut(Span { low: 40, high: 50 }).grains == [on_the_line]
   expect strip.grains == [just_below]
 }
+
+test "the lowest cut is the top, in whichever order the cuts were made" {
+  var strip = developed(:lamp_black, :water, 25)
+  (crimson, blue) = (Span { low: 36, high: 38 }, Span { low: 78, high: 80 })
+  for span in each([crimson, blue], [blue, crimson]) { _ = strip.cut(span) }
+  above = Span { low: 38, high: 100 }
+  stranded = strip.grains.filter(grain => grain.lies_in(above))
+  strip.develop(60_000)
+  expect strip.grains.filter(grain => grain.lies_in(above)) == stranded
+  expect strip.front == 88 * millimeter
+}

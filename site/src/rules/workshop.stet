@@ -82,6 +82,15 @@ pub type Workshop {
       if (old @book).is_empty() and is_cut_or_ripe(contents) { @jars.get(jar) == some(contents) }
     }
   }
+  // No move shifts dye that's above a cut, or takes any across one. The two that are excepted claim
+  // just what they take away, and that the rest stays where it was.
+  claim every method except [cut, discard_strip] {
+    every jar, contents in old @jars {
+      if contents is some(strip) {
+        @jars.get(jar) is some(some(later)) and strip.stops_at_cuts(later)
+      }
+    }
+  }
   // No order is in the book twice, and none that's in the book is still open.
   // allow(slow-guard): a save is the player's own, and its book grows by a swatch a minute at most.
   claim every later in 0..@book.size {
@@ -109,7 +118,7 @@ pub type Workshop {
 pub Workshop is Json
 
 spec fn is_cut_or_ripe(jar: Strip?) -> Bool {
-  jar is some(strip) and (strip.gaps.size > 0 or strip.is_ripe())
+  jar is some(strip) and (strip.gaps.size > 0 or strip.front >= 90 * millimeter)
 }
 
 pub spec fn on_strips(jars: [Strip?], dye: Dye) -> Int {
@@ -206,6 +215,17 @@ pub fn Workshop.is_developing(self) -> Bool {
 
 pub fn Workshop.pass_time(edit self, milliseconds: u16) {
   claim @tray == old @tray and @bottles == old @bottles
+  claim identical(self, Workshop { ..old self, jars: @jars })
+
+  // Every strip that isn't waiting for the first sale climbs, for just this long.
+  claim @jars.size == old @jars.size
+  claim every jar, contents in old @jars {
+    if contents is some(strip) and not (@book.is_empty() and is_cut_or_ripe(contents)) {
+      @jars[jar] == strip.developed(milliseconds)
+    } else {
+      @jars[jar] == contents
+    }
+  }
 
   for jar in 0..@jars.size {
     if @jars[jar] is some(strip) and @is_holding(strip) { continue }
