@@ -7,6 +7,7 @@ import ./clock
 import ./commands
 import ./game
 import ./sound
+import ./rules/workshop { Workshop }
 import ./views/book { Book, BookButton }
 import ./views/bottles { Bottles }
 import ./views/coach { Coach }
@@ -19,6 +20,9 @@ import ./views/tray { Tray }
 
 // A swatch book is never thrown away without asking.
 claim before game.start_over() { dialog.confirm returned true }
+
+// Time comes in steps that are too short to carry a newcomer's strip past its best.
+claim before Workshop.pass_time(_, milliseconds) { milliseconds <= 1000 }
 
 view Page() {
   <div class="workshop dark" on.keydown={commands.handle_key(event)}>

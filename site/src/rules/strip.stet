@@ -177,6 +177,7 @@ pub fn Strip.develop(edit self, milliseconds: u16) {
 
   claim every dye: Dye { amount_in(@grains, dye) == amount_in(old @grains, dye) }
   claim (old self).stops_at_cuts(self)
+  claim if old @is_at_rest() { (old self).has_same_colors(self) }
   claim @ink == old @ink and @solvent == old @solvent
 
   // The solvent climbs at its own pace to the top or the lowest cut, and no dye outruns it.
@@ -212,6 +213,13 @@ fn Grain.height_after(self, climb: Int, solvent: Solvent, front: Height, top: In
 
 fn Grain.resting_place(self, top: Int) -> Int { top - (320 - @lean) * 6000 }
 
+// Whether the solvent and every dye but soot are just where they were.
+pub spec fn Strip.has_same_colors(self, later: Strip) -> Bool {
+  later.front == @front
+    and later.grains.size == @grains.size
+    and every i, grain in @grains { grain.dye == :soot or later.grains[i] == grain }
+}
+
 // Whether there's nothing more to watch. Soot would creep on for an hour, so it doesn't count.
 pub fn Strip.is_at_rest(self) -> Bool {
   top = @wick_top() * millimeter
@@ -227,8 +235,17 @@ pub table Stage | label: Str {
   spent         | "no color left"
 }
 
+// Whether the strip is whole, and all of its dye is still below where bands begin to crowd.
+pub spec fn Strip.is_clear_of_top(self) -> Bool {
+  @gaps.is_empty() and every grain in @grains { grain.height < 96 * millimeter }
+}
+
 // The stage that the ink has reached. Only the workshop knows whether a strip is waiting.
 pub fn Strip.stage(self) -> Stage {
+  claim (result == :spent) == @grains.all(grain => grain.dye == :soot)
+  claim result != :waiting
+  claim if @is_clear_of_top() { result != :crowding }
+
   top = @wick_top() * millimeter
   colored = @grains.filter(grain => grain.dye != :soot)
   wet = colored.filter(grain => grain.height < top)

@@ -205,6 +205,10 @@ fn Workshop.is_holding(self, strip: Strip) -> Bool {
 }
 
 pub fn Workshop.stage_of(self, strip: Strip) -> Stage {
+  spec has_color = strip.grains.any(grain => grain.dye != :soot)
+  claim (result == :spent) == not has_color
+  claim (result == :waiting) == (has_color and @book.is_empty() and is_cut_or_ripe(strip))
+
   stage = strip.stage()
   if stage != :spent and @is_holding(strip) { :waiting } else { stage }
 }
@@ -224,6 +228,22 @@ pub fn Workshop.pass_time(edit self, milliseconds: u16) {
       @jars[jar] == strip.developed(milliseconds)
     } else {
       @jars[jar] == contents
+    }
+  }
+
+  // Before the first sale, an uncut strip stops short of crowding, if time comes in small steps.
+  claim if @book.is_empty() and milliseconds <= 1000 {
+    every jar, contents in old @jars {
+      if contents is some(strip) and strip.is_clear_of_top() {
+        @jars[jar] is some(later) and later.is_clear_of_top()
+      }
+    }
+  }
+
+  // The page stops its clock when nothing is developing, and only soot would have moved.
+  claim if not old @is_developing() {
+    every jar, contents in old @jars {
+      if contents is some(strip) { @jars[jar] is some(later) and strip.has_same_colors(later) }
     }
   }
 
