@@ -72,6 +72,8 @@ pub fn choose_pot(pot: PotNumber) { @chosen_pot = pot }
 pub fn choose_bottle(number: BottleNumber) { @chosen_bottle = number }
 
 pub fn hang(jar: Size, solvent: Solvent) {
+  claim after Workshop.hang returned _ { save called }
+
   @workshop.hang(jar, @chosen_pot, solvent) catch refusal { return explain(refusal) }
   save()
   sound.splash()
@@ -79,12 +81,16 @@ pub fn hang(jar: Size, solvent: Solvent) {
 }
 
 pub fn discard_strip(jar: Size) {
+  claim after Workshop.discard_strip returned _ { save called }
+
   put_down_scissors(jar)
   @workshop.discard_strip(jar)
   save()
 }
 
 pub fn discard_cutting(slot: TraySlot) {
+  claim after Workshop.discard_cutting returned _ { save called }
+
   @workshop.discard_cutting(slot)
   save()
 }
@@ -109,35 +115,47 @@ pub fn put_down_scissors(jar: Size) {
 }
 
 fn cut(jar: Size, span: Span) {
+  claim after Workshop.cut returned _ { save called }
+
   _ = @workshop.cut(jar, span) catch refusal { return explain(refusal) }
   save()
   sound.snip()
 }
 
 pub fn soak(slot: TraySlot) {
+  claim after Workshop.soak returned _ { save called }
+
   @workshop.soak(slot, @chosen_bottle) catch refusal { return explain(refusal) }
   save()
   sound.drip()
 }
 
 pub fn drip_from(source: BottleNumber) {
+  claim after Workshop.pour returned _ { save called }
+
   @workshop.pour(source, @chosen_bottle, dropper_size) catch refusal { return explain(refusal) }
   save()
   sound.drip()
 }
 
 pub fn set_water(amount: Int) {
+  claim after Workshop.set_water returned _ { save called }
+
   @workshop.set_water(@chosen_bottle, max(amount, 0))
   save()
 }
 
 pub fn rinse() {
+  claim after Workshop.rinse returned _ { save called }
+
   @workshop.rinse(@chosen_bottle)
   save()
   sound.splash()
 }
 
 pub fn deliver(order: Order) {
+  claim after Workshop.deliver returned _ { save called }
+
   was_complete = @workshop.has_every_shade()
   swatch = @workshop.deliver(order, @chosen_bottle) catch refusal { return explain(refusal) }
   save()
@@ -153,6 +171,8 @@ pub fn deliver(order: Order) {
 }
 
 pub fn buy(upgrade: Upgrade) {
+  claim after Workshop.buy returned _ { save called }
+
   @workshop.buy(upgrade) catch refusal { return explain(refusal) }
   save()
   sound.chime(2)

@@ -1,5 +1,6 @@
+import json
 import test_tabs { css, open_blank_tab, open_tab, wait }
-import ./player { cuttings, game_with_cuttings, paused_game }
+import ./player { after_first_sale, cuttings, game_with_cuttings, paused_game, resume, saved_in }
 
 with test_tabs
 
@@ -57,4 +58,79 @@ test "a save that can't be read gives way to a new game" {
   tab.store(:local, "workshop", `{"coins": 1000}`)
   tab.visit("/")
   expect tab.texts(css(".purse")) == ["0 coins"] and tab.count(css(".tag")) == 2
+}
+
+// The game is paused, so nothing but the move itself can have saved it.
+test "each control makes its own move and no other, and saves it at once" {
+  set_time_limit(120s)
+  var expected = after_first_sale()
+  tab = resume(expected)
+  for (jar, low, high) in [(0, 49, 69), (0, 30, 49), (1, 10, 20)] {
+    player.cut(tab, jar + 1, low, high)
+    _ = expected.cut(jar, Span { low, high })
+    expect saved_in(tab) == expected
+  }
+
+  tab.click("Throw away cutting 3")
+  expected.discard_cutting(2)
+  expect saved_in(tab) == expected
+  tab.click("Throw away the strip in jar 2")
+  expected.discard_strip(1)
+  expect saved_in(tab) == expected
+  for (slot, name, number) in [(0, "Bottle B", 1), (1, "Bottle C", 2)] {
+    tab.click(name)
+    player.soak(tab, slot + 1)
+    expected.soak(slot, number)
+    expect saved_in(tab) == expected
+  }
+
+  tab.type("Water", "200")
+  expected.set_water(2, 200)
+  expect saved_in(tab) == expected
+  tab.click("Drip B into C")
+  expected.pour(1, 2, 500)
+  expect saved_in(tab) == expected
+  tab.click("Rinse out bottle C")
+  expected.rinse(2)
+  expect saved_in(tab) == expected
+  tab.click("Bottle B")
+  tab.click("Deliver Buttercup")
+  _ = expected.deliver(Order { number: 1 }, 1)
+  expect saved_in(tab) == expected
+  tab.click("Pot 4: Raven, not tried yet")
+  tab.click("Spirit in jar 3")
+  expected.hang(2, 3, :spirit)
+  expect saved_in(tab) == expected
+}
+
+test "a drip that won't fit is explained, and changes nothing" {
+  tab = game_with_cuttings()
+  player.soak(tab, 1)
+  tab.click("Bottle B")
+  tab.type("Water", "29600")
+  before = saved_in(tab)
+  tab.click("Drip A into B")
+  expect tab.is_visible("That won't fit in the bottle.") and saved_in(tab) == before
+  expect tab.texts(css(".label h3")) == ["B · 29.6 ml"]
+}
+
+test "a save whose coins don't add up is neither followed nor loaded" {
+  tab = paused_game()
+  tab.store(:local, "workshop", json.encode(after_first_sale()).replace(`"coins":12`, `"coins":13`))
+  wait(1s)
+  expect tab.texts(css(".purse")) == ["12 coins"]
+  tab.reload()
+  expect tab.texts(css(".purse")) == ["0 coins"]
+}
+
+test "a tab that follows another one pauses, and drops the cut that it had begun" {
+  first = paused_game()
+  second = open_tab("/")
+  second.click("Resume")
+  second.press_in(player.scissors(2), "enter")
+  expect second.count(css(".cut-line")) == 2 and not second.is_visible("The ink is paused.")
+  first.click("Throw away the strip in jar 1")
+  wait(1s)
+  expect second.texts(css(".tag span")) == ["Walnut in spirit"]
+  expect second.count(css(".cut-line")) == 0 and second.is_visible("The ink is paused.")
 }

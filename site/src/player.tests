@@ -52,11 +52,18 @@ pub fn game_with_cuttings() -> BrowserTab {
 }
 
 // A saved game in which the first strip's blue has been sold, so the ink will no longer wait.
-pub fn paused_game() -> BrowserTab {
+pub fn paused_game() -> BrowserTab { resume(after_first_sale()) }
+
+pub fn after_first_sale() -> Workshop {
   var workshop = ripe_workshop()
   workshop.soak(workshop.cut(0, Span { low: 69, high: 100 }), 0)
   _ = workshop.deliver(Order { number: 0 }, 0)
-  resume(workshop)
+  workshop
+}
+
+// The game that a reload would bring back.
+pub fn saved_in(tab: BrowserTab) -> Workshop {
+  json.decode<Workshop>(tab.stored(:local, "workshop") else panic("nothing has been saved"))
 }
 
 // A game that's well along, with every upgrade, strips at each stage and something in the bottles.
