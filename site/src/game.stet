@@ -46,6 +46,14 @@ fn follow_other_tab() {
   @is_paused = true
 }
 
+// A tab that the browser had frozen wasn't told of saves meanwhile, and would save over them.
+task catch_up {
+  loop {
+    await Window.wait_for(["visibilitychange", "pageshow"])
+    @saved.read_again()
+  }
+}
+
 fn explain(refusal: Refusal) { toasts.show(refusal.message, kind: :warning) }
 
 pub fn start_over() {

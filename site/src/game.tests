@@ -134,3 +134,42 @@ test "a tab that follows another one pauses, and drops the cut that it had begun
   expect second.texts(css(".tag span")) == ["Walnut in spirit"]
   expect second.count(css(".cut-line")) == 0 and second.is_visible("The ink is paused.")
 }
+
+// A browser freezes a tab that's out of sight, and it isn't told what the others save meanwhile.
+test "a tab that slept through a sale doesn't offer that order again" {
+  var elsewhere = after_first_sale()
+  elsewhere.soak(elsewhere.cut(0, Span { low: 49, high: 69 }), 0)
+  tab = resume(elsewhere)
+  expect tab.is_enabled("Deliver Buttercup")
+  tab.hide()
+  _ = elsewhere.deliver(Order { number: 1 }, 0)
+  tab.store(:local, "workshop", json.encode(elsewhere), is_heard: false)
+  tab.show()
+  wait(1s)
+  expect tab.texts(css(".ticket h3")) == ["Meadow", "Marigold", "Raspberry"]
+  expect tab.texts(css(".purse")) == ["24 coins"]
+}
+
+test "moves that there was no room to save aren't taken back when the tab is shown again" {
+  tab = game_with_cuttings()
+  tab.set_storage_full(true)
+  player.soak(tab, 1)
+  tab.click("Deliver Kingfisher")
+  expect saved_in(tab).coins == 0
+  tab.hide()
+  tab.show()
+  wait(1s)
+  expect tab.texts(css(".purse")) == ["12 coins"]
+}
+
+test "a tab that comes back to no news goes on from where it was" {
+  tab = paused_game()
+  tab.click("Resume")
+  wait(1s)
+  before = saved_in(tab)
+  tab.hide()
+  tab.show()
+  expect not tab.is_visible("The ink is paused.")
+  tab.click("Pause")
+  expect saved_in(tab).jars != before.jars
+}
