@@ -1,0 +1,72 @@
+import test_tabs { BrowserTab, wait }
+import ./player { paused_game, saved_in, scissors }
+import ./rules/strip { millimeter }
+
+with test_tabs
+
+// Hangs a strip in water, which climbs 3.2 mm a second from the 8 mm mark.
+fn running_game() -> BrowserTab {
+  tab = paused_game()
+  tab.click("Water in jar 3")
+  tab
+}
+
+// Pauses, which saves the game, and works out how long the water has had to climb.
+fn time_passed(tab: BrowserTab) -> Duration {
+  tab.press("p")
+  strip = saved_in(tab).jars[2] else panic("nothing was hung")
+  Duration.from_ms((strip.front - 8 * millimeter) / 3200)
+}
+
+test "a second on the page is a second for the ink, and Pause stops it" {
+  tab = running_game()
+  wait(4s)
+  tab.press("p")
+  wait(20s)
+  tab.press("p")
+  expect time_passed(tab) == 4s
+}
+
+test "time runs at a quarter speed in the middle of a cut, and not once that's given up" {
+  tab = running_game()
+  tab.press_in(scissors(2), "enter")
+  wait(8s)
+  tab.press("escape")
+  wait(1s)
+
+  // Each of the 32 slow frames is 62.5 ms, which is rounded up.
+  expect time_passed(tab) == 63ms * 32 + 1s
+}
+
+test "time stops behind the help, and goes on afterwards" {
+  tab = running_game()
+  tab.press("?")
+  wait(20s)
+  tab.press("escape")
+  wait(2s)
+  expect time_passed(tab) == 2s
+}
+
+test "a hidden tab's absence counts as a quarter of a second, and it saves nothing meanwhile" {
+  tab = running_game()
+  before = saved_in(tab)
+  wait(1s)
+  tab.hide()
+  wait(20s)
+  expect saved_in(tab) == before
+  tab.show()
+  wait(1s)
+  expect time_passed(tab) == 1s + 250ms + 1s
+}
+
+test "climbing ink is saved every two seconds" {
+  tab = running_game()
+  wait(100ms)
+  for _ in 0..2 {
+    before = saved_in(tab)
+    wait(1s)
+    expect saved_in(tab) == before
+    wait(1s)
+    expect saved_in(tab) != before
+  }
+}
