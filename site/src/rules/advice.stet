@@ -1,7 +1,7 @@
 // What a customer says about a bottle, to steer it toward the color that they want.
 import ./bottle { Bottle }
-import ./dye { Dye, Mix, in_milliliters }
-import ./light { Density, likeness }
+import ./dye { Amount, Dye, Mix, in_milliliters }
+import ./light { Density, Percent, likeness }
 import ./order { Order, fair_match, perfect_match }
 
 pub type Advice =
@@ -24,6 +24,18 @@ pub fn advise(order: Order, bottle: Bottle) -> Advice {
   // Nobody is told to start again with a bottle that's close.
   claim if order.match_of(bottle) >= 80 { result is not :start_from(_) }
 
+  // Nobody is sent the wrong way: some amount of the change that's named raises the match.
+  claim match result {
+    :more(dye) => helps(:dye_added(dye), order, bottle)
+    :less(dye) => helps(:dye_removed(dye), order, bottle)
+    :more_water => helps(:water_added, order, bottle)
+    :less_water => helps(:water_removed, order, bottle)
+    :short(amount) =>
+      amount > 0 and bottle.volume() + amount == order.quantity() and order.match_of(bottle) >= 90
+    :not_quite => 80 <= order.match_of(bottle) < 90
+    else => true
+  }
+
   if order.accepts(bottle) { return :ready }
   if bottle.dyes.total() == 0 { return :no_dye }
   if order.match_of(bottle) >= fair_match { return :short(order.quantity() - bottle.volume()) }
@@ -45,8 +57,43 @@ pub fn advise(order: Order, bottle: Bottle) -> Advice {
 
 type Change = dye_added(Dye) | dye_removed(Dye) | water_added | water_removed
 
+spec fn helps(change: Change, order: Order, bottle: Bottle) -> Bool {
+  any dyes: Mix {
+    any water: Amount { is_improved(change, order, bottle, dyes, water) }
+  }
+}
+
+// Whether these dyes and water differ from the bottle's by just this change, and match better.
+spec fn is_improved(
+  change: Change,
+  order: Order,
+  bottle: Bottle,
+  dyes: Mix,
+  water: Amount,
+) -> Bool {
+  had = bottle.dyes
+  is_that_change = match change {
+    :dye_added(dye) => water == bottle.water
+      and dyes.amount(dye) >= had.amount(dye)
+      and differ_only_in(dye, dyes, had)
+    :dye_removed(dye) => water == bottle.water
+      and dyes.amount(dye) <= had.amount(dye)
+      and differ_only_in(dye, dyes, had)
+    :water_added => dyes == had and water >= bottle.water
+    :water_removed => dyes == had and water <= bottle.water
+  }
+
+  is_that_change and match_of_blend(order, dyes, water) > order.match_of(bottle)
+}
+
+spec fn differ_only_in(dye: Dye, first: Mix, second: Mix) -> Bool {
+  every other: Dye { other == dye or first.amount(other) == second.amount(other) }
+}
+
 // Tries each change in several sizes, and picks the one that comes closest.
 fn best_change(order: Order, bottle: Bottle) -> Change? {
+  claim if result is some(change) { helps(change, order, bottle) }
+
   var changes: List<Change> = [:water_removed, :water_added]
   for dye in Dye.all {
     is_wanted = order.shade().dyes.amount(dye) > 0
@@ -55,14 +102,30 @@ fn best_change(order: Order, bottle: Bottle) -> Change? {
 
   var best: Change? = none, best_match = max(close_match - 1, order.match_of(bottle))
   for change in changes {
+    invariant best_match >= order.match_of(bottle)
+    invariant if best is some(found) { helps(found, order, bottle) }
+
     for percent in [10, 25, 50, 75, 100, 200, 300] {
+      invariant best_match >= order.match_of(bottle)
+      invariant if best is some(found) { helps(found, order, bottle) }
+
       (dyes, water) = change.applied_to(bottle, percent)
-      closeness = likeness(Density.of_solution(dyes, dyes.total() + water).color(), order.color())
+      closeness = match_of_blend(order, dyes, water)
+      prove if closeness > best_match { is_improved(change, order, bottle, dyes, water) }
       if dyes.total() > 0 and closeness > best_match { (best, best_match) = (change, closeness) }
     }
   }
 
   best
+}
+
+// The match that a bottle of these would get, if it were large enough.
+fn match_of_blend(order: Order, dyes: Mix, water: Int) -> Percent {
+  likeness(Density.of_solution(dyes, dyes.total() + water).color(), order.color())
+}
+
+pub proof fn a_blend_is_judged_as_a_bottle_is(order: Order, bottle: Bottle) {
+  claim match_of_blend(order, bottle.dyes, bottle.water) == order.match_of(bottle)
 }
 
 // The dyes and the water that the change would leave, whether or not they'd fit in a bottle.

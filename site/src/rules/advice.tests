@@ -93,3 +93,18 @@ test "a near miss is given a change that helps, or else is called close" (seed: 
   words = advise(order, bottle).sentence(order, bottle)
   expect words == "Close, but not quite." or is_helpful(words, order, bottle)
 }
+
+// A customer who never named a change would pass the test above.
+test "at least 99 near misses in 100 are given a change, which keeps to the recipe" {
+  var unhelped = 0
+  for seed in 0..500 {
+    (order, bottle) = near_miss(u32(seed))
+    recipe = order.shade().dyes
+    advice = advise(order, bottle)
+    if advice is :more(dye) { expect recipe.amount(dye) > 0 }
+    if advice is :less(dye) { expect recipe.amount(dye) == 0 }
+    if advice is not (:more(_) | :less(_) | :more_water | :less_water) { unhelped += 1 }
+  }
+
+  expect unhelped <= 5
+}
