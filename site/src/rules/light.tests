@@ -25,3 +25,19 @@ test "likeness falls by two and a half points for each hundredth of Oklab's ligh
 test "no dye passes for another" (dye: Dye, other: Dye) {
   expect dye == other or likeness(dye.color, other.color) < 60
 }
+
+test "likeness counts a difference of hue as it does one of lightness" {
+  gray = colors.oklab(0.6, 0.0, 0.0)
+  expect likeness(gray, colors.oklab(0.6, 0.08, 0.0)) == 80
+  expect likeness(gray, colors.oklab(0.6, 0.0, -0.08)) == 80
+
+  // These are 0.12 apart as the crow flies, since 4, 8 and 8 make 12 by Pythagoras.
+  expect likeness(gray, colors.oklab(0.64, 0.08, 0.08)) == 70
+}
+
+test "likeness is rounded to the nearest point" {
+  // These grays are 0.0034 and 0.0135 from the first, which leaves 99.15 and 96.6 points.
+  gray = colors.rgb(128, 128, 128)
+  expect likeness(gray, colors.rgb(129, 129, 129)) == 99
+  expect likeness(gray, colors.rgb(132, 132, 132)) == 97
+}

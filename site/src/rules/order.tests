@@ -45,3 +45,10 @@ test "a closer match earns a tip" {
 test "customers come back for more" {
   expect Order { number: 24 }.shade() == :kingfisher and Order { number: 24 }.quantity() == 8000
 }
+
+test "each order's own recipe is a perfect match, water and all" {
+  order = Order { number: each(0..48) }
+  shade = order.shade()
+  bottle = Bottle { dyes: Mix.by(dye => shade.dyes.amount(dye) * 1000), water: shade.water * 1000 }
+  expect order.match_of(bottle) == 100
+}

@@ -268,3 +268,52 @@ test "a save that loses, reopens or repeats an order isn't loaded" {
   expect earlier_save.contains(sound)
   expect json.try_decode<Workshop>(earlier_save.replace(sound, damaged)) is none
 }
+
+test "a save with dye hanging in a gap isn't loaded" {
+  expect json.try_decode<Workshop>(earlier_save.replace(`"high":66`, `"high":67`)) is none
+}
+
+type JarNumber = Int where 0 <= it < 3
+
+type Move =
+  | hang(JarNumber, PotNumber, Solvent)
+  | wait(u16)
+  | cut(JarNumber, Span)
+  | discard_strip(JarNumber)
+  | discard_cutting(TraySlot)
+  | soak(TraySlot, BottleNumber)
+  | set_water(BottleNumber, u16)
+  | pour(BottleNumber, BottleNumber, u16)
+  | rinse(BottleNumber)
+  | deliver(BottleNumber)
+  | buy(Upgrade)
+
+type Moves = List<Move> where it.size <= 12
+
+fn make(edit workshop: Workshop, move: Move) {
+  match move {
+    :hang(jar, pot, solvent) => workshop.hang(jar, pot, solvent)
+    :wait(milliseconds) => workshop.pass_time(milliseconds)
+    :cut(jar, span) => _ = workshop.cut(jar, span)
+    :discard_strip(jar) => workshop.discard_strip(jar)
+    :discard_cutting(slot) => workshop.discard_cutting(slot)
+    :soak(slot, bottle) => workshop.soak(slot, bottle)
+    :set_water(bottle, water) => workshop.set_water(bottle, water)
+    :pour(from, to, volume) => workshop.pour(from, to, volume)
+    :rinse(bottle) => workshop.rinse(bottle)
+    :deliver(bottle) => _ = workshop.deliver(copy workshop.orders[bottle], bottle)
+    :buy(upgrade) => workshop.buy(upgrade)
+  }
+}
+
+// The proofs are about moves that return, and stop short of the JSON.
+test "no move panics, and whatever a player does can be saved and loaded" (moves: Moves) {
+  set_time_limit(120s)
+  var workshop = json.decode<Workshop>(earlier_save)
+  for jar in 0..2 { workshop.hang(jar, jar, :water) }
+  conjure(edit workshop, workshop.orders[0], 0)
+  for move in moves {
+    make(edit workshop, move) catch _ { continue }
+    expect json.try_decode<Workshop>(json.encode(workshop)) == workshop
+  }
+}
