@@ -1,5 +1,5 @@
 import test_tabs { css, wait }
-import ../player { cut, cuttings, paused_game, point_at_mark, ripe_game, scissors }
+import ../player { cut, cuttings, paused_game, point_at_mark, ripe_game, saved_in, scissors }
 
 with test_tabs
 
@@ -45,6 +45,30 @@ test "the keyboard can make both cuts, and Escape takes the first one back" {
   expect tab.attribute(scissors(1), "aria-valuetext") == "100 mm, 100% blue"
   tab.press("enter")
   expect cuttings(tab) == ["6.5 ml"]
+}
+
+test "the cuts fall on the very marks that the keys or the pointer chose" {
+  tab = ripe_game()
+  for key in ["home", "down", "enter", "end", "shift+down", "down", "down", "up", "enter"] {
+    tab.press_in(scissors(2), key)
+  }
+
+  cut(tab, 1, 77, 41)
+  expect saved_in(tab).tray.filter_map(slot => slot?.span)
+    == [Span { low: 0, high: 94 }, Span { low: 41, high: 77 }]
+}
+
+test "a cut that's begun on one strip isn't finished on another" {
+  tab = ripe_game()
+  tab.press_in(scissors(1), "enter")
+  point_at_mark(tab, 2, 95)
+  tab.pointer_down()
+  tab.pointer_up()
+  expect cuttings(tab) == []
+  point_at_mark(tab, 2, 65)
+  tab.pointer_down()
+  tab.pointer_up()
+  expect tab.is_visible("Soak cutting 1: 6.0 ml, 100% crimson")
 }
 
 test "a touch that's interrupted cuts nothing, and nor does a second finger" {

@@ -44,6 +44,24 @@ test "the ledger follows each dye to where it went" {
   ]
 }
 
+test "the ledger doesn't round, so a row adds up after the dropper has split a blend" {
+  tab = game_with_cuttings()
+  soak(tab, 1)
+  soak(tab, 2)
+  tab.click("Bottle B")
+  tab.click("Drip A into B")
+  tab.click("Rinse out bottle B")
+  tab.click(css(".book-button"))
+  tab.click(role(:tab, "Ledger"))
+
+  // Half a milliliter of 5.5 parts of yellow to 6.5 of blue has 229 microliters of yellow.
+  rows = tab.texts(css("tbody tr"))
+  expect rows[0] == "Yellow 5.5 0.0 0.0 5.271 0.0 0.229"
+  expect rows[4] == "Blue 10.0 3.5 0.0 6.229 0.0 0.271"
+  expect tab.texts(css("thead th"))
+    == ["Dye", "Spotted", "On strips", "In cuttings", "In bottles", "Delivered", "Waste"]
+}
+
 test "the ink waits while the book is open" {
   tab = paused_game()
   tab.click("Resume")
