@@ -102,11 +102,10 @@ fn best_change(order: Order, bottle: Bottle) -> Change? {
 
   var best: Change? = none, best_match = max(close_match - 1, order.match_of(bottle))
   for change in changes {
-    invariant best_match >= order.match_of(bottle)
-    invariant if best is some(found) { helps(found, order, bottle) }
-
     for percent in [10, 25, 50, 75, 100, 200, 300] {
       invariant best_match >= order.match_of(bottle)
+
+      // So a change is only ever kept if it beats the bottle as it is.
       invariant if best is some(found) { helps(found, order, bottle) }
 
       (dyes, water) = change.applied_to(bottle, percent)

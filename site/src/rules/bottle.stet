@@ -127,5 +127,4 @@ proof fn rounding_is_bounded(
   claim if owed >= 0 { -whole <= over <= owed }
 
   prove left * over <= part * owed <= left * (over + whole)
-  prove if owed >= 0 { 0 <= part * owed <= left * owed }
 }
