@@ -19,3 +19,9 @@ test "a sample is within a few microliters of fair" (bottle: Bottle, volume: u16
     expect (sample.dyes.amount(dye) - fair_share).abs() < Dye.all.size
   }
 }
+
+test "even a hundredth part of any other dye shows in a bottle's color" (dye: Dye, other: Dye) {
+  pure = Mix {}.with_amount(dye, 9900)
+  tainted = pure.plus(Mix {}.with_amount(other, 100))
+  expect (Bottle { dyes: tainted }.color() == Bottle { dyes: pure }.color()) == (dye == other)
+}

@@ -23,6 +23,18 @@ test "each dye climbs at its own share of the solvent's speed" {
   expect [Dye.soot, :crimson, :yellow, :blue].map(dye => middle_of(strip, dye)) == [14, 33, 48, 64]
 }
 
+// The help gives these speeds. Water climbs 64 mm in 20 seconds, and spirit 66 mm in 15.
+test "every dye keeps to its listed speed, in both solvents" {
+  (solvent, seconds, climb) = each((Solvent.water, 20, 64), (Solvent.spirit, 15, 66))
+  dye = each(Dye.all)
+  grain = Grain { dye, lean: 0, height: 14 * millimeter }
+  var strip = Strip { ink: :raven, solvent, grains: [grain], front: 20 * millimeter }
+  for _ in 0..seconds * 10 { strip.develop(100) }
+  speed = if solvent == :water { dye.speed_in_water } else { dye.speed_in_spirit }
+  expect strip.front == (20 + climb) * millimeter
+  expect strip.grains[0].height == grain.height + climb * millimeter * speed / 100
+}
+
 test "spirit turns the order of the bands round" {
   strip = developed(:lamp_black, :spirit, 20)
   expect middle_of(strip, :blue) < middle_of(strip, :yellow) < middle_of(strip, :crimson)

@@ -408,6 +408,10 @@ pub fn Workshop.rinse(edit self, bottle: BottleNumber) {
 }
 
 pub fn Workshop.has_every_shade(self) -> Bool {
+  claim result == every shade in Shade.all {
+    any swatch in @book { swatch.order.shade() == shade }
+  }
+
   Shade.all.all(shade => @book.any(swatch => swatch.order.shade() == shade))
 }
 

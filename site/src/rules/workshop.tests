@@ -228,6 +228,17 @@ test "no order is skipped in a long career, and one that's left stays open" {
   expect json.try_decode<Workshop>(json.encode(workshop)) == workshop
 }
 
+test "a repeat doesn't stand in for a color that the book still lacks" {
+  var workshop = Workshop(1)
+  for number in List.filled_by(23, number => number) + [24, 25, 23] {
+    expect not workshop.has_every_shade()
+    conjure(edit workshop, Order { number }, 0)
+    _ = workshop.deliver(Order { number }, 0)
+  }
+
+  expect workshop.has_every_shade()
+}
+
 test "a match of 89% is turned down, and a closer one is paid by its stars" {
   var paid = Map<Int, Int>()
   for water in 0..=1500 by 10 {
