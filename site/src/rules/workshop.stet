@@ -67,6 +67,10 @@ pub type Workshop {
         + delivered(@book, dye)
         + @waste.amount(dye)
   }
+  // A move that's refused changes nothing, and that goes for any that's added later.
+  claim every method {
+    if fails { identical(self, old self) }
+  }
   // Only spotting a strip brings dye in, and only a delivery touches the book or earns coins.
   claim every method except [hang] { @spotted == old @spotted }
   claim every method except [deliver] { @book == old @book and @coins <= old @coins }
