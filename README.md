@@ -23,31 +23,55 @@ These are proved, for every move that returns. The claims are in site/src/rules/
 
 - **Each dye is conserved.** All that has been spotted is on a strip, in a cutting, in a bottle on
   the bench, in a delivered bottle or in the waste, to the microliter. Only spotting a strip brings
-  dye in, and only throwing something away makes waste. Each row of the ledger adds up.
+  dye in, and only throwing something away makes waste. Each figure in the ledger is the total for
+  its place, and each row adds up.
 - **A cutting holds exactly what lay between its two cuts,** impurities included, and the strip
-  keeps the rest. No dye is ever left in a gap. Soaking puts all of a cutting's dye in the bottle.
+  keeps the rest, just where it was. No dye is ever left in a gap.
+- **A move touches only the jar, pot, cutting, bottles or order that it's given.** No strip moves
+  except by the passing of time, and a move that's refused changes nothing.
+- **Nothing goes astray at the bench.** Soaking puts all of a cutting's dye in the bottle, and
+  leaves its water. The tap changes only the water. Pouring into another bottle moves the volume
+  asked for, or all that there is, and is refused just when that wouldn't fit. Each dye that's
+  poured is within 7 microliters of its fair share. Rinsing or throwing away turns just that
+  bottle's, cutting's or strip's dye to waste.
 - **An order is accepted just when** it's open, the bottle holds the quantity asked for, and its
   measured match is at least 90%. Measuring the color and the match is only tested.
-- **An order is paid only once.** No order is in the swatch book twice, a delivered bottle is left
-  empty, and every coin in the purse or spent was paid for a swatch in the book.
-- **Until the first sale, a strip that has been cut or is at its best stays just as it is,** through
-  the passing of time and every move but a cut or throwing a strip away.
-- **No order calls a measured match of 80% or more "Not close".**
-- A move that's refused changes nothing.
+- **An order is paid only once,** at its price and the tip that its measured match has earned. No
+  order is in the swatch book twice, a delivered bottle is left empty, and every coin in the purse
+  or spent was paid for a swatch in the book. Coins only go on an upgrade, which is handed over.
+- **No order is skipped or lost.** Three are always open, each stays until it's filled, and the
+  next by number takes its place. The book counts as complete just when it has all 24 colors.
+- **Nothing above a cut moves,** and no dye crosses one. Unless a strip is waiting, its solvent
+  climbs at a steady pace to the top or the lowest cut. No dye outruns the solvent or sinks, and wet
+  dye rises until it's within 4 mm of that top. How fast each dye rises is only tested.
+- **Until the first sale, no strip spoils.** One that has been cut or is at its best stays just as
+  it is, unless that very strip is cut or thrown away. It counts as waiting just when it has some
+  color left. An uncut one stops before any band crowds. From the first sale on, none waits.
+- **No order calls a measured match of 80% or more "Not close".** If it settles on a change, some
+  amount of that change raises the measured match, though it may not fit in the bottle.
 
-app.stet also proves that starting over asks first, which relies on Stet's model of a page.
+These are proved of the page, and rely on Stet's experimental model of one:
+
+- Starting over asks first, and time passes in steps of a second at most, which an uncut strip needs
+  if it's to stop in time. Both claims are in site/src/app.stet.
+- Each of the ten moves in site/src/game.stet calls `save` once it has been made. That a control
+  makes the right move, and that the save is written, are only tested.
+
+A saved game is checked at run time, as it's loaded. It's turned away if a dye doesn't add up or
+hangs in a gap, if the coins held and spent aren't what the book's swatches were paid, or if an
+order is missing or repeated. That doesn't stop a forgery that keeps all of those right.
 
 These are only tested:
 
+- That no move panics, and that a game reads back from its save, or from an earlier version's.
 - How fast dyes climb, and that bands part and then crowd together.
-- That an uncut strip is at its best before any band crowds, and that the first sale sets waiting
-  strips climbing again.
-- That a mix has the color that Beer's law gives it, and that the dropper takes a fair sample.
-- That the change an order names for a near miss raises the match.
+- That a mix has the color that Beer's law gives it, and the match between two colors.
+- That nearly every near miss is given a change, and the words for each change.
 - That all 24 orders and their first repeats can be filled, for one stream of inks. Unseparated ink
   at full strength fills none.
-- Everything on the screen: the drawings and figures, turning a gesture into two cuts, the rest
-  of the customers' advice, saving, and a second tab.
+- The clock: its pace, its slowing in a cut, when it stops, and saving every two seconds.
+- Everything on the screen: the drawings, figures and labels, turning a gesture into two cuts, the
+  rest of the customers' advice, and a second tab. A tab that the browser froze is only simulated.
 
 Nothing checks how the sounds sound.
 
@@ -71,8 +95,9 @@ Nothing checks how the sounds sound.
   full bottle may need some dripped out first. Only a match below 80% is called "Not close".
 - After the 24th order the customers come round again, and want 4 ml more. Those are new orders.
 - The game is saved in the browser after each move, and every two seconds while ink climbs. If it's
-  open in two tabs, the last to save wins, and the other follows it and pauses. A save whose dye or
-  coins don't add up isn't loaded.
+  open in two tabs, the last to save wins, and the other follows it and pauses. A tab that the
+  browser had frozen does so when it's next shown. A save whose dye, coins or orders don't add up
+  isn't loaded.
 
 ## The code
 
@@ -80,6 +105,7 @@ Nothing checks how the sounds sound.
 - site/src/paint/ draws on the canvases, and site/src/views/ has the markup and its styles.
 - site/src/game.stet has the state, and clock.stet moves it on.
 - saved/ records the layout of a saved game. Run `stet accept` after changing that.
+  site/src/rules/golden/ has a game that an earlier version saved, which has to go on loading.
 
 It uses Stet's look, icons, dialog, tabs, toasts, tooltips, shortcuts and data_table. It leaves
 three parts that might have fitted. The scissors aren't a range_slider, because a cut is one stroke
