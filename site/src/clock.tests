@@ -33,9 +33,18 @@ test "time runs at a quarter speed in the middle of a cut, and not once that's g
   wait(8s)
   tab.press("escape")
   wait(1s)
+  expect time_passed(tab) == 2s + 1s
+}
 
-  // Each of the 32 slow frames is 62.5 ms, which is rounded up.
-  expect time_passed(tab) == 63ms * 32 + 1s
+// The test's browser gives this screen a frame every 6 ms, a quarter of which is 1.5 ms.
+test "a cut slows time just as much on a screen that draws 165 frames a second" {
+  set_time_limit(120s)
+  tab = paused_game()
+  tab.set_frame_rate(165)
+  tab.click("Water in jar 3")
+  tab.press_in(scissors(2), "enter")
+  wait(480ms)
+  expect time_passed(tab) == 120ms
 }
 
 test "time stops behind the help, and goes on afterwards" {
