@@ -1,11 +1,6 @@
 // Whether the ink is climbing, and how fast.
 import ./game
-
-// Time runs this many times slower in the middle of a cut, so that a band can be aimed at.
-const slowing = 4.0
-
-// A hidden tab gets no frames, so a longer gap than this many milliseconds counts as a short one.
-const longest_frame = 250.0
+import ./rules/stopwatch { Stopwatch }
 
 const saving_interval = 2s
 
@@ -14,13 +9,12 @@ live is_running = not game.is_paused and game.overlay is none and game.workshop.
 task keep_time {
   run while @is_running
 
+  var stopwatch = Stopwatch()
   var last_frame = await Window.next_frame()
   loop {
     now = await Window.next_frame()
-    pace = if game.scissors?.is_cutting() == true { 1.0 / slowing } else { 1.0 }
-    game.pass_time(
-      u16((min(now - last_frame, longest_frame) * pace).round().to_int_clamped(0, 1000))
-    )
+    microseconds = ((now - last_frame) * 1000.0).round().to_int_clamped(0, Size.largest())
+    game.pass_time(stopwatch.tick(microseconds, game.scissors?.is_cutting() == true))
     last_frame = now
   }
 }
