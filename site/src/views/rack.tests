@@ -56,6 +56,15 @@ test "a cut strip still waits after a reload, while an uncut one climbs to its b
   expect tab.is_visible("Soak cutting 3: 6.0 ml, 100% crimson")
 }
 
+test "strips that have ripened are still waiting after a reload" {
+  set_time_limit(120s)
+  tab = early_game()
+  wait(45s)
+  expect statuses(tab) == ["waiting for you", "waiting for you"]
+  tab.reload()
+  expect statuses(tab) == ["waiting for you", "waiting for you"]
+}
+
 test "the first sale sets a cut strip climbing again" {
   set_time_limit(120s)
   tab = early_game()
