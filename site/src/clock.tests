@@ -1,6 +1,7 @@
 import test_tabs { BrowserTab, wait }
-import ./player { paused_game, saved_in, scissors }
-import ./rules/strip { millimeter }
+import ./player { after_first_sale, paused_game, resume, saved_in, scissors }
+import ./rules/strip { Grain, millimeter }
+import ./rules/workshop { Workshop }
 
 with test_tabs
 
@@ -78,4 +79,42 @@ test "climbing ink is saved every two seconds" {
     wait(1s)
     expect saved_in(tab) != before
   }
+}
+
+// A game whose only strip will stop by itself after this many more frames.
+fn about_to_stop(take workshop: Workshop, frames_left: Int) -> Workshop {
+  for jar in 0..3 { workshop.discard_strip(jar) }
+  workshop.hang(0, 0, :spirit)
+  var ahead = copy workshop, frames = 0
+  while ahead.is_developing() {
+    ahead.pass_time(250)
+    frames += 1
+  }
+
+  for _ in 0..frames - frames_left { workshop.pass_time(250) }
+  workshop
+}
+
+// Soot is left out, since it creeps on for as long as any other strip keeps the clock going.
+fn saved_colors(tab: BrowserTab) -> List<Grain> {
+  strip = saved_in(tab).jars[0] else panic("nothing was hung")
+  strip.grains.filter(grain => grain.dye != :soot)
+}
+
+// Before the first sale a strip stops at its best, and afterwards at the top.
+test "a strip that has stopped is saved just where it is, whenever and however it stopped" {
+  set_time_limit(120s)
+  frames_left = each(1, 5, 10)
+  var workshop = about_to_stop(each(Workshop(1), after_first_sale()), frames_left)
+  is_another_climbing = each(false, true)
+  if is_another_climbing { workshop.hang(1, 1, :water) }
+  tab = resume(workshop)
+  if not workshop.book.is_empty() { tab.click("Resume") }
+  as_loaded = saved_colors(tab)
+  wait(250ms * (frames_left + 2))
+
+  // Pausing saves what's on the screen.
+  as_stopped = saved_colors(tab)
+  tab.click("Pause")
+  expect as_stopped == saved_colors(tab) and as_stopped != as_loaded
 }
