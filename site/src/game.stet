@@ -66,7 +66,12 @@ pub fn start_over() {
   save()
 }
 
-pub fn pass_time(milliseconds: u16) { @workshop.pass_time(milliseconds) }
+// A strip is saved as it stops, so that a reload finds it there. The clock may stop with it.
+pub fn pass_time(milliseconds: u16) {
+  were_developing = @workshop.strips_developing()
+  @workshop.pass_time(milliseconds)
+  if @workshop.strips_developing() < were_developing { save() }
+}
 
 pub fn toggle_pause() {
   @is_paused = not @is_paused

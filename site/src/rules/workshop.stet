@@ -217,9 +217,11 @@ pub fn Workshop.stage_of(self, strip: Strip) -> Stage {
   if stage != :spent and @is_holding(strip) { :waiting } else { stage }
 }
 
-pub fn Workshop.is_developing(self) -> Bool {
-  @jars.any(jar => jar is some(strip) and not @is_holding(strip) and not strip.is_at_rest())
+pub fn Workshop.strips_developing(self) -> Int {
+  @jars.count(jar => jar is some(strip) and not @is_holding(strip) and not strip.is_at_rest())
 }
+
+pub fn Workshop.is_developing(self) -> Bool { @strips_developing() > 0 }
 
 pub fn Workshop.pass_time(edit self, milliseconds: u16) {
   claim @tray == old @tray and @bottles == old @bottles
