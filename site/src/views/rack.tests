@@ -16,6 +16,17 @@ test "a jar is bought once there are coins for it, and can be used at once" {
   expect tab.is_visible("Scissors on strip 4")
 }
 
+test "a double click buys the upgrade that's on offer, and not the next one too" {
+  set_time_limit(120s)
+  tab = resume(apprentice.after_orders(15))
+  expect tab.texts(css(".purse")) == ["312 coins"]
+  tab.double_click("Buy a fourth jar for 40 coins")
+  expect tab.texts(css(".purse")) == ["272 coins"]
+  wait(1s)
+  tab.double_click("Buy a broad nib for 90 coins")
+  expect tab.texts(css(".purse")) == ["182 coins"]
+}
+
 // A new game after 15 seconds. The first strip's bands have parted, but it isn't at its best yet.
 fn early_game() -> BrowserTab {
   tab = open_tab("/")
