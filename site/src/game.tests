@@ -1,6 +1,7 @@
 import json
-import test_tabs { css, open_blank_tab, open_tab, wait }
+import test_tabs { BrowserTab, css, open_blank_tab, open_tab, role, wait }
 import ./player { after_first_sale, cuttings, game_with_cuttings, paused_game, resume, saved_in }
+import ./rules/apprentice
 
 with test_tabs
 
@@ -101,6 +102,50 @@ test "each control makes its own move and no other, and saves it at once" {
   tab.click("Spirit in jar 3")
   expected.hang(2, 3, :spirit)
   expect saved_in(tab) == expected
+}
+
+// The label of every button that can be pressed. The screen writes one as [Label], as [Label, on],
+// or as [Label: Its text] if those differ.
+fn buttons(tab: BrowserTab) -> List<Text> {
+  var labels = List<Text>()
+  for part in tab.screen().split('[') {
+    (written, some(_)) = part.cut(']') else continue
+    if written.ends_with(", disabled") { continue }
+    label = written.strip_suffix(", on") else written
+    labels.push(if tab.count(role(:button, label)) == 1 { label } else { label.cut_last(':').0 })
+  }
+
+  labels
+}
+
+// What's saved once these steps have been taken from this start.
+fn outcome(tab: BrowserTab, start: Workshop, steps: fn()) -> Workshop {
+  tab.store(:local, "workshop", json.encode(start))
+  tab.reload()
+  steps()
+  saved_in(tab)
+}
+
+// The dropper is the one control that's meant to be pressed again and again.
+test "a double click on any button makes the move that one click does, and no other" {
+  set_time_limit(120s)
+  var start = apprentice.after_orders(15)
+  apprentice.blend(edit start, start.orders[0])
+  start.hang(2, 0, :water)
+  for low in [10, 14] { _ = start.cut(2, Span { low, high: low + 4 }) }
+  start.discard_strip(2)
+  tab = resume(start)
+  labels = buttons(tab).filter(label => not label.starts_with("Drip"))
+  for kind in ["Buy", "Deliver", "Rinse", "Soak", "Throw away", "Water in"] {
+    expect labels.any(label => label.starts_with(kind))
+  }
+
+  repeated = labels.filter(label => {
+    outcome(tab, start, () => tab.double_click(label))
+      != outcome(tab, start, () => tab.click(label))
+  })
+
+  expect repeated == []
 }
 
 test "a drip that won't fit is explained, and changes nothing" {
