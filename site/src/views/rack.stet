@@ -67,8 +67,9 @@ view Jar(number: Size, contents: Strip?) {
   </div>
 }
 
+// Each upgrade gets a new button, so the second half of a double click can't buy the next one.
 view ForSale(upgrade: Upgrade) {
-  <div class="station">
+  <div class="station" tabindex="-1">
     <div class="offer" class.affordable={game.coins >= upgrade.price}>
       <Icon name={if upgrade == :broad_nib { icons.pen_tool } else { icons.beaker }}/>
       <strong>{upgrade.label}</strong>
@@ -76,6 +77,7 @@ view ForSale(upgrade: Upgrade) {
     </div>
     <div class="ledge">
       <button
+        key={upgrade}
         class="small"
         disabled={game.coins < upgrade.price}
         aria-label="Buy {upgrade.label.lower_ascii()} for {upgrade.price} coins"
