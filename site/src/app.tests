@@ -75,6 +75,28 @@ test "the workshop fits a phone, a tablet and a small laptop" {
   expect last_order.y + last_order.height <= 650.0
 }
 
+test "on a phone, the notice of the first sale leaves Pause within reach" {
+  tab = game_with_cuttings()
+  tab.resize(390, 800)
+  soak(tab, 1)
+  tab.click("Deliver Kingfisher")
+  wait(1s)
+  expect not tab.bounding_box(css(".toast")).overlaps(tab.bounding_box("Pause"))
+  tab.click("Pause")
+  expect tab.is_visible("The ink is paused.")
+}
+
+test "a run of refused drips doesn't hide the strips" {
+  tab = game_with_cuttings()
+  soak(tab, 1)
+  tab.click("Bottle B")
+  tab.type("Water", "30000")
+  for _ in 0..6 { tab.click("Drip A into B") }
+  wait(1s)
+  strip = tab.bounding_box("Scissors on strip 2")
+  expect not tab.bounding_boxes(css(".toast")).any(notice => notice.overlaps(strip))
+}
+
 test "nothing that a person does at random breaks the page" {
   set_time_limit(120s)
   resume(busy_workshop()).run_random_steps(60)
