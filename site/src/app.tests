@@ -1,5 +1,6 @@
-import test_tabs { css, open_tab, role, wait }
+import test_tabs { BrowserTab, css, open_tab, role, wait }
 import ./player { busy_workshop, cut, cuttings, game_with_cuttings, paused_game, resume, soak }
+import ./rules/apprentice
 
 with test_tabs
 
@@ -95,6 +96,34 @@ test "a run of refused drips doesn't hide the strips" {
   wait(1s)
   strip = tab.bounding_box("Scissors on strip 2")
   expect not tab.bounding_boxes(css(".toast")).any(notice => notice.overlaps(strip))
+}
+
+// These are on both sides of each width where the layout changes, and tall enough for the rack.
+const screens: List<(Int, Int)> = [
+  (320, 640), (360, 740), (390, 664), (600, 900), (800, 1100), (801, 1100), (1152, 700),
+  (1153, 650), (1920, 1080),
+]
+
+// The screens on which something in the first group lies over something in the second.
+fn screens_with_overlap(tab: BrowserTab, group: Str, other_group: Str) -> List<(Int, Int)> {
+  screens.filter(((width, height)) => {
+    tab.resize(width, height)
+    others = tab.bounding_boxes(css(other_group))
+    tab.bounding_boxes(css(group)).any(box => others.any(other => box.overlaps(other)))
+  })
+}
+
+test "however many notices there are, the newest shows, and none covers a strip or the masthead" {
+  set_time_limit(120s)
+  var workshop = busy_workshop()
+  for bottle in 0..2 { workshop.rinse(bottle) }
+  apprentice.blend(edit workshop, workshop.orders[0])
+  tab = resume(workshop, has_touch_screen: each(false, true))
+  for _ in 0..each(0, 1, 8) { cut(tab, 3, 2, 6) }
+  tab.click("Deliver Ultramarine")
+  wait(1s)
+  expect tab.texts(css(".toast")).any(notice => notice.contains("joins your swatch book"))
+  expect screens_with_overlap(tab, ".toast", ".reach, .masthead button") == []
 }
 
 test "nothing that a person does at random breaks the page" {

@@ -8,8 +8,9 @@ import ./rules/upgrade { Upgrade }
 import ./rules/workshop { Workshop }
 
 // Opens the page on a saved game. Few frames are drawn, so that waiting is cheap.
-pub fn resume(workshop: Workshop) -> BrowserTab {
+pub fn resume(workshop: Workshop, has_touch_screen: Bool = false) -> BrowserTab {
   tab = open_blank_tab()
+  if has_touch_screen { tab.add_touch_screen() }
   tab.store(:local, "workshop", json.encode(workshop))
   tab.visit("/")
   tab.set_frame_rate(4)
