@@ -78,6 +78,9 @@ h1, h2, h3 { font-family: var(--font-heading); letter-spacing: 0; }
 /* In their usual corner, toasts would cover an order's button. */
 .toasts { --toasts-inset: 0.5rem auto auto 1.25rem; }
 
+/* Stet lets warnings pile up, and more than the newest two would reach the strips. */
+.toast:nth-child(n + 3 of .toast) { display: none; }
+
 /* A dialog that looks like a leaf of paper. */
 dialog.leaf {
   width: min(62rem, 100vw - 1rem);
@@ -123,6 +126,7 @@ dialog.leaf h2 { margin: 0; font-size: 1.7rem; font-weight: 400; }
     background: var(--wall);
   }
 
+  .toasts { --toasts-inset: 3.25rem auto auto 0.5rem; }
   .masthead h1 { font-size: 1.05rem; line-height: 1.05; white-space: normal; }
   .purse { margin-inline: 0.3rem; font-size: 0.95rem; }
 }
