@@ -1,5 +1,7 @@
 import test_tabs { css, wait }
-import ../player { cut, cuttings, paused_game, point_at_mark, ripe_game, saved_in, scissors }
+import ../player {
+  cut, cuttings, paused_game, point_at_mark, resume, ripe_game, saved_in, scissors,
+}
 
 with test_tabs
 
@@ -86,6 +88,16 @@ test "a touch that's interrupted cuts nothing, and nor does a second finger" {
   expect cuttings(tab) == []
   tab.finger_up()
   expect tab.is_visible("Soak cutting 1: 6.5 ml, 100% blue")
+}
+
+test "on a phone, a tap on the paper's top corner begins a cut, and doesn't throw the strip away" {
+  tab = resume(player.ripe_workshop(), has_touch_screen: true)
+  tab.resize(390, 664)
+  (rack, strip) = (tab.bounding_box(css(".rack")), tab.bounding_box(scissors(1)))
+  tab.finger_down(css(".rack"), strip.x - rack.x + strip.width * 0.82, strip.y - rack.y + 3.0)
+  tab.finger_up()
+  expect tab.texts(css(".tag strong")) == ["Lamp black", "Walnut"]
+  expect tab.attribute(scissors(1), "aria-valuenow") == "99" and tab.count(css(".cut-line")) == 2
 }
 
 test "cutting bare paper is explained, and harms nothing" {
