@@ -126,6 +126,17 @@ test "however many notices there are, the newest shows, and none covers a strip 
   expect screens_with_overlap(tab, ".toast", ".reach, .masthead button") == []
 }
 
+test "no button lies over a strip, and no strip's bin over another button, on any screen" {
+  set_time_limit(120s)
+  tab = resume(
+    each(player.after_first_sale(), busy_workshop()),
+    has_touch_screen: each(false, true),
+  )
+  over_a_strip = screens_with_overlap(tab, "button", ".reach")
+  over_a_button = screens_with_overlap(tab, ".discard", "button:not(.discard)")
+  expect (over_a_strip, over_a_button) == ([], [])
+}
+
 test "nothing that a person does at random breaks the page" {
   set_time_limit(120s)
   resume(busy_workshop()).run_random_steps(60)
