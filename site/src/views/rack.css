@@ -5,6 +5,7 @@
   grid-auto-columns: minmax(0, 1fr);
   flex: 1;
   min-height: 22rem;
+  margin-top: 0.75rem; /* This leaves room for the bins. */
 }
 
 /* The brass rail that the pegs hang from. */
@@ -30,11 +31,17 @@
   margin-inline: auto;
 }
 
+/* The bin can't be undone, so it doesn't grow for a finger. On a short rack it rises to stay clear
+   of the paper, which begins 5.8% of the way down. */
 .discard {
   position: absolute;
-  top: -0.25rem;
+  top: min(-0.25rem, 5.7cqh - 1.75rem);
   left: calc(50% + 0.7rem);
   z-index: 2;
+  width: 1.625rem;
+  min-width: 0;
+  height: 1.625rem;
+  min-height: 0;
   border-radius: 50%;
   background: var(--wall);
   color: var(--muted-foreground);
