@@ -18,7 +18,7 @@ import ./views/shelf { Shelf }
 import ./views/tickets { Reminder, Tickets }
 import ./views/tray { Tray }
 
-// A swatch book is never thrown away without asking.
+// Starting over asks first. A save that can't be read gives way to a new game without that.
 claim before game.start_over() { dialog.confirm returned true }
 
 // Time comes in steps that are too short to carry a newcomer's strip past its best.

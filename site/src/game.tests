@@ -168,6 +168,17 @@ test "a save whose coins don't add up is neither followed nor loaded" {
   expect tab.texts(css(".purse")) == ["0 coins"]
 }
 
+test "an open game outlives its save being erased, and is saved again by the next move" {
+  tab = paused_game()
+  tab.store(:local, "workshop", none, is_heard: each(true, false))
+  tab.hide()
+  tab.show()
+  wait(1s)
+  expect tab.texts(css(".purse")) == ["12 coins"]
+  tab.click("Throw away the strip in jar 1")
+  expect saved_in(tab).book == after_first_sale().book
+}
+
 test "a tab that follows another one pauses, and drops the cut that it had begun" {
   first = paused_game()
   second = open_tab("/")

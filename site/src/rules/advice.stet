@@ -20,6 +20,7 @@ const close_match = 80
 
 pub fn advise(order: Order, bottle: Bottle) -> Advice {
   claim (result == :ready) == order.accepts(bottle)
+  claim if result == :no_dye { bottle.dyes.total() == 0 }
 
   // Nobody is told to start again with a bottle that's close.
   claim if order.match_of(bottle) >= 80 { result is not :start_from(_) }
