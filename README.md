@@ -17,6 +17,24 @@ It's written in Stet, whose pages are experimental. It has only been tried in Ch
     stet prove
     stet release        # writes the site to site/dist
 
+## Open questions for the owner
+
+The spec settles none of these. Each says what the game does today.
+
+1. **Should a player be told that their save can't be read?** A new game starts without a word, and
+   saves over it in two seconds. The old text is kept under "workshop.unread", which the page never
+   shows. It could say so, and offer that text as a file.
+2. **Should a save outlast a crash?** A browser that's killed can lose its last minute of moves.
+   Stet's `:unsent` storage would keep them, but every player's save would have to move there.
+3. **Should spotting a strip end a pause?** It does, for the whole rack, so bands that were paused
+   at their best move on. The new strip could wait for Resume with the rest.
+4. **Should a watery bottle of the right dye be told "Not close. Start from yellow."?** Meadow says
+   that of 5 ml of yellow in 12 ml of water, since no one change reaches 80%. A player may rinse out
+   good dye, where "Use less water" would have kept it.
+5. **Should loading check prices and upgrades?** A player who edits their save can raise a swatch's
+   pay and their purse together, or take the upgrades for nothing. Checking would turn away honest
+   saves whenever a price was changed.
+
 ## The rules that it keeps
 
 These are proved, for every move that returns. The claims are in site/src/rules/.
@@ -49,6 +67,9 @@ These are proved, for every move that returns. The claims are in site/src/rules/
   color left. An uncut one stops before any band crowds. From the first sale on, none waits.
 - **No order calls a measured match of 80% or more "Not close".** If it settles on a change, some
   amount of that change raises the measured match, though it may not fit in the bottle.
+- **The ink keeps time at any frame rate.** From when the clock starts, the ink is given the frames'
+  time to within a millisecond, or a quarter of it in a cut. A frame counts for 250 ms at most.
+  Measuring the frames, and knowing that a cut is under way, are only tested.
 
 These are proved of the page, and rely on Stet's experimental model of one:
 
@@ -69,11 +90,13 @@ These are only tested:
 - That nearly every near miss is given a change, and the words for each change.
 - That all 24 orders and their first repeats can be filled, for one stream of inks. Unseparated ink
   at full strength fills none.
-- The clock: its pace, its slowing in a cut, when it stops, and saving every two seconds.
+- When the clock stops, saving every two seconds, and saving a strip as it stops.
 - Everything on the screen: the drawings, figures and labels, turning a gesture into two cuts, the
-  rest of the customers' advice, and a second tab. A tab that the browser froze is only simulated.
+  rest of the customers' advice, and a second tab. The tests only simulate a frozen tab.
+- That a double click makes one move, except on the dropper, and that no button or notice lies over
+  a strip, on nine sizes of screen. Notices can still cover a rack that has been scrolled.
 
-Nothing checks how the sounds sound.
+Nothing checks how the sounds sound, or cutting with a stylus.
 
 ## What the brief left open
 
@@ -94,10 +117,11 @@ Nothing checks how the sounds sound.
   if it finds nothing that helps, it says "Close, but not quite." It judges by proportions, so a
   full bottle may need some dripped out first. Only a match below 80% is called "Not close".
 - After the 24th order the customers come round again, and want 4 ml more. Those are new orders.
-- The game is saved in the browser after each move, and every two seconds while ink climbs. If it's
-  open in two tabs, the last to save wins, and the other follows it and pauses. A tab that the
-  browser had frozen does so when it's next shown. A save whose dye, coins or orders don't add up
-  isn't loaded.
+- The game is saved in the browser after each move, every two seconds while ink climbs, and as a
+  strip stops. If it's open in two tabs, the last to save wins, and the other follows it and pauses.
+  A tab that the browser had frozen does so when it's next shown. A save whose dye, coins or orders
+  don't add up isn't loaded.
+- Only the newest two notices show at once.
 
 ## The code
 
