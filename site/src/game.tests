@@ -61,6 +61,49 @@ test "a save that can't be read gives way to a new game" {
   expect tab.texts(css(".purse")) == ["0 coins"] and tab.count(css(".tag")) == 2
 }
 
+const question = "Your saved game couldn't be read."
+
+fn open_with_save(text: Str) -> BrowserTab {
+  tab = open_blank_tab()
+  tab.store(:local, "workshop", text)
+  tab.visit("/")
+  tab.set_frame_rate(4)
+  tab
+}
+
+test "a save that's been cut short is kept until the player agrees to a new game" {
+  set_time_limit(120s)
+  damaged = json.encode(apprentice.after_orders(15)).first_bytes(500)
+  tab = open_with_save(damaged)
+  expect tab.is_visible(question)
+  for key in ["escape", "p", "?"] { tab.press(key) }
+  wait(10s)
+  tab.reload()
+  expect tab.is_visible(question) and tab.stored(:local, "workshop") == damaged
+
+  tab.click("Start a new game")
+  expect tab.texts(css(".purse, .tag small")) == ["0 coins", "climbing", "climbing"]
+  tab.reload()
+  expect not tab.is_visible(question) and tab.texts(css(".purse")) == ["0 coins"]
+}
+
+test "two tabs both ask about a save that's turned away, and one answer does for both" {
+  first = open_with_save(json.encode(after_first_sale()).replace(`"coins":12`, `"coins":1000`))
+  second = open_tab("/")
+  expect first.is_visible(question) and second.is_visible(question)
+  first.click("Start a new game")
+  wait(1s)
+  expect not second.is_visible(question) and second.is_visible("The ink is paused.")
+  expect second.texts(css(".purse, .tag small")) == ["0 coins", "paused", "paused"]
+  expect first.texts(css(".tag small")) == ["climbing", "climbing"]
+}
+
+test "with no save at all, a new game starts without asking" {
+  tab = open_tab("/")
+  expect not tab.is_visible(question)
+  expect tab.texts(css(".purse, .tag small")) == ["0 coins", "climbing", "climbing"]
+}
+
 // The game is paused, so nothing but the move itself can have saved it.
 test "each control makes its own move and no other, and saves it at once" {
   set_time_limit(120s)
