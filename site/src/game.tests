@@ -98,6 +98,60 @@ test "two tabs both ask about a save that's turned away, and one answer does for
   expect first.texts(css(".tag small")) == ["climbing", "climbing"]
 }
 
+// The first few aren't a game at all, and each of the rest breaks one of a game's rules.
+fn unreadable_saves() -> List<Text> {
+  sound = json.encode(after_first_sale())
+  [
+    "",
+    "null",
+    sound.first_bytes(sound.size - 1),
+    sound.replace(`"walnut"`, `"an ink from a later version"`),
+    sound.replace(`"coins":12`, `"coins":13`),
+    sound.replace(`"blue":6500`, `"blue":6501`),
+    sound.replace(`"low":69`, `"low":50`),
+    sound.replace(`,{"number":2}`, ""),
+  ]
+}
+
+test "whatever is wrong with a save, the page asks, and only its one button replaces it" {
+  set_time_limit(120s)
+  tab = open_blank_tab()
+  for damaged in unreadable_saves() {
+    tab.store(:local, "workshop", damaged)
+    tab.visit("/")
+    tab.set_frame_rate(4)
+    for key in ["escape", "escape", "escape", "enter", "space", "p", "p", "s", "?"] {
+      tab.press(key)
+    }
+
+    tab.hide()
+    tab.show()
+    wait(3s)
+    expect tab.stored(:local, "workshop") == damaged
+    expect tab.is_visible(question) and tab.count(css("button, input, [role=slider]")) == 1
+    tab.click("Start a new game")
+    expect saved_in(tab).book.is_empty() and not tab.is_visible(question)
+  }
+}
+
+test "a tab that's asking follows the next save that can be read, and no other, even if it slept" {
+  tab = open_with_save("")
+  is_heard = each(true, false)
+  for text in [some("null"), none, some(json.encode(after_first_sale()))] {
+    expect tab.is_visible(question)
+    tab.hide()
+    tab.store(:local, "workshop", text, is_heard: is_heard)
+    tab.show()
+    wait(3s)
+    expect tab.stored(:local, "workshop") == text
+  }
+
+  expect not tab.is_visible(question) and tab.is_visible("The ink is paused.")
+  expect tab.texts(css(".purse")) == ["12 coins"]
+  tab.click("Throw away the strip in jar 1")
+  expect saved_in(tab).jars[0] is none and saved_in(tab).coins == 12
+}
+
 test "with no save at all, a new game starts without asking" {
   tab = open_tab("/")
   expect not tab.is_visible(question)
