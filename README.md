@@ -21,17 +21,14 @@ It's written in Stet, whose pages are experimental. It has only been tried in Ch
 
 The spec settles none of these. Each says what the game does today.
 
-1. **Should a player be told that their save can't be read?** A new game starts without a word, and
-   saves over it in two seconds. The old text is kept under "workshop.unread", which the page never
-   shows. It could say so, and offer that text as a file.
-2. **Should a save outlast a crash?** A browser that's killed can lose its last minute of moves.
+1. **Should a save outlast a crash?** A browser that's killed can lose its last minute of moves.
    Stet's `:unsent` storage would keep them, but every player's save would have to move there.
-3. **Should spotting a strip end a pause?** It does, for the whole rack, so bands that were paused
+2. **Should spotting a strip end a pause?** It does, for the whole rack, so bands that were paused
    at their best move on. The new strip could wait for Resume with the rest.
-4. **Should a watery bottle of the right dye be told "Not close. Start from yellow."?** Meadow says
+3. **Should a watery bottle of the right dye be told "Not close. Start from yellow."?** Meadow says
    that of 5 ml of yellow in 12 ml of water, since no one change reaches 80%. A player may rinse out
    good dye, where "Use less water" would have kept it.
-5. **Should loading check prices and upgrades?** A player who edits their save can raise a swatch's
+4. **Should loading check prices and upgrades?** A player who edits their save can raise a swatch's
    pay and their purse together, or take the upgrades for nothing. Checking would turn away honest
    saves whenever a price was changed.
 
@@ -119,8 +116,11 @@ Nothing checks how the sounds sound, or cutting with a stylus.
 - After the 24th order the customers come round again, and want 4 ml more. Those are new orders.
 - The game is saved in the browser after each move, every two seconds while ink climbs, and as a
   strip stops. If it's open in two tabs, the last to save wins, and the other follows it and pauses.
-  A tab that the browser had frozen does so when it's next shown. A save whose dye, coins or orders
-  don't add up isn't loaded.
+  A tab that the browser had frozen does so when it's next shown.
+- If the page opens on a save that can't be read or is turned away, it says "Your saved game
+  couldn't be read." in place of the workshop. The save stays as it is until "Start a new game" is
+  pressed, or another tab saves a game, which this one then follows. A game that's already open
+  takes no notice of such a save, and saves over it.
 - Only the newest two notices show at once.
 
 ## The code

@@ -17,14 +17,21 @@ import ./views/rack { Rack }
 import ./views/shelf { Shelf }
 import ./views/tickets { Reminder, Tickets }
 import ./views/tray { Tray }
+import ./views/unreadable { UnreadableSave }
 
-// Starting over asks first. A save that can't be read gives way to a new game without that.
+// Starting over asks first. The only other way to begin again is the answer to an unreadable save.
 claim before game.start_over() { dialog.confirm returned true }
+claim never uses game.begin_new_game except [game.start_over, game.give_up_unreadable_save]
+claim never uses game.give_up_unreadable_save except [UnreadableSave]
 
 // Time comes in steps that are too short to carry a newcomer's strip past its best.
 claim before Workshop.pass_time(_, milliseconds) { milliseconds <= 1000 }
 
 view Page() {
+  if game.has_game { <Game/> } else { <UnreadableSave/> }
+}
+
+view Game() {
   <div class="workshop dark" on.keydown={commands.handle_key(event)}>
     <Masthead/>
     <main>

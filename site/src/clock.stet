@@ -4,7 +4,8 @@ import ./rules/stopwatch { Stopwatch }
 
 const saving_interval = 2s
 
-live is_running = not game.is_paused and game.overlay is none and game.workshop.is_developing()
+live is_running =
+  game.has_game and not game.is_paused and game.overlay is none and game.workshop.is_developing()
 
 task keep_time {
   run while @is_running

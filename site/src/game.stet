@@ -17,6 +17,10 @@ pub type Overlay = book | help
 
 live saved = storage.slot("workshop", Workshop(0), on.outside_change: follow_other_tab())
 
+// If the page opens on a save that it can't read, there's no game until the player has given that
+// save up, or another tab has saved one.
+pub var has_game = not @saved.is_unreadable
+
 pub var workshop = @saved.found else new_workshop()
 pub var chosen_pot: PotNumber = 0
 pub var chosen_bottle: BottleNumber = 0
@@ -42,6 +46,7 @@ pub fn save() { @saved.set(@workshop) }
 // Only one tab plays at a time. The others show what it has saved, and wait.
 fn follow_other_tab() {
   @workshop = @saved.found else return
+  @has_game = true
   @scissors = none
   @is_paused = true
 }
@@ -56,8 +61,17 @@ task catch_up {
 
 fn explain(refusal: Refusal) { toasts.show(refusal.message, kind: :warning) }
 
-pub fn start_over() {
+pub fn start_over() { begin_new_game() }
+
+// The player hasn't agreed to lose a game that another tab has only just saved.
+pub fn give_up_unreadable_save() {
+  @saved.read_again()
+  if not @has_game { begin_new_game() }
+}
+
+fn begin_new_game() {
   @workshop = new_workshop()
+  @has_game = true
   @chosen_pot = 0
   @chosen_bottle = 0
   @scissors = none

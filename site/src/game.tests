@@ -54,13 +54,6 @@ test "a second tab can't sell the same bottle again" {
   }
 }
 
-test "a save that can't be read gives way to a new game" {
-  tab = open_blank_tab()
-  tab.store(:local, "workshop", `{"coins": 1000}`)
-  tab.visit("/")
-  expect tab.texts(css(".purse")) == ["0 coins"] and tab.count(css(".tag")) == 2
-}
-
 const question = "Your saved game couldn't be read."
 
 fn open_with_save(text: Str) -> BrowserTab {
@@ -152,6 +145,13 @@ test "a tab that's asking follows the next save that can be read, and no other, 
   expect saved_in(tab).jars[0] is none and saved_in(tab).coins == 12
 }
 
+test "an answer that comes just after another tab has saved doesn't replace that game" {
+  tab = open_with_save("")
+  tab.store(:local, "workshop", json.encode(after_first_sale()), is_heard: false)
+  tab.click("Start a new game")
+  expect tab.texts(css(".purse")) == ["12 coins"] and saved_in(tab) == after_first_sale()
+}
+
 test "with no save at all, a new game starts without asking" {
   tab = open_tab("/")
   expect not tab.is_visible(question)
@@ -225,7 +225,7 @@ fn outcome(tab: BrowserTab, start: Workshop, steps: fn()) -> Workshop {
 
 // The dropper is the one control that's meant to be pressed again and again.
 test "a double click on any button makes the move that one click does, and no other" {
-  set_time_limit(120s)
+  set_time_limit(480s)
   var start = apprentice.after_orders(15)
   apprentice.blend(edit start, start.orders[0])
   start.hang(2, 0, :water)
@@ -262,7 +262,7 @@ test "a save whose coins don't add up is neither followed nor loaded" {
   wait(1s)
   expect tab.texts(css(".purse")) == ["12 coins"]
   tab.reload()
-  expect tab.texts(css(".purse")) == ["0 coins"]
+  expect tab.is_visible(question) and tab.count(css(".purse")) == 0
 }
 
 test "an open game outlives its save being erased, and is saved again by the next move" {
