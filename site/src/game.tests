@@ -201,20 +201,6 @@ test "each control makes its own move and no other, and saves it at once" {
   expect saved_in(tab) == expected
 }
 
-// The label of every button that can be pressed. The screen writes one as [Label], as [Label, on],
-// or as [Label: Its text] if those differ.
-fn buttons(tab: BrowserTab) -> List<Text> {
-  var labels = List<Text>()
-  for part in tab.screen().split('[') {
-    (written, some(_)) = part.cut(']') else continue
-    if written.ends_with(", disabled") { continue }
-    label = written.strip_suffix(", on") else written
-    labels.push(if tab.count(role(:button, label)) == 1 { label } else { label.cut_last(':').0 })
-  }
-
-  labels
-}
-
 // What's saved once these steps have been taken from this start.
 fn outcome(tab: BrowserTab, start: Workshop, steps: fn()) -> Workshop {
   tab.store(:local, "workshop", json.encode(start))
@@ -226,13 +212,9 @@ fn outcome(tab: BrowserTab, start: Workshop, steps: fn()) -> Workshop {
 // The dropper is the one control that's meant to be pressed again and again.
 test "a double click on any button makes the move that one click does, and no other" {
   set_time_limit(480s)
-  var start = apprentice.after_orders(15)
-  apprentice.blend(edit start, start.orders[0])
-  start.hang(2, 0, :water)
-  for low in [10, 14] { _ = start.cut(2, Span { low, high: low + 4 }) }
-  start.discard_strip(2)
+  start = player.ready_for_every_move()
   tab = resume(start)
-  labels = buttons(tab).filter(label => not label.starts_with("Drip"))
+  labels = player.buttons(tab).filter(label => not label.starts_with("Drip"))
   for kind in ["Buy", "Deliver", "Rinse", "Soak", "Throw away", "Water in"] {
     expect labels.any(label => label.starts_with(kind))
   }

@@ -1,6 +1,6 @@
 // The steps that page tests share.
 import json
-import test_tabs { BrowserTab, css, open_blank_tab }
+import test_tabs { BrowserTab, css, open_blank_tab, role }
 import ./rules/apprentice
 import ./rules/order { Order }
 import ./rules/strip { Span }
@@ -84,4 +84,28 @@ pub fn busy_workshop() -> Workshop {
   workshop.soak(0, 0)
   workshop.soak(2, 1)
   workshop
+}
+
+// A game in which each kind of button can be pressed.
+pub fn ready_for_every_move() -> Workshop {
+  var workshop = apprentice.after_orders(15)
+  apprentice.blend(edit workshop, workshop.orders[0])
+  workshop.hang(2, 0, :water)
+  for low in [10, 14] { _ = workshop.cut(2, Span { low, high: low + 4 }) }
+  workshop.discard_strip(2)
+  workshop
+}
+
+// The label of every button that can be pressed. The screen writes one as [Label], as [Label, on],
+// or as [Label: Its text] if those differ.
+pub fn buttons(tab: BrowserTab) -> List<Text> {
+  var labels = List<Text>()
+  for part in tab.screen().split('[') {
+    (written, some(_)) = part.cut(']') else continue
+    if written.ends_with(", disabled") { continue }
+    label = written.strip_suffix(", on") else written
+    labels.push(if tab.count(role(:button, label)) == 1 { label } else { label.cut_last(':').0 })
+  }
+
+  labels
 }
