@@ -23,12 +23,10 @@ The spec settles none of these. Each says what the game does today.
 
 1. **Should a save outlast a crash?** A browser that's killed can lose its last minute of moves.
    Stet's `:unsent` storage would keep them, but every player's save would have to move there.
-2. **Should spotting a strip end a pause?** It does, for the whole rack, so bands that were paused
-   at their best move on. The new strip could wait for Resume with the rest.
-3. **Should a watery bottle of the right dye be told "Not close. Start from yellow."?** Meadow says
+2. **Should a watery bottle of the right dye be told "Not close. Start from yellow."?** Meadow says
    that of 5 ml of yellow in 12 ml of water, since no one change reaches 80%. A player may rinse out
    good dye, where "Use less water" would have kept it.
-4. **Should loading check prices and upgrades?** A player who edits their save can raise a swatch's
+3. **Should loading check prices and upgrades?** A player who edits their save can raise a swatch's
    pay and their purse together, or take the upgrades for nothing. Checking would turn away honest
    saves whenever a price was changed.
 
@@ -105,7 +103,8 @@ Nothing checks how the sounds sound, or cutting with a stylus.
   away. It says "waiting for you", or "no color left" if only soot or nothing remains on it. From
   the first sale on, every strip climbs.
 - Time runs at a quarter speed in the middle of a cut. It stops behind a dialog, in a hidden tab and
-  on Pause, when you can still cut.
+  on Pause, when you can still make every move. A strip that's spotted then waits with the rest.
+- A pause lasts until the player resumes or starts over, even through a reload or in another tab.
 - Ink and water are free, and orders have no deadline, so nobody can get stuck.
 - The match is 100, less 250 times the distance between the two colors in Oklab, rounded. It's 95
   for a tip of a quarter of the price, and 98 for a half. The customer takes the whole bottle.

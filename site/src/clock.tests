@@ -9,6 +9,7 @@ with test_tabs
 fn running_game() -> BrowserTab {
   tab = paused_game()
   tab.click("Water in jar 3")
+  tab.click("Resume")
   tab
 }
 
@@ -43,6 +44,7 @@ test "a cut slows time just as much on a screen that draws 165 frames a second" 
   tab = paused_game()
   tab.set_frame_rate(165)
   tab.click("Water in jar 3")
+  tab.click("Resume")
   tab.press_in(scissors(2), "enter")
   wait(480ms)
   expect time_passed(tab) == 120ms

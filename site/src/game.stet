@@ -17,6 +17,10 @@ pub type Overlay = book | help
 
 live saved = storage.slot("workshop", Workshop(0), on.outside_change: follow_other_tab())
 
+// A pause that the player asked for lasts through a reload, and holds in every tab. A tab that
+// hears of a resume stays paused, since only one plays at a time.
+live asked_to_pause = storage.slot("paused", false, on.outside_change: @is_paused = true)
+
 // If the page opens on a save that it can't read, there's no game until the player has given that
 // save up, or another tab has saved one.
 pub var has_game = not @saved.is_unreadable
@@ -28,7 +32,8 @@ pub var scissors: Scissors? = none
 pub var overlay: Overlay? = none
 
 // Someone who comes back to strips in mid-climb gets a moment to look at them first.
-pub var is_paused = not @workshop.book.is_empty() and @workshop.is_developing()
+pub var is_paused: Bool = @saved.found is not none
+  and (@asked_to_pause.value or (not @workshop.book.is_empty() and @workshop.is_developing()))
 
 // The workshop changes in every frame. A view that reads these is only drawn when they do.
 pub live tray = @workshop.tray
@@ -56,6 +61,7 @@ task catch_up {
   loop {
     await Window.wait_for(["visibilitychange", "pageshow"])
     @saved.read_again()
+    @asked_to_pause.read_again()
   }
 }
 
@@ -76,7 +82,7 @@ fn begin_new_game() {
   @chosen_bottle = 0
   @scissors = none
   @overlay = none
-  @is_paused = false
+  set_paused(false)
   save()
 }
 
@@ -88,8 +94,13 @@ pub fn pass_time(milliseconds: u16) {
 }
 
 pub fn toggle_pause() {
-  @is_paused = not @is_paused
+  set_paused(not @is_paused)
   save()
+}
+
+fn set_paused(is_paused: Bool) {
+  @is_paused = is_paused
+  @asked_to_pause.set(is_paused)
 }
 
 pub fn open(overlay: Overlay) { @overlay = overlay }
@@ -104,7 +115,6 @@ pub fn hang(jar: Size, solvent: Solvent) {
   @workshop.hang(jar, @chosen_pot, solvent) catch refusal { return explain(refusal) }
   save()
   sound.splash()
-  @is_paused = false
 }
 
 pub fn discard_strip(jar: Size) {

@@ -105,3 +105,19 @@ test "starting over ends a pause, for good" {
   tab.reload()
   expect statuses(tab) == ["climbing", "climbing"]
 }
+
+test "a new game doesn't take on the pause of one whose save was erased" {
+  tab = ripe_game()
+  tab.click("Pause")
+  tab.store(:local, "workshop", none)
+  tab.reload()
+  expect statuses(tab) == ["climbing", "climbing"]
+}
+
+test "a tab that slept through a pause is paused when it's next shown" {
+  tab = ripe_game()
+  tab.hide()
+  tab.store(:local, "paused", "true", is_heard: false)
+  tab.show()
+  expect tab.is_visible("The ink is paused.")
+}
