@@ -108,3 +108,20 @@ test "at least 99 near misses in 100 are given a change, which keeps to the reci
 
   expect unhelped <= 5
 }
+
+test "watered yellow or blue is given a change that helps, if the order has a use for it" {
+  meadow = Order { number: Int(Shade.meadow) }
+  (bottle, closeness) = each(
+    (Bottle { dyes: Mix { yellow: 5500 }, water: 12_000 }, 26),
+    (Bottle { dyes: Mix { blue: 6500 }, water: 6000 }, 47),
+  )
+  words = advise(meadow, bottle).sentence(meadow, bottle)
+  expect meadow.match_of(bottle) == closeness
+  expect not words.starts_with("Not close") and is_helpful(words, meadow, bottle)
+}
+
+test "the wrong dye is still not close when it's watered" {
+  buttercup = Order { number: Int(Shade.buttercup) }
+  expect buttercup.match_of(Bottle { dyes: Mix { blue: 6500 }, water: 6000 }) == 24
+  expect says(:buttercup, Mix { blue: 6500 }, water: 6000) == "Not close. Start from yellow."
+}
