@@ -56,6 +56,13 @@ pub fn advise(order: Order, bottle: Bottle) -> Advice {
   }
 }
 
+// Nobody is told to start again because of the water in their bottle.
+pub proof fn water_spoils_nothing(order: Order, bottle: Bottle) {
+  claim if advise(order, bottle) is :start_from(_) {
+    advise(order, Bottle { dyes: bottle.dyes }) is :start_from(_)
+  }
+}
+
 type Change = dye_added(Dye) | dye_removed(Dye) | water_added | water_removed
 
 spec fn helps(change: Change, order: Order, bottle: Bottle) -> Bool {

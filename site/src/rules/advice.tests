@@ -34,15 +34,21 @@ test "nobody is told to take out what isn't there" {
   if advice is :less_water { expect bottle.water > 0 }
 }
 
-// Blends dyes at random, with no regard to any recipe, until some order is at 80% to 89%.
+// Dyes blended at random, with no regard to any recipe.
+fn any_blend(edit rng: random.Rng) -> Mix {
+  var dyes = Mix {}
+  for _ in 0..=rng.below(4) {
+    dyes = dyes.with_amount(Dye.all[rng.below(Dye.all.size)], 100 + 100 * rng.below(70))
+  }
+
+  dyes
+}
+
+// Tries blends until some order is at 80% to 89%.
 fn near_miss(seed: u32) -> (Order, Bottle) {
   var rng = random.new(seed)
   loop {
-    var dyes = Mix {}
-    for _ in 0..=rng.below(4) {
-      dyes = dyes.with_amount(Dye.all[rng.below(Dye.all.size)], 100 + 100 * rng.below(70))
-    }
-
+    dyes = any_blend(edit rng)
     water = rng.below(2) * rng.below(capacity - dyes.total())
     (order, bottle) = (Order { number: rng.below(Shade.all.size) }, Bottle { dyes, water })
     if 80 <= order.match_of(bottle) <= 89 { return (order, bottle) }
@@ -124,4 +130,23 @@ test "the wrong dye is still not close when it's watered" {
   buttercup = Order { number: Int(Shade.buttercup) }
   expect buttercup.match_of(Bottle { dyes: Mix { blue: 6500 }, water: 6000 }) == 24
   expect says(:buttercup, Mix { blue: 6500 }, water: 6000) == "Not close. Start from yellow."
+}
+
+// Tries blends until one is below 80% with its water, and isn't "Not close" without it.
+fn drowned(seed: u32) -> (Order, Bottle) {
+  var rng = random.new(seed)
+  loop {
+    (shade, dyes) = (Shade.all[rng.below(Shade.all.size)], any_blend(edit rng))
+    water = rng.below(capacity - dyes.total() + 1)
+    (order, bottle) = (Order { number: Int(shade) }, Bottle { dyes, water })
+    if order.match_of(bottle) < 80 and not says(shade, dyes).starts_with("Not close") {
+      return (order, bottle)
+    }
+  }
+}
+
+test "good dye in too much water is given a change that helps, or is a good start" (seed: u32) {
+  (order, bottle) = drowned(seed)
+  words = advise(order, bottle).sentence(order, bottle)
+  expect words == "A good start, but not there yet." or is_helpful(words, order, bottle)
 }
