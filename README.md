@@ -23,10 +23,7 @@ The spec settles none of these. Each says what the game does today.
 
 1. **Should a save outlast a crash?** A browser that's killed can lose its last minute of moves.
    Stet's `:unsent` storage would keep them, but every player's save would have to move there.
-2. **Should a watery bottle of the right dye be told "Not close. Start from yellow."?** Meadow says
-   that of 5 ml of yellow in 12 ml of water, since no one change reaches 80%. A player may rinse out
-   good dye, where "Use less water" would have kept it.
-3. **Should loading check prices and upgrades?** A player who edits their save can raise a swatch's
+2. **Should loading check prices and upgrades?** A player who edits their save can raise a swatch's
    pay and their purse together, or take the upgrades for nothing. Checking would turn away honest
    saves whenever a price was changed.
 
@@ -112,6 +109,9 @@ Nothing checks how the sounds sound, or cutting with a stylus.
   the match. It looks at more or less water, more of a dye in its recipe and less of any other, and
   if it finds nothing that helps, it says "Close, but not quite." It judges by proportions, so a
   full bottle may need some dripped out first. Only a match below 80% is called "Not close".
+- Below 80%, a bottle is worth keeping if its main dye is in the recipe and one change reaches 80%,
+  or if its dyes wouldn't be "Not close" without their water. The order then names the best change
+  that it finds, however small the gain, or says "A good start, but not there yet." if none helps.
 - After the 24th order the customers come round again, and want 4 ml more. Those are new orders.
 - The game is saved in the browser after each move, every two seconds while ink climbs, and as a
   strip stops. If it's open in two tabs, the last to save wins, and the other follows it and pauses.

@@ -14,8 +14,9 @@ pub type Advice =
   | more_water
   | less_water
   | not_quite
+  | good_start
 
-// A bottle is close from this match up. A change isn't worth suggesting unless it gets that far.
+// A bottle is close from this match up.
 const close_match = 80
 
 pub fn advise(order: Order, bottle: Bottle) -> Advice {
@@ -34,6 +35,7 @@ pub fn advise(order: Order, bottle: Bottle) -> Advice {
     :short(amount) =>
       amount > 0 and bottle.volume() + amount == order.quantity() and order.match_of(bottle) >= 90
     :not_quite => 80 <= order.match_of(bottle) < 90
+    :good_start => order.match_of(bottle) < 80
     else => true
   }
 
@@ -41,10 +43,8 @@ pub fn advise(order: Order, bottle: Bottle) -> Advice {
   if bottle.dyes.total() == 0 { return :no_dye }
   if order.match_of(bottle) >= fair_match { return :short(order.quantity() - bottle.volume()) }
 
-  recipe = order.shade().dyes
-  is_close = order.match_of(bottle) >= close_match
-  if not is_close and recipe.amount(bottle.dyes.dyes()[0]) == 0 {
-    return :start_from(recipe.dyes()[0])
+  if not is_promising(order, bottle) and not is_promising(order, bottle.with_water(0)) {
+    return :start_from(order.shade().dyes.dyes()[0])
   }
 
   match best_change(order, bottle) {
@@ -52,14 +52,21 @@ pub fn advise(order: Order, bottle: Bottle) -> Advice {
     some(:dye_removed(dye)) => :less(dye)
     some(:water_added) => :more_water
     some(:water_removed) => :less_water
-    none => if is_close { :not_quite } else { :start_from(recipe.dyes()[0]) }
+    none => if order.match_of(bottle) >= close_match { :not_quite } else { :good_start }
   }
+}
+
+// Whether the bottle is close, or else its main dye is in the recipe and one change gets it close.
+fn is_promising(order: Order, bottle: Bottle) -> Bool {
+  order.match_of(bottle) >= close_match
+    or (order.shade().dyes.amount(bottle.dyes.dyes()[0]) > 0
+      and best_change(order, bottle, at_least: close_match) is not none)
 }
 
 // Nobody is told to start again because of the water in their bottle.
 pub proof fn water_spoils_nothing(order: Order, bottle: Bottle) {
   claim if advise(order, bottle) is :start_from(_) {
-    advise(order, Bottle { dyes: bottle.dyes }) is :start_from(_)
+    advise(order, bottle.with_water(0)) is :start_from(_)
   }
 }
 
@@ -99,7 +106,7 @@ spec fn differ_only_in(dye: Dye, first: Mix, second: Mix) -> Bool {
 }
 
 // Tries each change in several sizes, and picks the one that comes closest.
-fn best_change(order: Order, bottle: Bottle) -> Change? {
+fn best_change(order: Order, bottle: Bottle, at_least: Percent = 0) -> Change? {
   claim if result is some(change) { helps(change, order, bottle) }
 
   var changes: List<Change> = [:water_removed, :water_added]
@@ -108,7 +115,7 @@ fn best_change(order: Order, bottle: Bottle) -> Change? {
     changes.push(if is_wanted { :dye_added(dye) } else { :dye_removed(dye) })
   }
 
-  var best: Change? = none, best_match = max(close_match - 1, order.match_of(bottle))
+  var best: Change? = none, best_match = max(at_least - 1, order.match_of(bottle))
   for change in changes {
     for percent in [10, 25, 50, 75, 100, 200, 300] {
       invariant best_match >= order.match_of(bottle)
@@ -166,5 +173,6 @@ pub fn Advice.sentence(self, order: Order, bottle: Bottle) -> Text {
     :more_water => "Too strong. Add water."
     :less_water => "Too pale. Use less water."
     :not_quite => "Close, but not quite."
+    :good_start => "A good start, but not there yet."
   }
 }

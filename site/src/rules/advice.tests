@@ -25,6 +25,12 @@ expect says(:meadow, Mix { green: 8000 }) == "It needs more yellow."
 // This one is at 89%, and no change that the customer thinks of does better.
 expect says(:coral, Mix { orange: 3000, crimson: 300 }) == "Close, but not quite."
 
+// This trace of blue is too faint to see, even with four times as much, or a quarter of the water.
+expect says(:sky, Mix { blue: 7 }, water: 23_000) == "A good start, but not there yet."
+
+// Less water would bring this one up to 85%, but the dye by itself is not close.
+expect says(:mint, Mix { blue: 2300 }, water: 27_500) == "Not close. Start from green."
+
 test "nobody is told to take out what isn't there" {
   order = Order { number: each(0..24) }
   dyes = order.shade().dyes.plus(Mix {}.with_amount(each(Dye.green, Dye.soot), each(0, 1)))
@@ -149,4 +155,12 @@ test "good dye in too much water is given a change that helps, or is a good star
   (order, bottle) = drowned(seed)
   words = advise(order, bottle).sentence(order, bottle)
   expect words == "A good start, but not there yet." or is_helpful(words, order, bottle)
+}
+
+// A customer who called them all a good start would pass the test above.
+test "at least 99 drowned bottles in 100 are given a change" {
+  unhelped = List
+    .filled_by(500, seed => drowned(u32(seed)))
+    .count(((order, bottle)) => advise(order, bottle) == :good_start)
+  expect unhelped <= 5
 }

@@ -80,3 +80,20 @@ test "a near miss is told what to add, and sells once that's done" {
   tab.click("Deliver Meadow")
   expect tab.texts(css(".purse")) == ["24 coins"]
 }
+
+test "water doesn't make an order turn good dye away, or take the wrong one" {
+  var workshop = ripe_workshop()
+  for bottle, (low, high) in [(69, 100), (49, 69), (30, 49)] {
+    workshop.soak(workshop.cut(0, Span { low, high }), bottle)
+  }
+
+  _ = workshop.deliver(workshop.orders[2], 2)
+  tab = resume(workshop)
+  tab.type("Water", "6000")
+  expect verdict(tab, "Meadow") == ["47%", "It needs more yellow."]
+  expect verdict(tab, "Buttercup") == ["24%", "Not close. Start from yellow."]
+  tab.click("Bottle B")
+  expect verdict(tab, "Meadow")[1] == "It needs more blue."
+  tab.type("Water", "12000")
+  expect verdict(tab, "Meadow") == ["26%", "It needs more blue."]
+}
