@@ -201,6 +201,45 @@ test "each control makes its own move and no other, and saves it at once" {
   expect saved_in(tab) == expected
 }
 
+test "a finished book is kept, and so is the sale that comes after it" {
+  set_time_limit(120s)
+  var start = apprentice.after_orders(23)
+  apprentice.blend(edit start, Order { number: 23 })
+  start.pour(0, 2, start.bottles[0].volume())
+  apprentice.blend(edit start, Order { number: 24 })
+  tab = resume(start)
+  tab.click("Bottle C")
+  tab.click("Deliver True black")
+  tab.reload()
+  expect tab.is_visible("Swatch book, 24 of 24 colors")
+  tab.click("Deliver Kingfisher")
+  tab.reload()
+
+  // Both are perfect matches, so they pay half as much again as 40 and 8 coins.
+  expect tab.texts(css(".purse")) == ["{start.coins + 60 + 12} coins"]
+  expect tab.texts(css(".ticket h3")) == ["Meadow", "Buttercup", "Raspberry"]
+}
+
+// The page follows each game that's stored, and pauses, so only the move can have saved it.
+test "a move is saved at once however far the game has got, through two rounds of orders" {
+  set_time_limit(480s)
+  var expected = Workshop.opening(7)
+  tab = resume(expected)
+  for number in 0..48 {
+    order = Order { number }
+    apprentice.blend(edit expected, order)
+    if expected.for_sale() is some(upgrade) and expected.coins >= upgrade.price {
+      expected.buy(upgrade)
+    }
+
+    tab.store(:local, "workshop", json.encode(expected))
+    tab.click("Deliver {order.shade().label}")
+    _ = expected.deliver(order, 0)
+    expect saved_in(tab) == expected
+    if expected.book.size == 24 { tab.click("Close") }
+  }
+}
+
 // What's saved once these steps have been taken from this start.
 fn outcome(tab: BrowserTab, start: Workshop, steps: fn()) -> Workshop {
   tab.store(:local, "workshop", json.encode(start))
