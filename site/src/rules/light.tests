@@ -15,6 +15,22 @@ test "water pales a dye, and nothing at all is white" {
   expect color_of(Mix {}, 0) == colors.rgb(255, 255, 255)
 }
 
+type Dose = Int where 0 <= it <= 4000
+
+// Starting from clear water, this settles the density of every mix.
+test "each microliter of a dye counts alike, however little there is" (doses: Map<Dye, Dose>) {
+  dyes = Mix.by(dye => doses.get(dye) else 0)
+  for volume in [dyes.total() + 1, 30_000] {
+    expect Density.of_solution(Mix {}, volume) == Density {}
+    for dye in Dye.all {
+      more = dyes.with_amount(dye, dyes.amount(dye) + 1)
+      gain = Density.of_solution(more, volume) - Density.of_solution(dyes, volume)
+      error = gain * F64(volume) - Density.of(dye.color)
+      expect error.red.abs() + error.green.abs() + error.blue.abs() < 0.000001
+    }
+  }
+}
+
 test "likeness falls by two and a half points for each hundredth of Oklab's lightness" {
   gray = colors.oklab(0.6, 0.0, 0.0)
   expect likeness(gray, gray) == 100

@@ -42,6 +42,12 @@ test "a closer match earns a tip" {
   expect [90, 95, 98].map(closeness => kingfisher.payment(closeness)) == [8, 10, 12]
 }
 
+test "a trace of another dye costs part of the tip" {
+  buttercup = Order { number: Int(Shade.buttercup) }
+  closeness = buttercup.match_of(Bottle { dyes: Mix { yellow: 5500, blue: 100 } })
+  expect closeness == 96 and buttercup.payment(closeness) == 10
+}
+
 test "customers come back for more" {
   expect Order { number: 24 }.shade() == :kingfisher and Order { number: 24 }.quantity() == 8000
 }

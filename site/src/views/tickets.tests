@@ -1,5 +1,6 @@
 import test_tabs { BrowserTab, css }
 import ../player { game_with_cuttings, resume, ripe_workshop, soak }
+import ../rules/dye { Mix }
 import ../rules/strip { Span }
 
 with test_tabs
@@ -96,4 +97,14 @@ test "water doesn't make an order turn good dye away, or take the wrong one" {
   expect verdict(tab, "Meadow")[1] == "It needs more blue."
   tab.type("Water", "12000")
   expect verdict(tab, "Meadow") == ["26%", "It needs more blue."]
+}
+
+test "an impurity of less than a fiftieth shows in the match, and in the pay" {
+  tab = player.ripe_game()
+  player.cut(tab, 1, 49, 72)
+  soak(tab, 1)
+  expect player.saved_in(tab).bottles[0].dyes == Mix { yellow: 5500, blue: 100 }
+  expect verdict(tab, "Buttercup") == ["96%", "That will do nicely."]
+  tab.click("Deliver Buttercup")
+  expect tab.texts(css(".purse")) == ["10 coins"]
 }
