@@ -16,6 +16,7 @@ import time
 # Chromium can't emulate a stylus going out of range. Leaving the window sends a strip the same event.
 CLEAR_OF_THE_SCREEN = (-10, -10)
 BLUE = ["Soak cutting 1: 6.5 ml, 100% blue"]
+CRIMSON = ["Soak cutting 1: 6.0 ml, 100% crimson"]
 
 
 class Tab:
@@ -77,10 +78,35 @@ class Tab:
 def checks(tab, address):
     """Yields what was tried, what came of it and what should have."""
     tab.open_ripe_game(address)
-    tab.tap("pen", tab.mark(1, 69))
+    detours = {
+        "is lifted clear of the screen": [CLEAR_OF_THE_SCREEN],
+        "goes straight there": [],
+        "hovers along the strip": [tab.mark(1, 20)],
+        "hovers over the masthead": [(300, 20)],
+        "hovers over the next strip": [tab.mark(2, 50)],
+        "comes back by way of the next strip": [CLEAR_OF_THE_SCREEN, tab.mark(2, 50)],
+    }
+    for detour, places in detours.items():
+        for first, second in [(69, 99), (99, 69)]:
+            tab.open_ripe_game(address)
+            tab.tap("pen", tab.mark(1, first))
+            for place in places:
+                tab.hover("pen", place)
+            tab.tap("pen", tab.mark(1, second))
+            yield f"a stylus that taps at {first} and {detour}", tab.cuttings(), BLUE
+
     tab.hover("pen", CLEAR_OF_THE_SCREEN)
-    tab.tap("pen", tab.mark(1, 99))
-    yield "a stylus that's lifted away between two taps", tab.cuttings(), BLUE
+    yield "scissors left behind after a cut", tab.read_all(".cut-line", "className"), []
+
+    # A tap on another strip does drop the first cut, and so does a mouse that leaves the strip.
+    for pointer, strip, low, cutting in [("pen", 2, 65, CRIMSON), ("mouse", 1, 69, BLUE)]:
+        tab.open_ripe_game(address)
+        tab.tap(pointer, tab.mark(1, 69))
+        tab.hover(pointer, CLEAR_OF_THE_SCREEN)
+        tab.tap(pointer, tab.mark(strip, 99))
+        yield f"a {pointer} that leaves strip 1 and begins again on {strip}", tab.cuttings(), []
+        tab.tap(pointer, tab.mark(strip, low))
+        yield f"the {pointer}'s next tap there", tab.cuttings(), cutting
 
 
 class QuietFiles(http.server.SimpleHTTPRequestHandler):
