@@ -13,7 +13,7 @@ blacks and browns.
 It's written in Stet, whose pages are experimental. It has only been tried in Chromium.
 
     stet run --watch    # serves it at http://127.0.0.1:8080, and needs Node 22.15 or later
-    stet test           # the page tests need Chromium
+    stet test --scripts # the page tests need Chromium, and the script Python 3.10 or later too
     stet prove
     stet release        # writes the site to site/dist
 
@@ -88,12 +88,18 @@ These are only tested:
 - That a double click makes one move, except on the dropper, and that no button or notice lies over
   a strip, on nine sizes of screen. Notices can still cover a rack that has been scrolled.
 
-Nothing checks how the sounds sound, or cutting with a stylus.
+Two taps with a stylus are tested by test/stylus.py, on the built site with Chromium's emulated pen.
+Between the taps it hovers along the strip, off it, over the next one or out of the window, which
+stands in for lifting it out of range. No real stylus has been tried, and nor has dragging with one.
+
+Nothing checks how the sounds sound.
 
 ## What the brief left open
 
 - Solvent can't cross a gap. Whatever is above a cut stops, and the cut becomes the new top.
 - Dye that's exactly on a cut goes with the paper above it. A cut that holds no dye is refused.
+- A finger or a stylus can be lifted away between two taps. A mouse that leaves the strip drops its
+  first cut.
 - Until the first sale, no strip spoils. An uncut strip climbs to its best and waits there. A strip
   that has been cut waits from the moment of that cut, however early, and a refused cut doesn't
   count. Nothing on a waiting strip moves, even after a reload, and it can still be cut or thrown

@@ -20,6 +20,7 @@ fn mark_under(event: PointerEvent) -> Mark {
 pub view Blade(number: Size, strip: Strip) {
   // Only the pointer that began a cut can finish it, so a second finger does no harm.
   var pointer: Int? = none
+  var was_pressed_by_stylus = false
 
   live scissors = if game.scissors?.jar == number { game.scissors } else { none }
   live blade = @scissors?.blade else 50
@@ -28,8 +29,22 @@ pub view Blade(number: Size, strip: Strip) {
   fn press(event: PointerEvent) {
     if event.button != 0 or is_other_pointer(event) { return }
     @pointer = event.id
+    @was_pressed_by_stylus = event.pen
     game.aim(number, mark_under(event))
     game.press_scissors(number)
+  }
+
+  // A stylus may hover over this strip between its two taps on another.
+  fn follow(event: PointerEvent) {
+    is_passing = event.pen and @scissors is none and game.scissors?.is_cutting() == true
+    if not is_other_pointer(event) and not is_passing { game.aim(number, mark_under(event)) }
+  }
+
+  // A finger or a stylus is lifted away between two taps. Chromium may report that a stylus has
+  // left as if it were a mouse, so this goes by what made the first cut.
+  fn leave(event: PointerEvent) {
+    is_between_taps = @was_pressed_by_stylus and @scissors?.is_cutting() == true
+    if @pointer is none and not event.touch and not is_between_taps { abandon() }
   }
 
   fn release(event: PointerEvent) {
@@ -79,10 +94,10 @@ pub view Blade(number: Size, strip: Strip) {
     aria-valuenow={@blade}
     aria-valuetext="{@blade} mm, {describe(strip.dyes_between(@span else around(@blade)))}"
     on.pointerdown={press(event)}
-    on.pointermove={if not is_other_pointer(event) { game.aim(number, mark_under(event)) }}
+    on.pointermove={follow(event)}
     on.pointerup={release(event)}
     on.pointercancel={abandon()}
-    on.pointerleave={if not event.touch and @pointer is none { abandon() }}
+    on.pointerleave={leave(event)}
     on.blur={abandon()}
     on.keydown={handle_key(event)}
   >
