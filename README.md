@@ -17,15 +17,14 @@ It's written in Stet, whose pages are experimental. It has only been tried in Ch
     stet prove
     stet release        # writes the site to site/dist
 
-## Open questions for the owner
+## Limits
 
-The spec settles none of these. Each says what the game does today.
-
-1. **Should a save outlast a crash?** A browser that's killed can lose its last minute of moves.
-   Stet's `:unsent` storage would keep them, but every player's save would have to move there.
-2. **Should loading check prices and upgrades?** A player who edits their save can raise a swatch's
-   pay and their purse together, or take the upgrades for nothing. Checking would turn away honest
-   saves whenever a price was changed.
+- A browser that's killed can lose its last minute of moves.
+- Loading doesn't check what a swatch was paid or what upgrades cost. A player who edits their save
+  can raise a swatch's pay and their purse together, or take the upgrades for nothing.
+- A save that's missing an order is turned away.
+- Dyes that are "Not close" without water can stop being so with some, and be so again with more.
+  Mint says it of 3 ml of blue with no water and with 25 ml, but not with 15 ml.
 
 ## The rules that it keeps
 
@@ -57,8 +56,9 @@ These are proved, for every move that returns. The claims are in site/src/rules/
 - **Until the first sale, no strip spoils.** One that has been cut or is at its best stays just as
   it is, unless that very strip is cut or thrown away. It counts as waiting just when it has some
   color left. An uncut one stops before any band crowds. From the first sale on, none waits.
-- **No order calls a measured match of 80% or more "Not close".** If it settles on a change, some
-  amount of that change raises the measured match, though it may not fit in the bottle.
+- **No order calls a measured match of 80% or more "Not close",** and it only says so of a watered
+  bottle if it would of the same dyes with no water. If it settles on a change, some amount of that
+  change raises the measured match, though it may not fit in the bottle.
 - **The ink keeps time at any frame rate.** From when the clock starts, the ink is given the frames'
   time to within a millisecond, or a quarter of it in a cut. A frame counts for 250 ms at most.
   Measuring the frames, and knowing that a cut is under way, are only tested.
@@ -66,9 +66,11 @@ These are proved, for every move that returns. The claims are in site/src/rules/
 These are proved of the page, and rely on Stet's experimental model of one:
 
 - Starting over asks first, and time passes in steps of a second at most, which an uncut strip needs
-  if it's to stop in time. Both claims are in site/src/app.stet.
+  if it's to stop in time. Only starting over and the question about an unreadable save can call
+  `begin_new_game`. These claims are in site/src/app.stet.
 - Each of the ten moves in site/src/game.stet calls `save` once it has been made. That a control
-  makes the right move, and that the save is written, are only tested.
+  makes the right move, and that the save is written, are only tested, the second with books of up
+  to 48 swatches.
 
 A saved game is checked at run time, as it's loaded. It's turned away if a dye doesn't add up or
 hangs in a gap, if the coins held and spent aren't what the book's swatches were paid, or if an
@@ -78,8 +80,12 @@ These are only tested:
 
 - That no move panics, and that a game reads back from its save, or from an earlier version's.
 - How fast dyes climb, and that bands part and then crowd together.
-- That a mix has the color that Beer's law gives it, and the match between two colors.
-- That nearly every near miss is given a change, and the words for each change.
+- That a mix has the color that Beer's law gives it, with every microliter of an impurity counted,
+  and the match between two colors.
+- That nearly every near miss, and nearly every bottle of good dye in too much water, is given a
+  change, and the words for each change.
+- That a save which can't be read stays as it is until the player gives it up.
+- That no ink moves in a pause, and that only resuming or starting over ends one.
 - That all 24 orders and their first repeats can be filled, for one stream of inks. Unseparated ink
   at full strength fills none.
 - When the clock stops, saving every two seconds, and saving a strip as it stops.
@@ -132,6 +138,7 @@ Nothing checks how the sounds sound.
 
 - site/src/rules/ has the rules, with no vars or views. Start at workshop.stet.
 - site/src/paint/ draws on the canvases, and site/src/views/ has the markup and its styles.
+- test/stylus.py is a script, since a page test has no stylus.
 - site/src/game.stet has the state, and clock.stet moves it on.
 - saved/ records the layout of a saved game. Run `stet accept` after changing that.
   site/src/rules/golden/ has a game that an earlier version saved, which has to go on loading.

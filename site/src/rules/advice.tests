@@ -28,8 +28,9 @@ expect says(:coral, Mix { orange: 3000, crimson: 300 }) == "Close, but not quite
 // This trace of blue is too faint to see, even with four times as much, or a quarter of the water.
 expect says(:sky, Mix { blue: 7 }, water: 23_000) == "A good start, but not there yet."
 
-// Less water would bring this one up to 85%, but the dye by itself is not close.
-expect says(:mint, Mix { blue: 2300 }, water: 27_500) == "Not close. Start from green."
+// Blue by itself is not close to Mint, so it's only spared while the water makes it close.
+expect [0, 15_000, 25_000].map(water => says(:mint, Mix { blue: 3000 }, water: water))
+  == ["Not close. Start from green.", "It needs more green.", "Not close. Start from green."]
 
 test "nobody is told to take out what isn't there" {
   order = Order { number: each(0..24) }
