@@ -10,6 +10,9 @@ blacks and browns.
 4. **Deliver** the bottle when an order matches it. It joins your swatch book, which has 24 colors
    to fill, and the coins buy more jars and a broader nib.
 
+If a bottle holds a dye that you don't want, **part it again**: spot the whole bottle onto a fresh
+strip, in either solvent, and snip out what you do want.
+
 It's written in Stet, whose pages are experimental. It has only been tried in Chromium.
 
     stet run --watch    # serves it at http://127.0.0.1:8080, and needs Node 22.15 or later
@@ -106,6 +109,14 @@ Nothing checks how the sounds sound.
 - Dye that's exactly on a cut goes with the paper above it. A cut that holds no dye is refused.
 - A finger or a stylus can be lifted away between two taps. A mouse that leaves the strip drops its
   first cut.
+- "Part again" chooses the bottle in use as the ink, and moves nothing. Empty jars preview its
+  present dyes in both solvents. If the jars' buttons are out of sight the page scrolls to the rack,
+  and with no empty jar a notice says to throw a strip away.
+- The choice goes back to the pot once the bottle has been spotted or has no dye left, on picking a
+  pot or another bottle, and on a reload. Filling the bottle again doesn't bring the choice back.
+- A second run takes all the dye that the bottle then holds, to the microliter, and the water dries
+  away. It's free, the broad nib adds nothing, and it's neither new dye nor waste. The shelf doesn't
+  change, and no ink becomes tried. From then on it's a strip like any other.
 - Until the first sale, no strip spoils. An uncut strip climbs to its best and waits there. A strip
   that has been cut waits from the moment of that cut, however early, and a refused cut doesn't
   count. Nothing on a waiting strip moves, even after a reload, and it can still be cut or thrown
@@ -121,9 +132,13 @@ Nothing checks how the sounds sound.
   the match. It looks at more or less water, more of a dye in its recipe and less of any other, and
   if it finds nothing that helps, it says "Close, but not quite." It judges by proportions, so a
   full bottle may need some dripped out first. Only a match below 80% is called "Not close".
-- Below 80%, a bottle is worth keeping if its main dye is in the recipe and one change reaches 80%,
-  or if its dyes wouldn't be "Not close" without their water. The order then names the best change
-  that it finds, however small the gain, or says "A good start, but not there yet." if none helps.
+- An order says "It's all in there. Part it again." if the match is below 80% both with the bottle's
+  water and without it, the bottle has enough of each of the recipe's dyes for the quantity ordered,
+  and at least a quarter of its dye isn't in the recipe. That comes before any other advice.
+- Any other bottle below 80% is worth keeping if its main dye is in the recipe and one change
+  reaches 80%, or if its dyes wouldn't be "Not close" without their water. The order then names the
+  best change that it finds, however small the gain, or says "A good start, but not there yet." if
+  none helps.
 - After the 24th order the customers come round again, and want 4 ml more. Those are new orders.
 - The game is saved in the browser after each move, every two seconds while ink climbs, and as a
   strip stops. If it's open in two tabs, the last to save wins, and the other follows it and pauses.
@@ -133,6 +148,8 @@ Nothing checks how the sounds sound.
   pressed, or another tab saves a game, which this one then follows. A game that's already open
   takes no notice of such a save, and saves over it.
 - Only the newest two notices show at once.
+- The loupe covers no other strip's paper, a phone on its side shows whole strips without scrolling,
+  and every pot looks black or brown.
 
 ## The code
 
