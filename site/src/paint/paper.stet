@@ -4,6 +4,7 @@ import browser
 import colors { Color }
 import ./brush { Pen, jitter }
 import ../rules/dye { Dye }
+import ../rules/ink { grain_size }
 import ../rules/light { Density }
 import ../rules/strip { Grain, millimeter, strip_length }
 
@@ -86,7 +87,7 @@ fn stains(grains: [Grain]) -> List<Density> {
   rows
 }
 
-// The grains of one dye per millimeter, in each row.
+// The grains of one dye per millimeter, in each row. A small grain counts for less.
 fn crowding(grains: [Grain], dye: Dye) -> List<F64> {
   var rows = List.filled(row_count, 0.0)
   reach = F64(stain_reach)
@@ -94,9 +95,10 @@ fn crowding(grains: [Grain], dye: Dye) -> List<F64> {
     if grain.dye != dye { continue }
     place = F64(grain.height) / F64(millimeter) * F64(rows_per_millimeter) - 0.5
     below = place.to_int_clamped(0, row_count)
+    weight = F64(grain.amount) / F64(grain_size)
     for row in max(below - stain_reach + 1, 0)..min(below + stain_reach + 1, row_count) {
       rows[row] += max(reach - (F64(row) - place).abs(), 0.0) / (reach * reach)
-        * F64(rows_per_millimeter)
+        * F64(rows_per_millimeter) * weight
     }
   }
 

@@ -5,7 +5,7 @@ import random
 import ./dye { Dye, Mix }
 import ./light { Density }
 
-// A spot of ink is made of grains, each of which is this many microliters of one dye.
+// A spot from a pot is made of grains, each of which is this many microliters of one dye.
 pub const grain_size = 100
 
 // A recipe says how many grains of each dye are in one spot.

@@ -25,7 +25,10 @@ pub fn Span.between(cut: Mark, other_cut: Mark) -> Span? {
 
 // `lean` is a grain's place in its band, from the tail to the head.
 pub type Lean = Int where -300 <= it <= 300
-pub data Grain { dye: Dye, lean: Lean, height: Height }
+
+// A grain is only short of its full size if it holds what was left over from an odd amount.
+pub type GrainAmount = Int where 1 <= it <= grain_size
+pub data Grain { dye: Dye, lean: Lean, height: Height, amount: GrainAmount = grain_size }
 pub Grain is Json
 
 // A grain that's just on a cut goes with the paper above it.
@@ -36,7 +39,7 @@ pub fn Grain.lies_in(self, span: Span) -> Bool {
 }
 
 pub fn amount_in(grains: [Grain], dye: Dye) -> Amount {
-  grains.count(grain => grain.dye == dye) * grain_size
+  grains.sum(grain => if grain.dye == dye { Int(grain.amount) } else { 0 })
 }
 
 pub fn dyes_in(grains: [Grain]) -> Mix {
@@ -89,38 +92,41 @@ pub fn Strip.new(ink: Ink, solvent: Solvent, is_broad: Bool = false) -> Strip {
     amount_in(result.grains, dye) == ink.spot(is_broad: is_broad).amount(dye) * grain_size
   }
 
-  Strip { ink, solvent, grains: grains_of(ink.spot(is_broad: is_broad)) }
+  spot = ink.spot(is_broad: is_broad)
+  Strip { ink, solvent, grains: grains_of(Mix.by(dye => spot.amount(dye) * grain_size)) }
 }
 
-fn grains_of(recipe: Mix) -> List<Grain> {
+fn grains_of(dyes: Mix) -> List<Grain> {
   claim is_one_spot(result)
-  claim every dye: Dye {
-    result.count(grain => grain.dye == dye) == recipe.amount(dye)
-  }
+  claim every dye: Dye { amount_in(result, dye) == dyes.amount(dye) }
 
   var grains = List<Grain>()
   for done, dye in Dye.all {
     invariant every other: Dye {
-      grains.count(grain => grain.dye == other)
-        == if Int(other) < done { recipe.amount(other) } else { 0 }
+      amount_in(grains, other) == if Int(other) < done { dyes.amount(other) } else { 0 }
     }
 
-    grains.append(band(dye, recipe.amount(dye)))
+    grains.append(band(dye, dyes.amount(dye)))
   }
 
   grains
 }
 
-fn band(dye: Dye, count: Amount) -> List<Grain> {
+fn band(dye: Dye, amount: Amount) -> List<Grain> {
   claim is_one_spot(result)
   claim every other: Dye {
-    result.count(grain => grain.dye == other) == if other == dye { count } else { 0 }
+    amount_in(result, other) == if other == dye { amount } else { 0 }
   }
 
-  List.filled_by(count, rank => {
+  count = amount.ceil_div(grain_size)
+  var grains = List<Grain>()
+  for rank in 0..count {
     lean = lean_at(rank, count)
-    Grain { dye, lean, height: pencil_line * millimeter + lean * 9000 }
-  })
+    height = pencil_line * millimeter + lean * 9000
+    grains.push(Grain { dye, lean, height, amount: min(amount - rank * grain_size, grain_size) })
+  }
+
+  grains
 }
 
 // Spreads a band's grains along a bell curve, in hundredths of a standard deviation. This is

@@ -109,3 +109,10 @@ test "the lowest cut is the top, in whichever order the cuts were made" {
   expect strip.grains.filter(grain => grain.lies_in(above)) == stranded
   expect strip.front == 88 * millimeter
 }
+
+test "an odd amount is made of whole grains, and one that holds the rest" {
+  (amount, sizes) =
+    each((0, List<Int>()), (1, [1]), (100, [100]), (101, [100, 1]), (271, [100, 100, 71]))
+  grains = grains_of(Mix { blue: amount })
+  expect grains.map(grain => Int(grain.amount)) == sizes and dyes_in(grains) == Mix { blue: amount }
+}

@@ -267,6 +267,19 @@ test "a game that an earlier version saved still loads" {
   expect workshop.bottles[1].volume() == 21_400
 }
 
+// The game wrote this while every grain was the same size, and every strip came from a pot.
+pub const before_second_runs: Str = embed "golden/before-second-runs.json"
+
+test "a game from before there were second runs loads just as it was" {
+  var played = Workshop.opening(7)
+  while played.is_developing() { played.pass_time(100) }
+  played.soak(played.cut(0, Span { low: 49, high: 100 }), 0)
+  played.set_water(0, 2000)
+  _ = played.cut(1, Span { low: 10, high: 20 })
+  played.discard_cutting(played.cut(1, Span { low: 45, high: 100 }))
+  expect json.decode<Workshop>(before_second_runs) == played
+}
+
 test "a save that loses, reopens or repeats an order isn't loaded" {
   (sound, damaged) = each(
     (`"next_order":8`, `"next_order":9`),
