@@ -29,6 +29,12 @@ pub fn Ink.spot(self, is_broad: Bool = false) -> Mix {
   if is_broad { Mix.by(dye => @recipe.amount(dye) * 3 / 2) } else { @recipe }
 }
 
+// The same, in microliters.
+pub fn Ink.dyes(self, is_broad: Bool = false) -> Mix {
+  grains = @spot(is_broad: is_broad)
+  Mix.by(dye => grains.amount(dye) * grain_size)
+}
+
 // Ink in the pot is far stronger than anything that's soaked out of paper.
 const pot_strength = 2.1
 

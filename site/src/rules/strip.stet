@@ -59,7 +59,8 @@ pub fn Cutting.dyes(self) -> Mix {
 }
 
 pub type Strip {
-  pub readonly ink: Ink,
+  // A second run came from a bottle, so it has no ink.
+  pub readonly ink: Ink?,
   pub readonly solvent: Solvent,
   pub readonly grains: List<Grain>,
   // How high the paper has been wetted.
@@ -92,8 +93,15 @@ pub fn Strip.new(ink: Ink, solvent: Solvent, is_broad: Bool = false) -> Strip {
     amount_in(result.grains, dye) == ink.spot(is_broad: is_broad).amount(dye) * grain_size
   }
 
-  spot = ink.spot(is_broad: is_broad)
-  Strip { ink, solvent, grains: grains_of(Mix.by(dye => spot.amount(dye) * grain_size)) }
+  Strip { ink, solvent, grains: grains_of(ink.dyes(is_broad: is_broad)) }
+}
+
+// A strip with all of these dyes on its pencil line, to the microliter.
+pub fn Strip.second_run(dyes: Mix, solvent: Solvent) -> Strip {
+  claim result.ink is none and result.solvent == solvent and result.is_fresh()
+  claim every dye: Dye { amount_in(result.grains, dye) == dyes.amount(dye) }
+
+  Strip { ink: none, solvent, grains: grains_of(dyes) }
 }
 
 fn grains_of(dyes: Mix) -> List<Grain> {
@@ -263,8 +271,9 @@ pub fn Strip.stage(self) -> Stage {
 // The moment when the bands are as far apart as they get, just before the solvent reaches the top.
 pub fn Strip.is_ripe(self) -> Bool { @front >= 90 * millimeter }
 
-pub fn Strip.ripened(ink: Ink, solvent: Solvent) -> Strip {
-  var strip = Strip(ink, solvent)
+// How a spot of these dyes looks at its best.
+pub fn Strip.ripened(dyes: Mix, solvent: Solvent) -> Strip {
+  var strip = Strip.second_run(dyes, solvent)
   while not strip.is_ripe() { strip.develop(250) }
   strip
 }

@@ -116,3 +116,10 @@ test "an odd amount is made of whole grains, and one that holds the rest" {
   grains = grains_of(Mix { blue: amount })
   expect grains.map(grain => Int(grain.amount)) == sizes and dyes_in(grains) == Mix { blue: amount }
 }
+
+test "a second run climbs and spreads just as the same dyes do from a pot" {
+  (ink, solvent) = (each(Ink.all), each(Solvent.all))
+  var strip = Strip.second_run(Mix.by(dye => ink.recipe.amount(dye) * 100), solvent)
+  for _ in 0..200 { strip.develop(100) }
+  expect strip == Strip { ..developed(ink, solvent, 20), ink: none }
+}

@@ -21,6 +21,7 @@ pub type BottleNumber = Int where 0 <= it < bottle_count
 
 pub table Refusal | message: Str {
   no_free_jar     | "There's already a strip in that jar."
+  no_dye          | "There's no dye in that bottle."
   no_strip        | "There's no strip in that jar."
   blank_paper     | "There's no ink between those two cuts."
   tray_full       | "The tray is full. Soak a cutting, or throw one away."
@@ -45,7 +46,7 @@ pub type Workshop {
   pub readonly jars: List<Strip?> = List.filled(starting_jars, none),
   pub readonly tray: List<Cutting?> = List.filled(tray_size, none),
   pub readonly bottles: List<Bottle> = List.filled(bottle_count, Bottle {}),
-  // All the dye that has ever been spotted onto paper, and all that has been thrown away.
+  // All the dye that has ever been spotted from a pot, and all that has been thrown away.
   pub readonly spotted: Mix = Mix {},
   pub readonly waste: Mix = Mix {},
   pub readonly orders: List<Order>,
@@ -71,7 +72,7 @@ pub type Workshop {
   claim every method {
     if fails { identical(self, old self) }
   }
-  // Only spotting a strip brings dye in, and only a delivery touches the book or earns coins.
+  // Only spotting from a pot brings dye in, and only a delivery touches the book or earns coins.
   claim every method except [hang] { @spotted == old @spotted }
   claim every method except [deliver] { @book == old @book and @coins <= old @coins }
   // Ink and water are free, and an order has no deadline.
@@ -178,7 +179,7 @@ pub fn Workshop.hang(edit self, jar: Size, pot: PotNumber, solvent: Solvent) {
   // The jar gets a whole strip of the chosen ink, and no other jar or pot is touched.
   claim if succeeds {
     @jars[jar] is some(strip)
-      and (strip.ink, strip.solvent) == ((old @shelf)[pot], solvent)
+      and (strip.ink, strip.solvent) == (some((old @shelf)[pot]), solvent)
       and strip.is_fresh()
   }
 
@@ -194,12 +195,39 @@ pub fn Workshop.hang(edit self, jar: Size, pot: PotNumber, solvent: Solvent) {
   })
 
   if jar >= @jars.size or @jars[jar] is not none { fail Refusal.no_free_jar }
-  strip = Strip(@shelf[pot], solvent, is_broad: @has_broad_nib())
-  if not @trials.has((strip.ink, solvent)) { @trials.push((strip.ink, solvent)) }
+  ink = @shelf[pot]
+  strip = Strip(ink, solvent, is_broad: @has_broad_nib())
+  if not @trials.has((ink, solvent)) { @trials.push((ink, solvent)) }
   @spotted = @spotted.plus(dyes_in(strip.grains))
   @jars[jar] = strip
   @shelf[pot] = ink_in_stream(@seed, @pots_opened)
   @pots_opened += 1
+}
+
+// Spots a strip with all of a bottle's dye, and hangs it in a jar. The water dries away.
+pub fn Workshop.part_again(edit self, jar: Size, bottle: BottleNumber, solvent: Solvent) {
+  spec dyes = (old @bottles)[bottle].dyes
+  claim succeeds == (jar < old @jars.size and (old @jars)[jar] is none and dyes.total() > 0)
+  claim if fails { identical(self, old self) }
+
+  // The strip starts with exactly the dye that left the bottle, whichever nib is in use.
+  claim if succeeds {
+    @jars[jar] is some(strip)
+      and strip.ink is none
+      and strip.solvent == solvent
+      and strip.is_fresh()
+      and every dye: Dye { amount_in(strip.grains, dye) == dyes.amount(dye) }
+  }
+
+  // Only that bottle and that jar change.
+  claim if succeeds { @bottles == (old @bottles).with_item_at(bottle, Bottle {}) }
+  claim if succeeds { @jars == (old @jars).with_item_at(jar, @jars[jar]) }
+  claim identical(self, Workshop { ..old self, jars: @jars, bottles: @bottles })
+
+  if jar >= @jars.size or @jars[jar] is not none { fail Refusal.no_free_jar }
+  if @bottles[bottle].dyes.total() == 0 { fail Refusal.no_dye }
+  @jars[jar] = Strip.second_run(@bottles[bottle].dyes, solvent)
+  @bottles[bottle] = Bottle {}
 }
 
 // Until the first order has been filled, a strip waits at its best and doesn't spoil. One that's

@@ -205,6 +205,75 @@ test "rinsing takes a bottle's water too, and only its dye counts as waste" {
   expect workshop.waste == Mix { blue: 6500 }
 }
 
+// A new workshop whose first bottle is this one.
+pub fn with_bottle(bottle: Bottle) -> Workshop {
+  Workshop { ..Workshop(1), bottles: [bottle, Bottle {}, Bottle {}], spotted: bottle.dyes }
+}
+
+test "a bottle is only spotted into an empty jar, and only if it holds dye" {
+  var workshop = with_two_bottles()
+  workshop.set_water(2, 5000)
+  before = copy workshop
+  expect workshop.part_again(0, 0, :water) fails Refusal.no_free_jar
+  expect workshop.part_again(3, 0, :water) fails Refusal.no_free_jar
+  expect workshop.part_again(1, 2, :water) fails Refusal.no_dye
+  expect workshop == before
+}
+
+test "spotting a bottle dries its water away, and changes only that bottle and that jar" {
+  before = with_two_bottles()
+  var workshop = copy before
+  workshop.part_again(2, 0, :spirit)
+  expect workshop == Workshop {
+    ..before,
+    jars: [before.jars[0], none, Strip.second_run(Mix { blue: 6500 }, :spirit)],
+    bottles: [Bottle {}, before.bottles[1], Bottle {}],
+  }
+}
+
+type Dose = Int where 0 <= it <= 4000
+type Runs = List<(Solvent, Seconds, Span)> where it.size <= 4
+
+test "however often a bottle is parted, no dye is gained or lost" (
+  doses: Map<Dye, Dose>,
+  runs: Runs,
+) {
+  set_time_limit(120s)
+  dyes = Mix.by(dye => doses.get(dye) else 0).plus(Mix { soot: 1 })
+  var workshop = with_bottle(Bottle { dyes, water: 1000 })
+  for (solvent, seconds, span) in runs {
+    workshop.part_again(0, 0, solvent)
+    expect first_strip(workshop).dyes_between(Span { low: 10, high: 18 }) == dyes
+    dawdle(edit workshop, seconds)
+    for piece in [span, Span { low: 0, high: 100 }] {
+      workshop.soak(workshop.cut(0, piece) catch :blank_paper { continue }, 0)
+    }
+
+    workshop.discard_strip(0)
+    expect workshop.bottles[0] == Bottle { dyes }
+    expect workshop.spotted == dyes and workshop.waste == Mix {}
+  }
+}
+
+// The bottle has 15 ml each of blue and crimson.
+pub fn with_broad_nib_and_full_bottle() -> Workshop {
+  takings = [Swatch { order: Order { number: 3 }, bottle: Bottle {}, paid: 140 }]
+  full = Bottle { dyes: Mix { blue: 15_000, crimson: 15_000 } }
+  var workshop = Workshop { ..with_bottle(full), next_order: 4, book: takings, coins: 140 }
+  for upgrade in [Upgrade.fourth_jar, :broad_nib] { workshop.buy(upgrade) }
+  workshop
+}
+
+test "the broad nib adds nothing to a second run, which is free, and is waste once it's thrown away" {
+  var workshop = with_broad_nib_and_full_bottle()
+  dyes = Mix { blue: 15_000, crimson: 15_000 }
+  workshop.part_again(0, 0, :water)
+  expect workshop.has_broad_nib() and dyes_in(first_strip(workshop).grains) == dyes
+  expect (workshop.spotted, workshop.coins, workshop.waste) == (dyes, 10, Mix {})
+  workshop.discard_strip(0)
+  expect workshop.waste == dyes
+}
+
 // Puts the order's very recipe in a bottle, as if it had been spotted, cut and soaked.
 fn conjure(edit workshop: Workshop, order: Order, bottle: BottleNumber) {
   shade = order.shade()
@@ -301,6 +370,7 @@ type JarNumber = Int where 0 <= it < 3
 
 type Move =
   | hang(JarNumber, PotNumber, Solvent)
+  | part_again(JarNumber, BottleNumber, Solvent)
   | wait(u16)
   | cut(JarNumber, Span)
   | discard_strip(JarNumber)
@@ -317,6 +387,7 @@ type Moves = List<Move> where it.size <= 12
 fn make(edit workshop: Workshop, move: Move) {
   match move {
     :hang(jar, pot, solvent) => workshop.hang(jar, pot, solvent)
+    :part_again(jar, bottle, solvent) => workshop.part_again(jar, bottle, solvent)
     :wait(milliseconds) => workshop.pass_time(milliseconds)
     :cut(jar, span) => _ = workshop.cut(jar, span)
     :discard_strip(jar) => workshop.discard_strip(jar)

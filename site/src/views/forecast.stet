@@ -36,5 +36,5 @@ fn bands_of(ink: Ink, solvent: Solvent) -> Text {
 fn paint_trial(pen: Pen, ink: Ink, solvent: Solvent) {
   pen.translate(paper_width / 2.0, strip_length)
   pen.scale(1, -1)
-  paint_paper(pen, Strip.ripened(ink, solvent).grains)
+  paint_paper(pen, Strip.ripened(ink.dyes(), solvent).grains)
 }
