@@ -28,6 +28,9 @@ pub var has_game = not @saved.is_unreadable
 pub var workshop = @saved.found else new_workshop()
 pub var chosen_pot: PotNumber = 0
 pub var chosen_bottle: BottleNumber = 0
+
+// Whether the bottle in use is the ink, in place of the chosen pot.
+pub var is_parting_again = false
 pub var scissors: Scissors? = none
 pub var overlay: Overlay? = none
 
@@ -44,6 +47,8 @@ pub live book = @workshop.book
 pub live coins = @workshop.coins
 pub live chosen_ink = @workshop.shelf[@chosen_pot]
 
+tested claim if @is_parting_again { @bottle.dyes.total() > 0 }
+
 fn new_workshop() -> Workshop { Workshop.opening(u32(Random.below(1_000_000_000))) }
 
 pub fn save() { @saved.set(@workshop) }
@@ -54,6 +59,7 @@ fn follow_other_tab() {
   @has_game = true
   @scissors = none
   @is_paused = true
+  if @bottle.dyes.total() == 0 { @is_parting_again = false }
 }
 
 // A tab that the browser had frozen wasn't told of saves meanwhile, and would save over them.
@@ -80,6 +86,7 @@ fn begin_new_game() {
   @has_game = true
   @chosen_pot = 0
   @chosen_bottle = 0
+  @is_parting_again = false
   @scissors = none
   @overlay = none
   set_paused(false)
@@ -106,13 +113,40 @@ fn set_paused(is_paused: Bool) {
 pub fn open(overlay: Overlay) { @overlay = overlay }
 pub fn close() { @overlay = none }
 
-pub fn choose_pot(pot: PotNumber) { @chosen_pot = pot }
-pub fn choose_bottle(number: BottleNumber) { @chosen_bottle = number }
+pub fn choose_pot(pot: PotNumber) {
+  @chosen_pot = pot
+  @is_parting_again = false
+}
 
-pub fn hang(jar: Size, solvent: Solvent) {
+pub fn choose_bottle(number: BottleNumber) {
+  if number != @chosen_bottle { @is_parting_again = false }
+  @chosen_bottle = number
+}
+
+pub fn choose_bottle_as_ink() {
+  @is_parting_again = true
+  if @workshop.jars.all(jar => jar is not none) {
+    toasts.show("Throw away a strip to free a jar.", kind: :warning)
+  }
+}
+
+pub fn spot(jar: Size, solvent: Solvent) {
+  if @is_parting_again { part_again(jar, solvent) } else { hang(jar, solvent) }
+}
+
+fn hang(jar: Size, solvent: Solvent) {
   claim after Workshop.hang returned _ { save called }
 
   @workshop.hang(jar, @chosen_pot, solvent) catch refusal { return explain(refusal) }
+  save()
+  sound.splash()
+}
+
+fn part_again(jar: Size, solvent: Solvent) {
+  claim after Workshop.part_again returned _ { save called }
+
+  @workshop.part_again(jar, @chosen_bottle, solvent) catch refusal { return explain(refusal) }
+  @is_parting_again = false
   save()
   sound.splash()
 }
@@ -186,6 +220,7 @@ pub fn rinse() {
   claim after Workshop.rinse returned _ { save called }
 
   @workshop.rinse(@chosen_bottle)
+  @is_parting_again = false
   save()
   sound.splash()
 }
@@ -195,6 +230,7 @@ pub fn deliver(order: Order) {
 
   was_complete = @workshop.has_every_shade()
   swatch = @workshop.deliver(order, @chosen_bottle) catch refusal { return explain(refusal) }
+  @is_parting_again = false
   save()
   sound.chime(stars_for(swatch.closeness()))
   if @workshop.has_every_shade() and not was_complete { return open(:book) }

@@ -188,6 +188,13 @@ test "each control makes its own move and no other, and saves it at once" {
   tab.click("Drip B into C")
   expected.pour(1, 2, 500)
   expect saved_in(tab) == expected
+  tab.click("Part again")
+  expect saved_in(tab) == expected
+  tab.click("Water in jar 2")
+  expected.part_again(1, 2, :water)
+  expect saved_in(tab) == expected
+  tab.click("Drip B into C")
+  expected.pour(1, 2, 500)
   tab.click("Rinse out bottle C")
   expected.rinse(2)
   expect saved_in(tab) == expected
@@ -254,7 +261,7 @@ test "a double click on any button makes the move that one click does, and no ot
   start = player.ready_for_every_move()
   tab = resume(start)
   labels = player.buttons(tab).filter(label => not label.starts_with("Drip"))
-  for kind in ["Buy", "Deliver", "Rinse", "Soak", "Throw away", "Water in"] {
+  for kind in ["Buy", "Deliver", "Part again", "Rinse", "Soak", "Throw away", "Water in"] {
     expect labels.any(label => label.starts_with(kind))
   }
 

@@ -56,8 +56,10 @@
   background: #0003;
 }
 
-.heading { display: flex; align-items: center; justify-content: space-between; }
-h3 { margin: 0; font-size: 1.2rem; font-weight: 400; }
+.heading { display: flex; align-items: center; gap: 0.3rem; }
+.heading button { padding-inline: 0.4rem; }
+.part[aria-pressed="true"] { border-color: var(--brass); background: #e6bd6a38; color: var(--brass); }
+h3 { margin: 0 auto 0 0; font-size: 1.2rem; font-weight: 400; white-space: nowrap; }
 
 .contents {
   min-height: 2.6em;

@@ -85,6 +85,14 @@ view Label(bottle: Bottle) {
     <div class="heading">
       <h3>"{@letter} · {in_milliliters(bottle.volume())}"</h3>
       <button
+        class="part small"
+        disabled={bottle.dyes.total() == 0}
+        aria-pressed={game.is_parting_again}
+        on.click={game.choose_bottle_as_ink()}
+      >
+        "Part again"
+      </button>
+      <button
         class="ghost small"
         disabled={bottle.is_empty()}
         aria-label="Rinse out bottle {@letter}"

@@ -42,7 +42,7 @@ view Jar(number: Size, contents: Strip?) {
           <Icon name={icons.trash_2}/>
         </button>
       } else {
-        <Forecast ink={game.chosen_ink}/>
+        <Forecast/>
       }
     </div>
     <div class="ledge">
@@ -57,7 +57,7 @@ view Jar(number: Size, contents: Strip?) {
           <button
             class="solvent {solvent.name}"
             aria-label="{solvent.label} in {@name}"
-            on.click={game.hang(number, solvent)}
+            on.click={game.spot(number, solvent)}
           >
             {solvent.label}
           </button>
