@@ -227,3 +227,56 @@ test "a trace of dye is painted fainter than a whole grain of it" {
 
   expect reds[0] > 235 and reds[1] < 200
 }
+
+// Whether both of the third jar's buttons are in the window, and clear of the masthead.
+fn are_solvents_in_view(tab: BrowserTab, height: Int) -> Bool {
+  masthead = tab.bounding_box(css(".masthead"))
+  ["Water in jar 3", "Spirit in jar 3"].all(label => {
+    box = tab.bounding_box(label)
+    box.y >= 0.0 and box.y + box.height <= F64(height) and not box.overlaps(masthead)
+  })
+}
+
+// Scrolls until the top of the element is this far down the window, or as near as it can be.
+fn scroll_until(tab: BrowserTab, target: Str, y: F64) {
+  tab.hover(target)
+  tab.scroll_by(target, 0.0, tab.bounding_box(target).y - y)
+}
+
+test "choosing a bottle brings the jars' buttons into view, with the strips above them" {
+  set_time_limit(120s)
+  tab = game_with_blend()
+  for (width, height) in [(390, 800), (320, 568), (667, 375)] {
+    tab.resize(width, height)
+    scroll_until(tab, "Part again", 100.0)
+    expect not are_solvents_in_view(tab, height)
+    tab.click("Part again")
+    expect are_solvents_in_view(tab, height)
+    if height > width { expect tab.bounding_box(player.scissors(1)).y > 60.0 }
+  }
+}
+
+test "the page only scrolls if the jars' buttons are out of sight, as they are behind the masthead" {
+  set_time_limit(120s)
+  tab = game_with_blend()
+  tab.resize(390, 800)
+  for (y, is_in_sight) in [(10.0, false), (150.0, true)] {
+    scroll_until(tab, "Water in jar 3", y)
+    expect are_solvents_in_view(tab, 800) == is_in_sight
+    tab.click("Part again")
+    expect are_solvents_in_view(tab, 800)
+    expect ((tab.bounding_box("Water in jar 3").y - y).abs() < 1.0) == is_in_sight
+  }
+}
+
+test "on a phone with no empty jar, the notice leaves the bins in reach" {
+  set_time_limit(120s)
+  tab = game_with_blend()
+  tab.click("Water in jar 3")
+  tab.resize(390, 800)
+  scroll_until(tab, "Part again", 100.0)
+  tab.click("Part again")
+  wait(1s)
+  notice = tab.bounding_box(css(".toast", showing: "Throw away a strip to free a jar."))
+  expect tab.bounding_boxes(css(".discard")).all(bin => bin.y > notice.y + notice.height)
+}

@@ -2,6 +2,7 @@
 import icons { Icon }
 import ./dyes { DyeBar, describe }
 import ./picture { Picture }
+import ./rack
 import ../game
 import ../paint/flask { Look }
 import ../rules/bottle { Bottle, capacity }
@@ -81,6 +82,11 @@ view Flask(number: BottleNumber, bottle: Bottle) {
 view Label(bottle: Bottle) {
   live letter = letter_of(game.chosen_bottle)
 
+  fn part_again() {
+    game.choose_bottle_as_ink()
+    rack.bring_into_view()
+  }
+
   <div class="label">
     <div class="heading">
       <h3>"{@letter} · {in_milliliters(bottle.volume())}"</h3>
@@ -88,7 +94,7 @@ view Label(bottle: Bottle) {
         class="part small"
         disabled={bottle.dyes.total() == 0}
         aria-pressed={game.is_parting_again}
-        on.click={game.choose_bottle_as_ink()}
+        on.click={part_again()}
       >
         "Part again"
       </button>

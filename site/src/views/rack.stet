@@ -1,4 +1,5 @@
 // The rack of jars.
+import browser
 import icons { Icon }
 import ./blade { Blade }
 import ./forecast { Forecast }
@@ -17,6 +18,15 @@ pub view Rack() {
     }
     if game.workshop.for_sale() is some(upgrade) { <ForSale upgrade={upgrade}/> }
   </section>
+}
+
+// Scrolls to the rack if the ledge under its jars is out of the window, or behind the masthead.
+pub fn bring_into_view() {
+  ledge = document.query_selector(".rack .ledge") else panic("the rack has jars")
+  masthead = document.query_selector(".masthead") else panic("the page has a masthead")
+  box = ledge.get_bounding_client_rect()
+  is_above = box.top < max(masthead.get_bounding_client_rect().bottom, 0.0)
+  if is_above or box.bottom > F64(Window.size().1) { ledge.scroll_into_view(block: :end) }
 }
 
 view Jar(number: Size, contents: Strip?) {
