@@ -8,6 +8,7 @@ pub type Advice =
   | no_dye
   | ready
   | short(Int)
+  | part_again
   | start_from(Dye)
   | more(Dye)
   | less(Dye)
@@ -26,6 +27,20 @@ pub fn advise(order: Order, bottle: Bottle) -> Advice {
   // Nobody is told to start again with a bottle that's close.
   claim if order.match_of(bottle) >= 80 { result is not :start_from(_) }
 
+  // Parting is advised for a poor match that has all that the order needs, and much that it
+  // doesn't.
+  spec recipe = order.shade().dyes
+  spec parts = recipe.total() + order.shade().water
+  spec strays =
+    Dye.all.sum(dye => if recipe.amount(dye) == 0 { bottle.dyes.amount(dye) } else { 0 })
+  claim (result == :part_again)
+    == (order.match_of(bottle) < 80
+      and order.match_of(Bottle { dyes: bottle.dyes }) < 80
+      and 4 * strays >= bottle.dyes.total()
+      and every dye: Dye {
+        bottle.dyes.amount(dye) * parts >= order.quantity() * recipe.amount(dye)
+      })
+
   // Nobody is sent the wrong way: some amount of the change that's named raises the match.
   claim match result {
     :more(dye) => helps(:dye_added(dye), order, bottle)
@@ -39,6 +54,7 @@ pub fn advise(order: Order, bottle: Bottle) -> Advice {
     else => true
   }
 
+  if is_worth_parting(order, bottle) { return :part_again }
   if order.accepts(bottle) { return :ready }
   if bottle.dyes.total() == 0 { return :no_dye }
   if order.match_of(bottle) >= fair_match { return :short(order.quantity() - bottle.volume()) }
@@ -56,6 +72,16 @@ pub fn advise(order: Order, bottle: Bottle) -> Advice {
   }
 }
 
+fn is_worth_parting(order: Order, bottle: Bottle) -> Bool {
+  (recipe, dyes) = (order.shade().dyes, bottle.dyes)
+  parts = recipe.total() + order.shade().water
+  unwanted = Mix.by(dye => if recipe.amount(dye) > 0 { 0 } else { dyes.amount(dye) })
+  order.match_of(bottle) < close_match
+    and order.match_of(bottle.with_water(0)) < close_match
+    and Dye.all.all(dye => dyes.amount(dye) * parts >= order.quantity() * recipe.amount(dye))
+    and unwanted.total() * 4 >= dyes.total()
+}
+
 // Whether the bottle is close, or else its main dye is in the recipe and one change gets it close.
 fn is_promising(order: Order, bottle: Bottle) -> Bool {
   order.match_of(bottle) >= close_match
@@ -63,10 +89,14 @@ fn is_promising(order: Order, bottle: Bottle) -> Bool {
       and best_change(order, bottle, at_least: close_match) is not none)
 }
 
-// Nobody is told to start again because of the water in their bottle.
+// Nobody is told to start again, or to part a bottle again, because of the water in their bottle.
 pub proof fn water_spoils_nothing(order: Order, bottle: Bottle) {
   claim if advise(order, bottle) is :start_from(_) {
     advise(order, bottle.with_water(0)) is :start_from(_)
+  }
+
+  claim if advise(order, bottle) == :part_again {
+    advise(order, bottle.with_water(0)) == :part_again
   }
 }
 
@@ -167,6 +197,7 @@ pub fn Advice.sentence(self, order: Order, bottle: Bottle) -> Text {
     }
     // It's rounded up, so that adding this much is always enough.
     :short(amount) => "Good, but {in_milliliters(amount + 99)} short."
+    :part_again => "It's all in there. Part it again."
     :start_from(dye) => "Not close. Start from {dye.name}."
     :more(dye) => "It needs more {dye.name}."
     :less(dye) => "There's too much {dye.name}."

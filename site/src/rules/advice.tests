@@ -11,7 +11,8 @@ expect says(:kingfisher, Mix {}, water: 5000) == "Soak a cutting to compare it."
 expect says(:kingfisher, Mix { blue: 4000 }) == "That's the very color!"
 expect says(:kingfisher, Mix { blue: 4000, yellow: 200 }) == "That will do nicely."
 expect says(:kingfisher, Mix { blue: 2950 }) == "Good, but 1.1 ml short."
-expect says(:kingfisher, Mix { blue: 4000, yellow: 1500 }) == "There's too much yellow."
+expect says(:kingfisher, Mix { blue: 4000, yellow: 1300 }) == "There's too much yellow."
+expect says(:kingfisher, Mix { blue: 4000, yellow: 1500 }) == "It's all in there. Part it again."
 expect says(:kingfisher, Mix { blue: 4000 }, water: 4000) == "Too pale. Use less water."
 expect says(:buttercup, Mix { blue: 4000 }) == "Not close. Start from yellow."
 expect says(:raspberry, Mix { yellow: 4000 }) == "Not close. Start from crimson."
@@ -31,6 +32,64 @@ expect says(:sky, Mix { blue: 7 }, water: 23_000) == "A good start, but not ther
 // Blue by itself is not close to Mint, so it's only spared while the water makes it close.
 expect [0, 15_000, 25_000].map(water => says(:mint, Mix { blue: 3000 }, water: water))
   == ["Not close. Start from green.", "It needs more green.", "Not close. Start from green."]
+
+const part_it = "It's all in there. Part it again."
+
+test "parting is advised just when there's enough of the recipe's dye for the quantity ordered" {
+  expect says(:buttercup, Mix { yellow: 4000, blue: 6500 }) == part_it
+  expect says(:buttercup, Mix { yellow: 3999, blue: 6500 }) == "Not close. Start from yellow."
+  expect says(:buttercup, Mix { yellow: 3900, blue: 6500 }) == "Not close. Start from yellow."
+
+  // Rose is two parts water, and Meadow needs 3.5 ml of each of its dyes.
+  expect says(:rose, Mix { crimson: 3000, blue: 6000 }) == part_it
+  expect says(:rose, Mix { crimson: 2999, blue: 6000 }) == "Not close. Start from crimson."
+  expect says(:meadow, Mix { yellow: 3500, blue: 3500, crimson: 9000 }) == part_it
+  expect says(:meadow, Mix { yellow: 8000, blue: 3499, crimson: 9000 }) != part_it
+
+  // Apricot's 14 ml is a sixth yellow, which is 2,333 and a third microliters.
+  expect says(:apricot, Mix { orange: 4667, yellow: 2334, blue: 9000 }) == part_it
+  expect says(:apricot, Mix { orange: 4667, yellow: 2333, blue: 9000 }) != part_it
+
+  // Buttercup's repeat is for 8 ml.
+  for yellow in [7999, 8000] {
+    advice = advise(Order { number: 25 }, Bottle { dyes: Mix { yellow, blue: 9000 } })
+    expect (advice == :part_again) == (yellow == 8000)
+  }
+}
+
+test "parting is advised just when a quarter of the dye isn't in the recipe, whatever the water" {
+  expect says(:buttercup, Mix { yellow: 6000, blue: 2000 }) == part_it
+  expect says(:buttercup, Mix { yellow: 6000, blue: 1000, soot: 1000 }, water: 22_000) == part_it
+  expect says(:buttercup, Mix { yellow: 6000, blue: 1999 }) == "There's too much blue."
+  expect says(:buttercup, Mix { yellow: 6000, blue: 1900 }) == "There's too much blue."
+}
+
+test "parting isn't advised for a bottle that's close with its water, or without it" {
+  dyes = Mix { yellow: 5000, blue: 5000, green: 5000 }
+  expect Order { number: Int(Shade.meadow) }.match_of(Bottle { dyes, water: 15_000 }) == 67
+  expect says(:meadow, dyes, water: 15_000) == "Too pale. Use less water."
+
+  (sky, blues) = (Order { number: Int(Shade.sky) }, Mix { blue: 4000, green: 1500 })
+  expect sky.match_of(Bottle { dyes: blues }) < 80 and says(:sky, blues) == part_it
+  expect sky.match_of(Bottle { dyes: blues, water: 11_000 }) >= 80
+  expect says(:sky, blues, water: 11_000) != part_it
+}
+
+test "a bottle that's said to have it all in there can fill the order with no other dye" {
+  var rng = random.new(1), advised = 0
+  for _ in 0..3000 {
+    (order, dyes) = (Order { number: rng.below(48) }, any_blend(edit rng))
+    if advise(order, Bottle { dyes }) != :part_again { continue }
+    advised += 1
+    shade = order.shade()
+    parts = shade.dyes.total() + shade.water
+    picked = Mix.by(dye => min(dyes.amount(dye), order.quantity() * shade.dyes.amount(dye) / parts))
+    blend = Bottle { dyes: picked, water: order.quantity() - picked.total() }
+    expect order.accepts(blend) and order.match_of(blend) >= 98
+  }
+
+  expect advised > 50
+}
 
 test "nobody is told to take out what isn't there" {
   order = Order { number: each(0..24) }
@@ -139,14 +198,18 @@ test "the wrong dye is still not close when it's watered" {
   expect says(:buttercup, Mix { blue: 6500 }, water: 6000) == "Not close. Start from yellow."
 }
 
-// Tries blends until one is below 80% with its water, and isn't "Not close" without it.
+// Tries blends until one is below 80% with its water, and without it is neither "Not close" nor one
+// to part again.
 fn drowned(seed: u32) -> (Order, Bottle) {
   var rng = random.new(seed)
   loop {
     (shade, dyes) = (Shade.all[rng.below(Shade.all.size)], any_blend(edit rng))
     water = rng.below(capacity - dyes.total() + 1)
     (order, bottle) = (Order { number: Int(shade) }, Bottle { dyes, water })
-    if order.match_of(bottle) < 80 and not says(shade, dyes).starts_with("Not close") {
+    dry_words = says(shade, dyes)
+    if order.match_of(bottle) < 80
+        and not dry_words.starts_with("Not close")
+        and dry_words != part_it {
       return (order, bottle)
     }
   }

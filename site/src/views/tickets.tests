@@ -108,3 +108,12 @@ test "an impurity of less than a fiftieth shows in the match, and in the pay" {
   tab.click("Deliver Buttercup")
   expect tab.texts(css(".purse")) == ["10 coins"]
 }
+
+test "an order whose dye is in a muddy bottle says to part it again" {
+  tab = player.ripe_game()
+  player.cut(tab, 1, 49, 100)
+  soak(tab, 1)
+  tab.type("Water", "6000")
+  part_it = "It's all in there. Part it again."
+  expect tab.texts(css(".advice")) == [part_it, part_it, "Not close. Start from crimson."]
+}
