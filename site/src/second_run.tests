@@ -280,3 +280,9 @@ test "on a phone with no empty jar, the notice leaves the bins in reach" {
   notice = tab.bounding_box(css(".toast", showing: "Throw away a strip to free a jar."))
   expect tab.bounding_boxes(css(".discard")).all(bin => bin.y > notice.y + notice.height)
 }
+
+test "How to play teaches the move" {
+  tab = ripe_game()
+  tab.click("How to play")
+  expect tab.has_text(role(:dialog, "How to play"), "To unmix a bottle, press Part again")
+}

@@ -11,6 +11,7 @@ const tips: List<Text> = [
   "A match of 95% earns a second star and a tip, and 98% earns a third.",
   "Bands are purest in the middle. A narrow cut gives up quantity for color.",
   "The soot that stays on the pencil line is good for deepening a color.",
+  "A muddy bottle isn't lost. Press Part again to spot it on a fresh strip, in either solvent.",
 ]
 
 pub fn guidance(workshop: Workshop, bottle: Bottle) -> Str {
@@ -22,7 +23,7 @@ pub fn guidance(workshop: Workshop, bottle: Bottle) -> Str {
     }
 
     if bottle.dyes.total() > 0 {
-      return "Each order says what it makes of your bottle. Rinse it out to start again."
+      return "Each order says what it makes of your bottle. Part again to unmix it, or rinse it out."
     }
 
     if has_cutting {

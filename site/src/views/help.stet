@@ -32,6 +32,10 @@ pub view Help() {
             "Pick a cutting to soak it in the bottle that's in use. Blend in more cuttings, drip in some of another bottle, or add water to make it paler."
           </li>
           <li>
+            <strong>"Part again. "</strong>
+            "To unmix a bottle, press Part again, and then Water or Spirit under an empty jar. All of its dye goes onto a fresh strip, for free. Dyes that ran together in one solvent may part in the other."
+          </li>
+          <li>
             <strong>"Sell. "</strong>
             "A customer takes the whole bottle, if there's enough in it and it matches by {fair_match}%. At {fine_match}% there's a tip, and at {perfect_match}% a larger one. Nobody is in a hurry, and ink is free."
           </li>
