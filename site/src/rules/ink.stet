@@ -38,8 +38,12 @@ pub fn Ink.dyes(self, is_broad: Bool = false) -> Mix {
 // Ink in the pot is far stronger than anything that's soaked out of paper.
 const pot_strength = 2.1
 
+// A pot is as dark as its dyes make it. It's as brown as they're yellow, and black if they're not.
 pub fn Ink.color(self) -> Color {
-  (Density.of_solution(@recipe, @recipe.total()) * pot_strength).color()
+  dyed = (Density.of_solution(@recipe, @recipe.total()) * pot_strength).color()
+  (lightness, _, yellowness) = dyed.to_oklab()
+  warmth = max(yellowness, 0.0) * 0.85
+  colors.oklab(lightness, warmth / 2.0, warmth)
 }
 
 // The ink that arrives in this turn of an endless stream. They come in rounds that hold each ink

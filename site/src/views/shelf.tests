@@ -26,3 +26,13 @@ test "the notes paint the bands where they really ended up" {
   crimson = tab.color_at(trial, box.width / 2.0, box.height * 0.61)
   expect blue.r < 90 and blue.b > 190 and crimson.r > 170 and crimson.g < 50
 }
+
+test "Raven's pot is painted black, and Bog oak's brown" {
+  tab = open_tab("/")
+  (raven, bog_oak) = (css(".pot:nth-child(4) canvas"), css(".pot:nth-child(2) canvas"))
+  box = tab.bounding_box(raven)
+  black = tab.color_at(raven, box.width / 2.0, box.height * 0.7)
+  brown = tab.color_at(bog_oak, box.width / 2.0, box.height * 0.7)
+  expect black.r == black.g and black.g == black.b and black.r < 30
+  expect brown.r > brown.g + 15 and brown.g > brown.b + 15
+}
