@@ -1,6 +1,7 @@
 import test_tabs { BrowserTab, css, open_tab, role, wait }
 import ./player { busy_workshop, cut, cuttings, game_with_cuttings, paused_game, resume, soak }
 import ./rules/apprentice
+import ./rules/workshop { with_five_muddy_strips }
 
 with test_tabs
 
@@ -135,6 +136,21 @@ test "no button lies over a strip, and no strip's bin over another button, on an
   over_a_strip = screens_with_overlap(tab, "button", ".reach")
   over_a_button = screens_with_overlap(tab, ".discard", "button:not(.discard)")
   expect (over_a_strip, over_a_button) == ([], [])
+}
+
+test "the fullest loupe is all in the window, and covers no strip, on any screen" {
+  set_time_limit(120s)
+  tab = resume(with_five_muddy_strips())
+  jar = each(1, 3, 5)
+  for (width, height) in screens {
+    tab.resize(width, height)
+    for key in ["escape", "home", "enter", "end"] { tab.press_in(player.scissors(jar), key) }
+    loupe = tab.bounding_box(css(".loupe"))
+    expect tab.count(css(".loupe small")) == 7
+    expect not tab.bounding_boxes(css(".reach")).any(strip => strip.overlaps(loupe))
+    expect loupe.x >= 0.0 and loupe.x + loupe.width <= F64(width)
+    expect loupe.y >= 0.0 and loupe.y + loupe.height <= F64(height)
+  }
 }
 
 test "nothing that a person does at random breaks the page" {

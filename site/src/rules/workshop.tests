@@ -264,6 +264,21 @@ pub fn with_broad_nib_and_full_bottle() -> Workshop {
   workshop
 }
 
+// Every jar has been bought, and has a second run with some of each dye.
+pub fn with_five_muddy_strips() -> Workshop {
+  takings = [Swatch { order: Order { number: 3 }, bottle: Bottle {}, paid: 280 }]
+  var workshop = Workshop { ..Workshop(1), next_order: 4, book: takings, coins: 280 }
+  for upgrade in Upgrade.all { workshop.buy(upgrade) }
+  for jar in 0..5 {
+    dyes = Mix.by(dye => if dye == :soot { 29_994 } else { 1 })
+    bottles: List<Bottle> = [Bottle { dyes }, Bottle {}, Bottle {}]
+    workshop = Workshop { ..workshop, bottles, spotted: workshop.spotted.plus(dyes) }
+    workshop.part_again(jar, 0, if jar % 2 == 0 { :water } else { :spirit })
+  }
+
+  workshop
+}
+
 test "the broad nib adds nothing to a second run, which is free, and is waste once it's thrown away" {
   var workshop = with_broad_nib_and_full_bottle()
   dyes = Mix { blue: 15_000, crimson: 15_000 }

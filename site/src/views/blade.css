@@ -36,25 +36,31 @@
   background: #e6bd6a14;
 }
 
-.loupe {
-  position: absolute;
-  top: 50%;
-  left: calc(100% + 0.6rem);
-  display: grid;
-  grid-template-columns: auto 1fr;
-  align-items: center;
-  gap: 0.2rem 0.45rem;
-  width: 7.8rem;
-  padding: 0.5rem 0.6rem;
-  translate: 0 -50%;
+.selection :global(.floating-panel) {
+  width: max-content;
+  min-width: 0;
+  max-width: calc(100vw - 10px);
+  max-height: none;
+  padding: 0;
+  border: 0;
   border-radius: 8px;
   background: var(--paper);
-  color: var(--paper-ink);
   box-shadow: 0 4px 16px #000a;
+  animation: none;
 }
 
-.loupe.on-left { left: auto; right: calc(100% + 1.5rem); }
-.loupe small { grid-column: 1 / -1; font-size: 0.78rem; line-height: 1.25; color: inherit; }
-.loupe small span { display: block; }
+.loupe {
+  display: flex;
+  flex-wrap: wrap;
+  align-items: center;
+  gap: 0.1rem 0.55rem;
+  padding: 0.35rem 0.6rem;
+  font-size: 1rem;
+  color: var(--paper-ink);
+}
+
+.reach .loupe { pointer-events: auto; }
+
+.loupe small { font-size: 0.78rem; line-height: 1.25; color: inherit; }
 .loupe .suits { font-weight: 600; color: #1c6b3c; }
 .drop { width: 1.5rem; height: 1.5rem; border-radius: 50%; box-shadow: inset 0 0 0 1px #0003; }

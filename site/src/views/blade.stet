@@ -1,5 +1,6 @@
 // The scissors, which lie over a strip and follow the pointer or the arrow keys.
 import icons { Icon }
+import widgets/floating
 import ./dyes { describe, shares_of }
 import ../game
 import ../paint/jar
@@ -104,7 +105,7 @@ pub view Blade(number: Size, strip: Strip) {
     if @scissors is some(scissors) {
       if @span is some(span) {
         <div class="selection" style.bottom="{span.low}%" style.height="{span.high - span.low}%">
-          <Loupe dyes={strip.dyes_between(span)} is_on_left={number >= 2}/>
+          <Loupe dyes={strip.dyes_between(span)}/>
         </div>
       }
       if scissors.first_cut is some(cut) { <div class="cut-line" style.bottom="{cut}%"></div> }
@@ -115,17 +116,23 @@ pub view Blade(number: Size, strip: Strip) {
 
 fn around(mark: Mark) -> Span { Span { low: mark_at(mark - 2), high: mark_at(mark + 2) } }
 
-// What the cutting would hold if it were cut just now.
-view Loupe(dyes: Mix, is_on_left: Bool) {
+// What the cutting would hold if it were cut just now. There's no room for it between two strips,
+// so it goes over the top of its own, or under the foot if the page has been scrolled too far.
+view Loupe(dyes: Mix) {
   live color = Density.of_solution(dyes, dyes.total()).color()
   live suited = game.orders.first_where(order => likeness(@color, order.color()) >= fair_match)
 
-  <div class="loupe" class.on-left={is_on_left}>
-    <span class="drop" style.background-color="{@color}"></span>
-    <strong>{in_milliliters(dyes.total())}</strong>
-    <small>
-      for part in shares_of(dyes) { <span>{part}</span> }
-    </small>
-    if @suited is some(order) { <small class="suits">"Suits {order.shade().label}"</small> }
-  </div>
+  <floating.Panel
+    id="loupe"
+    anchor={:element(".reach:has(.selection)")}
+    placement={floating.Placement { side: :top, align: :center, gap: 10 }}
+  >
+    // It may hide a bin, so a tap on it goes no further.
+    <div class="loupe" on.pointerdown={event.stop_propagation()}>
+      <span class="drop" style.background-color="{@color}"></span>
+      <strong>{in_milliliters(dyes.total())}</strong>
+      for part in shares_of(dyes) { <small>{part}</small> }
+      if @suited is some(order) { <small class="suits">"Suits {order.shade().label}"</small> }
+    </div>
+  </floating.Panel>
 }

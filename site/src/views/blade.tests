@@ -20,6 +20,36 @@ test "the loupe shows what a cutting will hold, and the tray gets just that" {
   expect tab.count(css(".loupe")) == 0
 }
 
+test "the loupe covers none of the next strip, nor the band that's being cut" {
+  tab = ripe_game()
+  tab.resize(1280, 800)
+  point_at_mark(tab, 1, 69)
+  tab.pointer_down()
+  point_at_mark(tab, 1, 92)
+  loupe = tab.bounding_box(css(".loupe"))
+  expect not [1, 2].any(jar => loupe.overlaps(tab.bounding_box(scissors(jar))))
+}
+
+test "the loupe stays in sight and off the strips when their tops have been scrolled away" {
+  tab = ripe_game()
+  tab.resize(390, 800)
+  for key in ["enter", "home"] { tab.press_in(scissors(1), key) }
+  tab.scroll_by(scissors(1), 0.0, 260.0)
+  wait(1s)
+  (loupe, strip) = (tab.bounding_box(css(".loupe")), tab.bounding_box(scissors(2)))
+  expect strip.y < 0.0 and strip.y + strip.height < loupe.y and loupe.y + loupe.height < 800.0
+}
+
+test "a tap on the loupe doesn't reach the bin behind it, or make a cut" {
+  tab = ripe_game()
+  for key in ["enter", "end"] { tab.press_in(scissors(1), key) }
+  loupe = tab.bounding_box(css(".loupe"))
+  bin = tab.bounding_box("Throw away the strip in jar 1")
+  tab.finger_down(css(".loupe"), bin.x - loupe.x + 12.0, bin.y - loupe.y + 12.0)
+  tab.finger_up()
+  expect tab.texts(css(".tag strong")) == ["Lamp black", "Walnut"] and cuttings(tab) == []
+}
+
 test "the strip is painted where its dye is, and has a gap where it was cut" {
   tab = ripe_game()
   canvas = css(".station:first-child .hanging > canvas")

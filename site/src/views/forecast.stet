@@ -13,8 +13,11 @@ import ../rules/strip { Strip, strip_length }
 pub view Forecast() {
   live ink = game.chosen_ink
   live dyes = if game.is_parting_again { game.bottle.dyes } else { @ink.dyes() }
-  live name: Text =
-    if game.is_parting_again { "bottle {letter_of(game.chosen_bottle)}" } else { @ink.label }
+  live name: Text = if game.is_parting_again {
+    "bottle {letter_of(game.chosen_bottle)}"
+  } else {
+    @ink.label
+  }
 
   <div class="forecast">
     <p>"Spot "<strong>{@name}</strong>" and stand it in…"</p>

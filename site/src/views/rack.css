@@ -78,7 +78,7 @@
 .water { background: var(--water); }
 .spirit { background: var(--spirit); }
 
-/* The loupe has to show over the next jar. */
+/* The scissors have to show over the next jar. */
 .station:hover, .station:focus-within { z-index: 1; }
 
 .tag small { display: block; font-size: 0.75rem; color: #d3bd9a; }

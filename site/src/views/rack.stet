@@ -59,7 +59,9 @@ view Jar(number: Size, contents: Strip?) {
       if contents is some(strip) {
         stage = game.workshop.stage_of(strip)
         <p class="tag">
-          <span><strong>{strip.ink?.label else "Second run"}</strong>" in {strip.solvent.name}"</span>
+          <span>
+            <strong>{strip.ink?.label else "Second run"}</strong>" in {strip.solvent.name}"
+          </span>
           <small class.crowding={stage == :crowding}>{status_of(stage)}</small>
         </p>
       } else {
