@@ -130,3 +130,20 @@ dialog.leaf h2 { margin: 0; font-size: 1.7rem; font-weight: 400; }
   .masthead h1 { font-size: 1.05rem; line-height: 1.05; white-space: normal; }
   .purse { margin-inline: 0.3rem; font-size: 0.95rem; }
 }
+
+/* On a phone on its side the rack has the window's whole height, with the shelf beside it. The
+   bench goes underneath. */
+@media (max-width: 72rem) and (max-height: 36rem) and (orientation: landscape) {
+  .workshop { --side-width: clamp(12rem, 28vw, 15rem); gap: 0.2rem; padding: 0 0.5rem 1rem; }
+  .workshop > main { grid-template-columns: minmax(0, 1fr); gap: 0.9rem; }
+  .masthead { height: 3rem; padding-block: 0; }
+
+  .wet-side {
+    display: grid;
+    grid-template: auto auto minmax(0, 1fr) / var(--side-width) minmax(0, 1fr);
+    height: max(100svh - 3.4rem, 13rem);
+  }
+
+  .bench { display: grid; grid-template-columns: repeat(2, minmax(0, 1fr)); }
+  .toasts { --toasts-inset: 3.25rem auto auto 0.5rem; width: var(--side-width); }
+}

@@ -99,11 +99,35 @@ test "a run of refused drips doesn't hide the strips" {
   expect not tab.bounding_boxes(css(".toast")).any(notice => notice.overlaps(strip))
 }
 
+const phones_on_their_sides: List<(Int, Int)> = [(568, 320), (667, 375), (844, 390), (932, 430)]
+
 // These are on both sides of each width where the layout changes, and tall enough for the rack.
-const screens: List<(Int, Int)> = [
+const upright_and_large_screens: List<(Int, Int)> = [
   (320, 640), (360, 740), (390, 664), (600, 900), (800, 1100), (801, 1100), (1152, 700),
   (1153, 650), (1920, 1080),
 ]
+
+const screens = upright_and_large_screens + phones_on_their_sides
+
+test "a phone on its side shows whole strips, the pots and the jars' buttons without scrolling" {
+  set_time_limit(120s)
+  tab = if each(true, false) {
+    open_tab("/")
+  } else {
+    resume(busy_workshop(), has_touch_screen: true)
+  }
+
+  for (width, height) in phones_on_their_sides {
+    tab.resize(width, height)
+    masthead = tab.bounding_box(css(".masthead"))
+    for box in tab.bounding_boxes(css(".reach, .pot, .solvent, .tag")) {
+      expect box.y >= masthead.y + masthead.height and box.y + box.height <= F64(height)
+    }
+
+    expect tab.bounding_box(player.scissors(1)).height > F64(height) * 0.55
+    expect not tab.overflows_horizontally(css("html, .solvent, .label"))
+  }
+}
 
 // The screens on which something in the first group lies over something in the second.
 fn screens_with_overlap(tab: BrowserTab, group: Str, other_group: Str) -> List<(Int, Int)> {

@@ -122,3 +122,7 @@ cite { display: block; font-size: 0.85rem; font-style: normal; color: #6d6252; }
 @media (max-height: 44rem) and (min-width: 72.01rem) {
   cite { display: inline-block; }
 }
+
+@media (max-width: 72rem) and (max-height: 36rem) and (orientation: landscape) {
+  .reminder { flex-direction: column; gap: 0.2rem; }
+}
