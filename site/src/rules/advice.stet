@@ -24,22 +24,10 @@ pub fn advise(order: Order, bottle: Bottle) -> Advice {
   claim (result == :ready) == order.accepts(bottle)
   claim if result == :no_dye { bottle.dyes.total() == 0 }
 
-  // Nobody is told to start again with a bottle that's close.
-  claim if order.match_of(bottle) >= 80 { result is not :start_from(_) }
+  // Nobody is told to start again with a bottle that's close, or to take it apart.
+  claim if order.match_of(bottle) >= 80 { result is not (:start_from(_) | :part_again) }
 
-  // Parting is advised for a poor match that has all that the order needs, and much that it
-  // doesn't.
-  spec recipe = order.shade().dyes
-  spec parts = recipe.total() + order.shade().water
-  spec strays =
-    Dye.all.sum(dye => if recipe.amount(dye) == 0 { bottle.dyes.amount(dye) } else { 0 })
-  claim (result == :part_again)
-    == (order.match_of(bottle) < 80
-      and order.match_of(Bottle { dyes: bottle.dyes }) < 80
-      and 4 * strays >= bottle.dyes.total()
-      and every dye: Dye {
-        bottle.dyes.amount(dye) * parts >= order.quantity() * recipe.amount(dye)
-      })
+  claim (result == :part_again) == is_worth_parting(order, bottle)
 
   // Nobody is sent the wrong way: some amount of the change that's named raises the match.
   claim match result {
@@ -72,14 +60,35 @@ pub fn advise(order: Order, bottle: Bottle) -> Advice {
   }
 }
 
+// Whether it's a poor match that has all that the order needs, and much that it doesn't.
 fn is_worth_parting(order: Order, bottle: Bottle) -> Bool {
+  spec asked = order.shade().dyes
+  spec strays = Dye.all.sum(dye => if asked.amount(dye) == 0 { bottle.dyes.amount(dye) } else { 0 })
+  claim result
+    == (order.match_of(bottle) < 80
+      and order.match_of(bottle.with_water(0)) < 80
+      and has_enough_for(order, bottle.dyes)
+      and 4 * strays >= bottle.dyes.total())
+
   (recipe, dyes) = (order.shade().dyes, bottle.dyes)
-  parts = recipe.total() + order.shade().water
-  unwanted = Mix.by(dye => if recipe.amount(dye) > 0 { 0 } else { dyes.amount(dye) })
+  unwanted = Mix.by(dye => if recipe.amount(dye) > 0 { 0 } else { dyes.amount(dye) }).total()
   order.match_of(bottle) < close_match
     and order.match_of(bottle.with_water(0)) < close_match
-    and Dye.all.all(dye => dyes.amount(dye) * parts >= order.quantity() * recipe.amount(dye))
-    and unwanted.total() * 4 >= dyes.total()
+    and has_enough_for(order, dyes)
+    and unwanted * 4 >= dyes.total()
+}
+
+// Whether there's enough of each dye in the recipe to make the quantity that's ordered.
+fn has_enough_for(order: Order, dyes: Mix) -> Bool {
+  spec asked = order.shade()
+  claim result == every dye: Dye {
+    dyes.amount(dye) * (asked.dyes.total() + asked.water)
+      >= order.quantity() * asked.dyes.amount(dye)
+  }
+
+  shade = order.shade()
+  parts = shade.dyes.total() + shade.water
+  Dye.all.all(dye => dyes.amount(dye) * parts >= order.quantity() * shade.dyes.amount(dye))
 }
 
 // Whether the bottle is close, or else its main dye is in the recipe and one change gets it close.

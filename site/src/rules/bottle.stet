@@ -40,6 +40,8 @@ pub fn Bottle.with_added(self, dyes: Mix, water: Amount = 0) -> Bottle? {
 
 // The same dyes with this much water, or with as much as there's room for.
 pub fn Bottle.with_water(self, water: Amount) -> Bottle {
+  claim result.dyes == @dyes and result.water == min(water, 30_000 - @dyes.total())
+
   Bottle { dyes: @dyes, water: min(water, capacity - @dyes.total()) }
 }
 
