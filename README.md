@@ -28,15 +28,23 @@ It's written in Stet, whose pages are experimental. It has only been tried in Ch
 - A save that's missing an order is turned away.
 - Dyes that are "Not close" without water can stop being so with some, and be so again with more.
   Mint says it of 3 ml of blue with no water and with 25 ml, but not with 15 ml.
+- "It's all in there" counts the dye, and doesn't ask whether one run will part it. Some dyes need
+  one solvent and then the other.
+- Only the ledger shows odd microliters. A cutting of less than 0.1 ml is labeled "0.0 ml".
+- A version from before second runs can't read a save that has one in a jar, or an odd amount in a
+  cutting.
 
 ## The rules that it keeps
 
 These are proved, for every move that returns. The claims are in site/src/rules/.
 
 - **Each dye is conserved.** All that has been spotted is on a strip, in a cutting, in a bottle on
-  the bench, in a delivered bottle or in the waste, to the microliter. Only spotting a strip brings
-  dye in, and only throwing something away makes waste. Each figure in the ledger is the total for
-  its place, and each row adds up.
+  the bench, in a delivered bottle or in the waste, to the microliter. Only spotting from a pot
+  brings dye in, and only throwing something away makes waste. Each figure in the ledger is the
+  total for its place, and each row adds up.
+- **A second run starts with exactly the dye that left the bottle,** impurities included, on the
+  pencil line of a whole strip. The bottle is left empty, and nothing but it and that jar changes.
+  It's refused just when there's no such empty jar, or the bottle has no dye.
 - **A cutting holds exactly what lay between its two cuts,** impurities included, and the strip
   keeps the rest, just where it was. No dye is ever left in a gap.
 - **A move touches only the jar, pot, cutting, bottles or order that it's given.** No strip moves
@@ -62,6 +70,9 @@ These are proved, for every move that returns. The claims are in site/src/rules/
 - **No order calls a measured match of 80% or more "Not close",** and it only says so of a watered
   bottle if it would of the same dyes with no water. If it settles on a change, some amount of that
   change raises the measured match, though it may not fit in the bottle.
+- **An order says to part a bottle again just when** its measured match is below 80% with its water
+  and without, it has enough of each of the recipe's dyes for the quantity ordered, and at least a
+  quarter of its dye isn't in the recipe. The words for that are only tested.
 - **The ink keeps time at any frame rate.** From when the clock starts, the ink is given the frames'
   time to within a millisecond, or a quarter of it in a cut. A frame counts for 250 ms at most.
   Measuring the frames, and knowing that a cut is under way, are only tested.
@@ -71,7 +82,7 @@ These are proved of the page, and rely on Stet's experimental model of one:
 - Starting over asks first, and time passes in steps of a second at most, which an uncut strip needs
   if it's to stop in time. Only starting over and the question about an unreadable save can call
   `begin_new_game`. These claims are in site/src/app.stet.
-- Each of the ten moves in site/src/game.stet calls `save` once it has been made. That a control
+- Each of the eleven moves in site/src/game.stet calls `save` once it has been made. That a control
   makes the right move, and that the save is written, are only tested, the second with books of up
   to 48 swatches.
 
@@ -82,7 +93,9 @@ order is missing or repeated. That doesn't stop a forgery that keeps all of thos
 These are only tested:
 
 - That no move panics, and that a game reads back from its save, or from an earlier version's.
-- How fast dyes climb, and that bands part and then crowd together.
+- How fast dyes climb, that bands part and then crowd together, and that a second run's bands climb
+  and spread as a pot's do.
+- Whether a pot or a bottle is the chosen ink, and scrolling to the rack.
 - That a mix has the color that Beer's law gives it, with every microliter of an impurity counted,
   and the match between two colors.
 - That nearly every near miss, and nearly every bottle of good dye in too much water, is given a
@@ -94,8 +107,9 @@ These are only tested:
 - When the clock stops, saving every two seconds, and saving a strip as it stops.
 - Everything on the screen: the drawings, figures and labels, turning a gesture into two cuts, the
   rest of the customers' advice, and a second tab. The tests only simulate a frozen tab.
-- That a double click makes one move, except on the dropper, and that no button or notice lies over
-  a strip, on nine sizes of screen. Notices can still cover a rack that has been scrolled.
+- That a double click makes one move, except on the dropper, and that no button, notice or loupe
+  lies over a strip, on thirteen sizes of screen. Notices can still cover a rack that has been
+  scrolled. Four of those screens are phones on their sides, which have to show whole strips.
 
 Two taps with a stylus are tested by test/stylus.py, on the built site with Chromium's emulated pen.
 Between the taps it hovers along the strip, off it, over the next one or out of the window, which
@@ -148,8 +162,11 @@ Nothing checks how the sounds sound.
   pressed, or another tab saves a game, which this one then follows. A game that's already open
   takes no notice of such a save, and saves over it.
 - Only the newest two notices show at once.
-- The loupe covers no other strip's paper, a phone on its side shows whole strips without scrolling,
-  and every pot looks black or brown.
+- The loupe covers no paper. It's over the top of the strip that's being cut, or under its foot if
+  the page has been scrolled too far for that.
+- On a phone on its side, the shelf stands beside the rack, so that whole strips show without
+  scrolling. The bench is underneath.
+- Every pot looks black or brown, whatever its dyes would really make.
 
 ## The code
 
@@ -158,9 +175,9 @@ Nothing checks how the sounds sound.
 - test/stylus.py is a script, since a page test has no stylus.
 - site/src/game.stet has the state, and clock.stet moves it on.
 - saved/ records the layout of a saved game. Run `stet accept` after changing that.
-  site/src/rules/golden/ has a game that an earlier version saved, which has to go on loading.
+  site/src/rules/golden/ has games that earlier versions saved, which have to go on loading.
 
-It uses Stet's look, icons, dialog, tabs, toasts, tooltips, shortcuts and data_table. It leaves
-three parts that might have fitted. The scissors aren't a range_slider, because a cut is one stroke
-that starts anywhere, and they don't use extra/gestures, which gives motions to pan and zoom by and
-not places on a strip. The loupe isn't a floating panel, because it never has to leave the rack.
+It uses Stet's look, icons, dialog, tabs, toasts, tooltips, floating, shortcuts and data_table. It
+leaves two parts that might have fitted. The scissors aren't a range_slider, because a cut is one
+stroke that starts anywhere, and they don't use extra/gestures, which gives motions to pan and zoom
+by and not places on a strip.
