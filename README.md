@@ -162,8 +162,8 @@ Nothing checks how the sounds sound.
   pressed, or another tab saves a game, which this one then follows. A game that's already open
   takes no notice of such a save, and saves over it.
 - Only the newest two notices show at once.
-- The loupe covers no paper. It's over the top of the strip that's being cut, or under its foot if
-  the page has been scrolled too far for that.
+- The loupe covers no paper. It's just above the rack, or on another side of it if the page has been
+  scrolled too far for that.
 - On a phone on its side, the shelf stands beside the rack, so that whole strips show without
   scrolling. The bench is underneath.
 - Every pot looks black or brown, whatever its dyes would really make.

@@ -54,6 +54,10 @@ h1, h2, h3 { font-family: var(--font-heading); letter-spacing: 0; }
 }
 
 .wet-side { container-type: inline-size; display: flex; flex-direction: column; gap: 0.6rem; }
+
+/* The loupe lies over the guidance. */
+.wet-side:has(.loupe) .coach span { opacity: 0.15; }
+
 .bench { display: flex; flex-direction: column; gap: 0.9rem; }
 
 .workshop > main h2 {

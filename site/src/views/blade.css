@@ -53,9 +53,10 @@
   display: flex;
   flex-wrap: wrap;
   align-items: center;
-  gap: 0.1rem 0.55rem;
-  padding: 0.35rem 0.6rem;
+  gap: 0 0.55rem;
+  padding: 0.2rem 0.6rem;
   font-size: 1rem;
+  line-height: 1.25;
   color: var(--paper-ink);
 }
 
@@ -63,4 +64,4 @@
 
 .loupe small { font-size: 0.78rem; line-height: 1.25; color: inherit; }
 .loupe .suits { font-weight: 600; color: #1c6b3c; }
-.drop { width: 1.5rem; height: 1.5rem; border-radius: 50%; box-shadow: inset 0 0 0 1px #0003; }
+.drop { width: 1.25rem; height: 1.25rem; border-radius: 50%; box-shadow: inset 0 0 0 1px #0003; }

@@ -117,17 +117,17 @@ pub view Blade(number: Size, strip: Strip) {
 fn around(mark: Mark) -> Span { Span { low: mark_at(mark - 2), high: mark_at(mark + 2) } }
 
 // What the cutting would hold if it were cut just now. There's no room for it between two strips,
-// so it goes over the top of its own, or under the foot if the page has been scrolled too far.
+// so it goes above the rack and its bins, or on another side if the page has been scrolled too far.
 view Loupe(dyes: Mix) {
   live color = Density.of_solution(dyes, dyes.total()).color()
   live suited = game.orders.first_where(order => likeness(@color, order.color()) >= fair_match)
 
   <floating.Panel
     id="loupe"
-    anchor={:element(".reach:has(.selection)")}
-    placement={floating.Placement { side: :top, align: :center, gap: 10 }}
+    anchor={:element(".rack")}
+    placement={floating.Placement { side: :top, align: :center, gap: 14, window_padding: 1 }}
   >
-    // It may hide a bin, so a tap on it goes no further.
+    // It may hide a button, so a tap on it goes no further.
     <div class="loupe" on.pointerdown={event.stop_propagation()}>
       <span class="drop" style.background-color="{@color}"></span>
       <strong>{in_milliliters(dyes.total())}</strong>

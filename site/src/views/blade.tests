@@ -2,6 +2,7 @@ import test_tabs { css, wait }
 import ../player {
   cut, cuttings, paused_game, point_at_mark, resume, ripe_game, saved_in, scissors,
 }
+import ../rules/workshop { with_five_muddy_strips }
 
 with test_tabs
 
@@ -20,14 +21,14 @@ test "the loupe shows what a cutting will hold, and the tray gets just that" {
   expect tab.count(css(".loupe")) == 0
 }
 
-test "the loupe covers none of the next strip, nor the band that's being cut" {
+test "the loupe covers none of the next strip, nor its own strip or a bin" {
   tab = ripe_game()
   tab.resize(1280, 800)
   point_at_mark(tab, 1, 69)
   tab.pointer_down()
   point_at_mark(tab, 1, 92)
   loupe = tab.bounding_box(css(".loupe"))
-  expect not [1, 2].any(jar => loupe.overlaps(tab.bounding_box(scissors(jar))))
+  expect not tab.bounding_boxes(css(".reach, .discard")).any(box => box.overlaps(loupe))
 }
 
 test "the loupe stays in sight and off the strips when their tops have been scrolled away" {
@@ -40,14 +41,13 @@ test "the loupe stays in sight and off the strips when their tops have been scro
   expect strip.y < 0.0 and strip.y + strip.height < loupe.y and loupe.y + loupe.height < 800.0
 }
 
-test "a tap on the loupe doesn't reach the bin behind it, or make a cut" {
-  tab = ripe_game()
-  for key in ["enter", "end"] { tab.press_in(scissors(1), key) }
-  loupe = tab.bounding_box(css(".loupe"))
-  bin = tab.bounding_box("Throw away the strip in jar 1")
-  tab.finger_down(css(".loupe"), bin.x - loupe.x + 12.0, bin.y - loupe.y + 12.0)
+test "a tap on the loupe doesn't reach the button behind it, or make a cut" {
+  tab = paused_game()
+  for key in ["enter", "end"] { tab.press_in(scissors(2), key) }
+  (loupe, button) = (tab.bounding_box(css(".loupe")), tab.bounding_box("Let it climb"))
+  tab.finger_down(css(".loupe"), button.x - loupe.x + 8.0, button.y - loupe.y + 14.0)
   tab.finger_up()
-  expect tab.texts(css(".tag strong")) == ["Lamp black", "Walnut"] and cuttings(tab) == []
+  expect tab.is_visible("The ink is paused.") and cuttings(tab) == []
 }
 
 test "the strip is painted where its dye is, and has a gap where it was cut" {
@@ -162,4 +162,21 @@ test "two taps make a cut, and time slows down between them" {
 
   // At full speed, the head of the orange band would have passed 70 mm in those three seconds.
   expect tab.name_of(css(".cutting")).ends_with("100% crimson")
+}
+
+test "on a phone on its side, the loupe covers no strip however far the page has been scrolled" {
+  set_time_limit(120s)
+  tab = resume(each(player.ripe_workshop(), with_five_muddy_strips()))
+  (width, height) = each((844, 390), (667, 375), (568, 320))
+  tab.resize(width, height)
+  for key in ["enter", "home"] { tab.press_in(scissors(1), key) }
+  for _ in 0..35 {
+    tab.scroll_by(scissors(1), 0.0, 2.0)
+    wait(1s)
+    loupe = tab.bounding_box(css(".loupe"))
+    expect loupe.y >= 0.0 and loupe.y + loupe.height <= F64(height)
+    expect not tab.bounding_boxes(css(".reach")).any(strip => strip.overlaps(loupe))
+  }
+
+  expect tab.bounding_box(scissors(1)).y < 20.0
 }
