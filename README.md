@@ -13,6 +13,8 @@ blacks and browns.
 If a bottle holds a dye that you don't want, **part it again**: spot the whole bottle onto a fresh
 strip, in either solvent, and snip out what you do want.
 
+If you throw away a strip or a cutting, or rinse out a bottle, by mistake, **put it back**.
+
 It's written in Stet, whose pages are experimental. It has only been tried in Chromium.
 
     stet run --watch    # serves it at http://127.0.0.1:8080, and needs Node 22.15 or later
@@ -131,6 +133,14 @@ Nothing checks how the sounds sound.
 - A second run takes all the dye that the bottle then holds, to the microliter, and the water dries
   away. It's free, the broad nib adds nothing, and it's neither new dye nor waste. The shelf doesn't
   change, and no ink becomes tried. From then on it's a strip like any other.
+- "Put back" returns the last strip, cutting or bottle that was thrown away or rinsed out, just as
+  it was then. Only that one is remembered, even if it's only water, and it's saved with the game.
+  Its dye counts as waste until it's back. It's free, and doesn't end a pause or change which pot or
+  bottle is chosen. The button is disabled when there's nothing to put back.
+- A thing goes back to its own jar, place in the tray or bottle. If that has been filled since, even
+  with water, it goes to the first empty one, and a notice says which. If none is empty, a notice
+  says so, and it's still remembered. Nothing is ever replaced, moved aside or mixed with it.
+- The masthead, which has "Put back", stays in view however the page is scrolled.
 - Until the first sale, no strip spoils. An uncut strip climbs to its best and waits there. A strip
   that has been cut waits from the moment of that cut, however early, and a refused cut doesn't
   count. Nothing on a waiting strip moves, even after a reload, and it can still be cut or thrown
