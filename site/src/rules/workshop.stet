@@ -39,6 +39,18 @@ pub Swatch is Json
 
 pub fn Swatch.closeness(self) -> Percent { @order.match_of(@bottle) }
 
+// Something that was thrown away or rinsed out, and where from.
+pub type Discard = strip(Size, Strip) | cutting(TraySlot, Cutting) | bottle(BottleNumber, Bottle)
+pub Discard is Json
+
+fn Discard.dyes(self) -> Mix {
+  match self {
+    :strip(_, strip) => dyes_in(strip.grains)
+    :cutting(_, cutting) => cutting.dyes()
+    :bottle(_, bottle) => bottle.dyes
+  }
+}
+
 pub type Workshop {
   seed: u32,
   pots_opened: Size = pot_count,
@@ -49,6 +61,7 @@ pub type Workshop {
   // All the dye that has ever been spotted from a pot, and all that has been thrown away.
   pub readonly spotted: Mix = Mix {},
   pub readonly waste: Mix = Mix {},
+  pub readonly last_discard: Discard? = none,
   pub readonly orders: List<Order>,
   next_order: Size,
   pub readonly book: List<Swatch> = [],
@@ -68,6 +81,10 @@ pub type Workshop {
         + delivered(@book, dye)
         + @waste.amount(dye)
   }
+  // The last thing to be thrown away is part of the waste.
+  claim if @last_discard is some(discard) {
+    every dye in Dye.all { discard.dyes().amount(dye) <= @waste.amount(dye) }
+  }
   // A move that's refused changes nothing, and that goes for any that's added later.
   claim every method {
     if fails { identical(self, old self) }
@@ -80,6 +97,10 @@ pub type Workshop {
   claim every method except [deliver] { @orders == old @orders }
   // Dye only goes to waste when the player throws something away.
   claim every method except [discard_strip, discard_cutting, rinse] { @waste == old @waste }
+  // What was last thrown away stays just as it was, whatever else the player gets on with.
+  claim every method except [discard_strip, discard_cutting, rinse] {
+    @last_discard == old @last_discard
+  }
   // Until the first sale, a strip that's been cut or is at its best stays just as it is, unless the
   // player cuts it or throws it away. Those two moves claim that they touch no other strip.
   claim every method except [cut, discard_strip] {
@@ -337,10 +358,20 @@ pub fn Workshop.discard_strip(edit self, jar: Size) {
     identical(self, old self)
   }
 
-  claim identical(self, Workshop { ..old self, jars: @jars, waste: @waste })
+  claim if jar < old @jars.size and (old @jars)[jar] is some(strip) {
+    @last_discard == Discard.strip(jar, strip)
+  }
+
+  claim identical(self, Workshop {
+    ..old self,
+    jars: @jars,
+    waste: @waste,
+    last_discard: @last_discard,
+  })
 
   if jar < @jars.size and @jars[jar] is some(strip) {
     @waste = @waste.plus(dyes_in(strip.grains))
+    @last_discard = Discard.strip(jar, strip)
     @jars[jar] = none
   }
 }
@@ -353,10 +384,22 @@ pub fn Workshop.discard_cutting(edit self, slot: TraySlot) {
         + if (old @tray)[slot] is some(cutting) { amount_in(cutting.grains, dye) } else { 0 }
   }
 
-  claim identical(self, Workshop { ..old self, tray: @tray, waste: @waste })
+  claim if (old @tray)[slot] is some(cutting) {
+    @last_discard == Discard.cutting(slot, cutting)
+  } else {
+    identical(self, old self)
+  }
+
+  claim identical(self, Workshop {
+    ..old self,
+    tray: @tray,
+    waste: @waste,
+    last_discard: @last_discard,
+  })
 
   cutting = @tray[slot] else return
   @waste = @waste.plus(cutting.dyes())
+  @last_discard = Discard.cutting(slot, cutting)
   @tray[slot] = none
 }
 
@@ -435,9 +478,22 @@ pub fn Workshop.rinse(edit self, bottle: BottleNumber) {
     @waste.amount(dye) == old @waste.amount(dye) + (old @bottles)[bottle].dyes.amount(dye)
   }
 
-  claim identical(self, Workshop { ..old self, bottles: @bottles, waste: @waste })
+  claim if (old @bottles)[bottle].is_empty() {
+    identical(self, old self)
+  } else {
+    @last_discard == Discard.bottle(bottle, (old @bottles)[bottle])
+  }
 
+  claim identical(self, Workshop {
+    ..old self,
+    bottles: @bottles,
+    waste: @waste,
+    last_discard: @last_discard,
+  })
+
+  if @bottles[bottle].is_empty() { return }
   @waste = @waste.plus(@bottles[bottle].dyes)
+  @last_discard = Discard.bottle(bottle, @bottles[bottle])
   @bottles[bottle] = Bottle {}
 }
 

@@ -152,10 +152,12 @@ test "cutting a strip, or throwing it away, leaves the other strips as they were
 test "throwing away what isn't there changes nothing" {
   var workshop = with_parted_strip()
   _ = workshop.cut(0, blue_band)
+  workshop.discard_cutting(workshop.cut(0, yellow_band))
   before = copy workshop
   workshop.discard_strip(1)
   workshop.discard_strip(3)
   workshop.discard_cutting(1)
+  workshop.rinse(0)
   expect workshop == before
 }
 
@@ -203,6 +205,20 @@ test "rinsing takes a bottle's water too, and only its dye counts as waste" {
   workshop.rinse(0)
   expect workshop.bottles == [Bottle {}, Bottle { dyes: Mix { yellow: 5500 } }, Bottle {}]
   expect workshop.waste == Mix { blue: 6500 }
+}
+
+test "only the last thing to be thrown away is remembered, even if it's only water" {
+  var workshop = with_two_bottles()
+  expect workshop.last_discard is none
+  slot = workshop.cut(0, Span { low: 30, high: 48 })
+  before = copy workshop
+  workshop.discard_strip(0)
+  expect workshop.last_discard == Discard.strip(0, first_strip(before))
+  workshop.discard_cutting(slot)
+  expect workshop.last_discard == before.tray[slot].map(cutting => Discard.cutting(slot, cutting))
+  workshop.set_water(2, 100)
+  workshop.rinse(2)
+  expect workshop.last_discard == Discard.bottle(2, Bottle { water: 100 })
 }
 
 // A new workshop whose first bottle is this one.
@@ -361,7 +377,30 @@ test "a game from before there were second runs loads just as it was" {
   played.set_water(0, 2000)
   _ = played.cut(1, Span { low: 10, high: 20 })
   played.discard_cutting(played.cut(1, Span { low: 45, high: 100 }))
-  expect json.decode<Workshop>(before_second_runs) == played
+  expect json.decode<Workshop>(before_second_runs) == Workshop { ..played, last_discard: none }
+}
+
+// The game wrote this before it remembered what was thrown away.
+pub const before_put_back: Str = embed "golden/before-put-back.json"
+
+test "a game from before things could be put back loads just as it was, with nothing remembered" {
+  var played = Workshop.opening(7)
+  while played.is_developing() { played.pass_time(100) }
+  played.soak(played.cut(0, Span { low: 69, high: 100 }), 0)
+  played.pour(0, 1, 250)
+  played.part_again(2, 1, :spirit)
+  for jar in 0..2 { played.discard_strip(jar) }
+  expect json.decode<Workshop>(before_put_back) == Workshop { ..played, last_discard: none }
+}
+
+test "a save that remembers more dye than went to waste isn't loaded" {
+  var workshop = with_two_bottles()
+  workshop.rinse(0)
+  saved = json.encode(workshop)
+  expect json.try_decode<Workshop>(saved) == workshop
+  rinsed = Bottle { dyes: Mix { blue: 6500 }, water: 3500 }
+  forged = Bottle { ..rinsed, dyes: Mix { blue: 6501 } }
+  expect json.try_decode<Workshop>(saved.replace(json.encode(rinsed), json.encode(forged))) is none
 }
 
 test "a save that loses, reopens or repeats an order isn't loaded" {
