@@ -73,6 +73,13 @@ pub fn Mix.plus(self, other: Mix) -> Mix {
   Mix.by(dye => @amount(dye) + other.amount(dye))
 }
 
+pub fn Mix.minus(self, part: Mix) -> Mix {
+  require every dye in Dye.all { part.amount(dye) <= @amount(dye) }
+  claim every dye: Dye { result.amount(dye) == @amount(dye) - part.amount(dye) }
+
+  Mix.by(dye => @amount(dye) - part.amount(dye))
+}
+
 pub fn Mix.with_amount(self, dye: Dye, amount: Amount) -> Mix {
   Mix.by(other => if other == dye { amount } else { @amount(other) })
 }

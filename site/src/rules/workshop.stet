@@ -31,6 +31,10 @@ pub table Refusal | message: Str {
   not_accepted    | "That isn't what the customer asked for."
   not_for_sale    | "That isn't for sale."
   too_poor        | "You haven't the coins for that yet."
+  nothing_thrown  | "There's nothing to put back."
+  no_empty_jar    | "There's no empty jar for it. Throw another strip away, and it's gone for good."
+  no_empty_slot   | "The tray is full. Soak a cutting to make room for it."
+  no_empty_bottle | "There's no empty bottle for it. Empty one without rinsing it out."
 }
 
 // A page of the swatch book keeps the very bottle that was delivered.
@@ -95,10 +99,13 @@ pub type Workshop {
   // Ink and water are free, and an order has no deadline.
   claim every method except [deliver, buy] { @coins == old @coins }
   claim every method except [deliver] { @orders == old @orders }
-  // Dye only goes to waste when the player throws something away.
-  claim every method except [discard_strip, discard_cutting, rinse] { @waste == old @waste }
+  // Dye only goes to waste when the player throws something away, and only leaves when it's put
+  // back.
+  claim every method except [discard_strip, discard_cutting, rinse, put_back] {
+    @waste == old @waste
+  }
   // What was last thrown away stays just as it was, whatever else the player gets on with.
-  claim every method except [discard_strip, discard_cutting, rinse] {
+  claim every method except [discard_strip, discard_cutting, rinse, put_back] {
     @last_discard == old @last_discard
   }
   // Until the first sale, a strip that's been cut or is at its best stays just as it is, unless the
@@ -495,6 +502,93 @@ pub fn Workshop.rinse(edit self, bottle: BottleNumber) {
   @waste = @waste.plus(@bottles[bottle].dyes)
   @last_discard = Discard.bottle(bottle, @bottles[bottle])
   @bottles[bottle] = Bottle {}
+}
+
+// Takes the last thing that was thrown away out of the waste, and returns the number of the jar,
+// the slot or the bottle that it's now in.
+pub fn Workshop.put_back(edit self) -> Size {
+  spec before = old self
+  claim succeeds == match before.last_discard {
+    none => false
+    some(:strip(_, _)) => before.jars.any(jar => jar is none)
+    some(:cutting(_, _)) => before.tray.any(slot => slot is none)
+    some(:bottle(_, _)) => before.bottles.any(bottle => bottle.is_empty())
+  }
+
+  // It comes back just as it was, to its own place if that's empty, and nothing else is touched.
+  claim if succeeds and before.last_discard is some(:strip(home, strip)) {
+    is_place_for(result, home, before.jars, none)
+      and @jars == before.jars.with_item_at(result, strip)
+      and identical(self, Workshop { ..before, jars: @jars, waste: @waste, last_discard: none })
+  }
+
+  claim if succeeds and before.last_discard is some(:cutting(home, cutting)) {
+    is_place_for(result, home, before.tray, none)
+      and @tray == before.tray.with_item_at(result, cutting)
+      and identical(self, Workshop { ..before, tray: @tray, waste: @waste, last_discard: none })
+  }
+
+  claim if succeeds and before.last_discard is some(:bottle(home, bottle)) {
+    is_place_for(result, home, before.bottles, Bottle {})
+      and @bottles == before.bottles.with_item_at(result, bottle)
+      and identical(self, Workshop {
+        ..before,
+        bottles: @bottles,
+        waste: @waste,
+        last_discard: none,
+      })
+  }
+
+  claim if succeeds and before.last_discard is some(discard) {
+    every dye: Dye {
+      @waste.amount(dye) == before.waste.amount(dye) - discard.dyes().amount(dye)
+    }
+  }
+
+  // Nothing that the player has made since is replaced, moved or mixed with it.
+  claim every jar, contents in before.jars { contents is none or @jars[jar] == contents }
+  claim every slot, contents in before.tray { contents is none or @tray[slot] == contents }
+  claim every number, bottle in before.bottles { bottle.is_empty() or @bottles[number] == bottle }
+
+  discard = @last_discard else fail Refusal.nothing_thrown
+  place = match discard {
+    :strip(home, strip) => {
+      jar = place_for(home, @jars, none) else fail Refusal.no_empty_jar
+      @jars[jar] = strip
+      jar
+    }
+    :cutting(home, cutting) => {
+      slot = place_for(home, @tray, none) else fail Refusal.no_empty_slot
+      @tray[slot] = cutting
+      slot
+    }
+    :bottle(home, bottle) => {
+      number = place_for(home, @bottles, Bottle {}) else fail Refusal.no_empty_bottle
+      @bottles[number] = bottle
+      number
+    }
+  }
+
+  @waste = @waste.minus(discard.dyes())
+  @last_discard = none
+  place
+}
+
+// Whether this place is empty, and is either the thing's own or, with that taken, the first that
+// is.
+spec fn is_place_for<T: Equal>(place: Int, home: Int, places: [T], empty: T) -> Bool {
+  0 <= place < places.size
+    and places[place] == empty
+    and if 0 <= home < places.size and places[home] == empty {
+      place == home
+    } else {
+      every earlier in 0..place { places[earlier] != empty }
+    }
+}
+
+// A thing's own place may have been filled since, and throwing away what's there would forget it.
+fn place_for<T: Equal>(home: Size, places: [T], empty: T) -> Size? {
+  if home < places.size and places[home] == empty { home } else { places.find(empty) }
 }
 
 pub fn Workshop.has_every_shade(self) -> Bool {

@@ -221,6 +221,68 @@ test "only the last thing to be thrown away is remembered, even if it's only wat
   expect workshop.last_discard == Discard.bottle(2, Bottle { water: 100 })
 }
 
+test "each kind of thing goes back to its own place, and not to an earlier one that's empty" {
+  var workshop = with_two_bottles()
+  for low in [30, 39] { _ = workshop.cut(0, Span { low, high: low + 9 }) }
+  workshop.soak(0, 1)
+  workshop.set_water(1, 700)
+  workshop.part_again(2, 0, :spirit)
+  before = copy workshop
+  home = each(("strip", 2), ("cutting", 1), ("bottle", 1))
+  match home.0 {
+    "strip" => workshop.discard_strip(home.1)
+    "cutting" => workshop.discard_cutting(home.1)
+    else => workshop.rinse(home.1)
+  }
+
+  expect workshop.waste.total() > 0
+  expect workshop.put_back() == home.1
+  expect workshop == before
+  expect workshop.put_back() fails Refusal.nothing_thrown
+}
+
+test "a strip whose jar has been filled goes in the first empty one, or waits until there is one" {
+  takings = [Swatch { order: Order { number: 3 }, bottle: Bottle {}, paid: 40 }]
+  var workshop = Workshop { ..with_parted_strip(), next_order: 4, book: takings, coins: 40 }
+  strip = first_strip(workshop)
+  workshop.discard_strip(0)
+  for jar in 0..3 { workshop.hang(jar, jar, :spirit) }
+  dawdle(edit workshop, 5)
+  others = copy workshop.jars
+  expect workshop.put_back() fails Refusal.no_empty_jar
+  workshop.buy(:fourth_jar)
+  expect workshop.put_back() == 3
+  expect workshop.jars == others + [some(strip)] and workshop.waste == Mix {}
+}
+
+test "a cutting whose place has been filled goes in the first empty one, or waits until there is one" {
+  var workshop = with_parted_strip()
+  slot = workshop.cut(0, yellow_band)
+  cutting = copy workshop.tray[slot]
+  workshop.discard_cutting(slot)
+  for low in 74..82 { _ = workshop.cut(0, Span { low, high: low + 1 }) }
+  expect workshop.put_back() fails Refusal.no_empty_slot
+  for soaked in [5, 3] { workshop.soak(soaked, 0) }
+  var tray = copy workshop.tray
+  tray[3] = cutting
+  expect workshop.put_back() == 3
+  expect workshop.tray == tray and workshop.waste == Mix {}
+}
+
+test "what was rinsed out is never mixed with what's in a bottle now, even if that's only water" {
+  var workshop = with_two_bottles()
+  workshop.rinse(0)
+  for bottle in [0, 2] { workshop.set_water(bottle, 100) }
+  expect workshop.put_back() fails Refusal.no_empty_bottle
+  workshop.set_water(2, 0)
+  expect workshop.put_back() == 2
+  expect workshop.bottles == [
+    Bottle { water: 100 },
+    Bottle { dyes: Mix { yellow: 5500 } },
+    Bottle { dyes: Mix { blue: 6500 }, water: 3500 },
+  ]
+}
+
 // A new workshop whose first bottle is this one.
 pub fn with_bottle(bottle: Bottle) -> Workshop {
   Workshop { ..Workshop(1), bottles: [bottle, Bottle {}, Bottle {}], spotted: bottle.dyes }
@@ -433,6 +495,7 @@ type Move =
   | set_water(BottleNumber, u16)
   | pour(BottleNumber, BottleNumber, u16)
   | rinse(BottleNumber)
+  | put_back
   | deliver(BottleNumber)
   | buy(Upgrade)
 
@@ -450,6 +513,7 @@ fn make(edit workshop: Workshop, move: Move) {
     :set_water(bottle, water) => workshop.set_water(bottle, water)
     :pour(from, to, volume) => workshop.pour(from, to, volume)
     :rinse(bottle) => workshop.rinse(bottle)
+    :put_back => _ = workshop.put_back()
     :deliver(bottle) => _ = workshop.deliver(copy workshop.orders[bottle], bottle)
     :buy(upgrade) => workshop.buy(upgrade)
   }
