@@ -112,6 +112,9 @@ dialog.leaf h2 { margin: 0; font-size: 1.7rem; font-weight: 400; }
   .workshop { height: auto; min-height: 0; max-height: none; }
   .workshop > main { grid-template-columns: minmax(0, 1fr) 18rem; grid-template-rows: none; }
   .wet-side { height: clamp(36rem, 100dvh - 5rem, 46rem); }
+  .masthead { gap: 0.2rem; }
+  .masthead h1 { font-size: min(1.65rem, 2.8vw); }
+  .toasts { --toasts-inset: 3.25rem auto auto 1.25rem; }
 }
 
 /* On a phone everything is in one column, and Pause stays within reach. */
@@ -133,6 +136,13 @@ dialog.leaf h2 { margin: 0; font-size: 1.7rem; font-weight: 400; }
   .toasts { --toasts-inset: 3.25rem auto auto 0.5rem; }
   .masthead h1 { font-size: 1.05rem; line-height: 1.05; white-space: normal; }
   .purse { margin-inline: 0.3rem; font-size: 0.95rem; }
+}
+
+/* The narrowest phones keep the title to two lines. */
+@media (max-width: 24rem) {
+  .masthead h1 { font-size: 0.85rem; }
+  .masthead .icon { width: 2.1rem; min-width: 0; }
+  .purse { margin-inline: 0.1rem; font-size: 0.85rem; }
 }
 
 /* On a phone on its side the rack has the window's whole height, with the shelf beside it. The

@@ -13,6 +13,7 @@ import ./views/bottles { Bottles }
 import ./views/coach { Coach }
 import ./views/help { Help }
 import ./views/marks { Coins }
+import ./views/put_back { PutBackButton }
 import ./views/rack { Rack }
 import ./views/shelf { Shelf }
 import ./views/tickets { Reminder, Tickets }
@@ -63,6 +64,7 @@ view Masthead() {
     <h1><span class="parted">"Colors"</span>" from Black Ink"</h1>
     <p class="purse"><Coins count={game.coins}/></p>
     <BookButton/>
+    <PutBackButton/>
     <button
       class="icon ghost"
       aria-label={@pause_label}

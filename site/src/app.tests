@@ -129,6 +129,17 @@ test "a phone on its side shows whole strips, the pots and the jars' buttons wit
   }
 }
 
+test "the masthead keeps to one row, with all of its buttons in the window, on any screen" {
+  set_time_limit(120s)
+  tab = resume(apprentice.after_orders(15), has_touch_screen: each(false, true))
+  for (width, height) in screens + [(384, 800), (385, 800)] {
+    tab.resize(width, height)
+    buttons = tab.bounding_boxes(css(".masthead button"))
+    expect buttons.size == 5 and buttons.all(box => box.x + box.width <= F64(width))
+    expect tab.bounding_box(css("h1")).height <= tab.bounding_box("Put back").height * 1.25
+  }
+}
+
 // The screens on which something in the first group lies over something in the second.
 fn screens_with_overlap(tab: BrowserTab, group: Str, other_group: Str) -> List<(Int, Int)> {
   screens.filter(((width, height)) => {

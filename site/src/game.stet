@@ -225,6 +225,19 @@ pub fn rinse() {
   sound.splash()
 }
 
+// Returns the number of the place that the thing went to, or none if it was refused.
+pub fn put_back() -> Size? {
+  claim after Workshop.put_back returned _ { save called }
+
+  place = @workshop.put_back() catch refusal {
+    explain(refusal)
+    return none
+  }
+
+  save()
+  place
+}
+
 pub fn deliver(order: Order) {
   claim after Workshop.deliver returned _ { save called }
 

@@ -172,6 +172,9 @@ test "each control makes its own move and no other, and saves it at once" {
   tab.click("Throw away cutting 3")
   expected.discard_cutting(2)
   expect saved_in(tab) == expected
+  tab.click("Put back")
+  _ = expected.put_back()
+  expect saved_in(tab) == expected
   tab.click("Throw away the strip in jar 2")
   expected.discard_strip(1)
   expect saved_in(tab) == expected
@@ -261,7 +264,9 @@ test "a double click on any button makes the move that one click does, and no ot
   start = player.ready_for_every_move()
   tab = resume(start)
   labels = player.buttons(tab).filter(label => not label.starts_with("Drip"))
-  for kind in ["Buy", "Deliver", "Part again", "Rinse", "Soak", "Throw away", "Water in"] {
+  for kind in [
+    "Buy", "Deliver", "Part again", "Put back", "Rinse", "Soak", "Throw away", "Water in",
+  ] {
     expect labels.any(label => label.starts_with(kind))
   }
 

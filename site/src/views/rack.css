@@ -31,7 +31,7 @@
   margin-inline: auto;
 }
 
-/* The bin can't be undone, so it doesn't grow for a finger. On a short rack it rises to stay clear
+/* The bin doesn't ask first, so it doesn't grow for a finger. On a short rack it rises to stay clear
    of the paper, which begins 5.8% of the way down. */
 .discard {
   position: absolute;
