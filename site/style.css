@@ -27,6 +27,7 @@ html {
 body { background: none; }
 
 .workshop {
+  --gutter: 1.25rem;
   display: flex;
   flex-direction: column;
   gap: 0.75rem;
@@ -35,7 +36,7 @@ body { background: none; }
   min-height: 40rem;
   max-height: 56rem;
   margin-inline: auto;
-  padding: 0.75rem 1.25rem 1rem;
+  padding: 0.75rem var(--gutter) 1rem;
   background: none;
 }
 
@@ -107,6 +108,20 @@ dialog.leaf h2 { margin: 0; font-size: 1.7rem; font-weight: 400; }
   color: transparent;
 }
 
+/* Wherever the page scrolls, Put back and Pause stay within reach. */
+@media (max-width: 72rem), (max-height: 40rem) {
+  .workshop { padding-top: 0; }
+
+  .masthead {
+    position: sticky;
+    top: 0;
+    z-index: 3;
+    margin-inline: calc(-1 * var(--gutter));
+    padding: 0.25rem var(--gutter);
+    background: var(--wall);
+  }
+}
+
 /* On a tablet the orders go along the bottom, and the page scrolls. */
 @media (max-width: 72rem) {
   .workshop { height: auto; min-height: 0; max-height: none; }
@@ -117,22 +132,12 @@ dialog.leaf h2 { margin: 0; font-size: 1.7rem; font-weight: 400; }
   .toasts { --toasts-inset: 3.25rem auto auto 1.25rem; }
 }
 
-/* On a phone everything is in one column, and Pause stays within reach. */
+/* On a phone everything is in one column. */
 @media (max-width: 50rem) {
-  .workshop { gap: 0.3rem; padding: 0 0.5rem 1rem; }
+  .workshop { --gutter: 0.5rem; gap: 0.3rem; }
   .workshop > main { grid-template-columns: minmax(0, 1fr); gap: 0.9rem; }
   .wet-side { height: clamp(35rem, 100svh - 9rem, 46rem); }
-
-  .masthead {
-    position: sticky;
-    top: 0;
-    z-index: 3;
-    gap: 0;
-    margin-inline: -0.5rem;
-    padding: 0.25rem 0.5rem;
-    background: var(--wall);
-  }
-
+  .masthead { gap: 0; }
   .toasts { --toasts-inset: 3.25rem auto auto 0.5rem; }
   .masthead h1 { font-size: 1.05rem; line-height: 1.05; white-space: normal; }
   .purse { margin-inline: 0.3rem; font-size: 0.95rem; }
@@ -148,7 +153,7 @@ dialog.leaf h2 { margin: 0; font-size: 1.7rem; font-weight: 400; }
 /* On a phone on its side the rack has the window's whole height, with the shelf beside it. The
    bench goes underneath. */
 @media (max-width: 72rem) and (max-height: 36rem) and (orientation: landscape) {
-  .workshop { --side-width: clamp(12rem, 28vw, 15rem); gap: 0.2rem; padding: 0 0.5rem 1rem; }
+  .workshop { --side-width: clamp(12rem, 28vw, 15rem); --gutter: 0.5rem; gap: 0.2rem; }
   .workshop > main { grid-template-columns: minmax(0, 1fr); gap: 0.9rem; }
   .masthead { height: 3rem; padding-block: 0; }
 

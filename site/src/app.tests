@@ -107,7 +107,7 @@ const upright_and_large_screens: List<(Int, Int)> = [
   (1153, 650), (1920, 1080),
 ]
 
-const screens = upright_and_large_screens + phones_on_their_sides
+pub const screens = upright_and_large_screens + phones_on_their_sides
 
 test "a phone on its side shows whole strips, the pots and the jars' buttons without scrolling" {
   set_time_limit(120s)

@@ -40,6 +40,12 @@ pub fn cut(tab: BrowserTab, jar: Int, from: Int, to: Int) {
   tab.pointer_up()
 }
 
+// Scrolls until the top of the element is this far down the window, or as near as it can be.
+pub fn scroll_until(tab: BrowserTab, target: Str, y: F64) {
+  tab.hover(target)
+  tab.scroll_by(target, 0.0, tab.bounding_box(target).y - y)
+}
+
 pub fn cuttings(tab: BrowserTab) -> List<Text> { tab.texts(css(".cutting")) }
 
 // Soaks the cutting in this slot of the tray, counting from 1.

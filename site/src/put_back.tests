@@ -1,5 +1,9 @@
 import test_tabs { BrowserTab, css, open_blank_tab, open_tab, role, wait }
-import ./player { cut, cuttings, game_with_cuttings, resume, ripe_game, saved_in, soak }
+import ./app { screens }
+import ./player {
+  cut, cuttings, game_with_cuttings, resume, ripe_game, saved_in, scroll_until, soak,
+}
+import ./rules/strip { Span }
 import ./rules/workshop { before_put_back }
 
 with test_tabs
@@ -187,4 +191,32 @@ test "the keyboard can put a thing back, and the shortcuts work once the button 
   tab.press_in("Put back", "enter")
   tab.press("c")
   expect cuttings(tab).size == 3 and label(tab)[0] == "C · 0.0 ml"
+}
+
+fn is_in_view(tab: BrowserTab, target: Str, width: Int, height: Int) -> Bool {
+  box = tab.bounding_box(target)
+  box.x >= 0.0
+    and box.x + box.width <= F64(width)
+    and box.y >= 0.0
+    and box.y + box.height <= F64(height)
+}
+
+// The short window on a desktop scrolls too.
+test "the button is in view straight after a slip, wherever the page has been scrolled to" {
+  set_time_limit(240s)
+  var start = player.ripe_workshop()
+  for (low, high) in [(69, 100), (49, 69)] { _ = start.cut(0, Span { low, high }) }
+  start.soak(0, 0)
+  tab = resume(start, has_touch_screen: true)
+  for (width, height) in screens + [(390, 800), (1280, 400)] {
+    tab.resize(width, height)
+    for slip in ["Rinse out bottle A", "Throw away cutting 2", "Throw away the strip in jar 1"] {
+      scroll_until(tab, slip, 80.0)
+      expect is_in_view(tab, slip, width, height)
+      tab.click(slip)
+      expect is_in_view(tab, "Put back", width, height)
+      tab.click("Put back")
+      expect saved_in(tab) == start
+    }
+  }
 }

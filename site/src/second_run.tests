@@ -1,5 +1,5 @@
 import test_tabs { BrowserTab, becomes_true, css, open_blank_tab, open_tab, role, wait }
-import ./player { cut, cuttings, resume, ripe_game, saved_in, soak }
+import ./player { cut, cuttings, resume, ripe_game, saved_in, scroll_until, soak }
 import ./rules/bottle { Bottle }
 import ./rules/dye { Mix }
 import ./rules/strip { Span }
@@ -235,12 +235,6 @@ fn are_solvents_in_view(tab: BrowserTab, height: Int) -> Bool {
     box = tab.bounding_box(label)
     box.y >= 0.0 and box.y + box.height <= F64(height) and not box.overlaps(masthead)
   })
-}
-
-// Scrolls until the top of the element is this far down the window, or as near as it can be.
-fn scroll_until(tab: BrowserTab, target: Str, y: F64) {
-  tab.hover(target)
-  tab.scroll_by(target, 0.0, tab.bounding_box(target).y - y)
 }
 
 test "choosing a bottle brings the jars' buttons into view, with the strips above them" {
