@@ -220,3 +220,9 @@ test "the button is in view straight after a slip, wherever the page has been sc
     }
   }
 }
+
+test "How to play mentions the button" {
+  tab = ripe_game()
+  tab.click("How to play")
+  expect tab.has_text(role(:dialog, "How to play"), "Put back, at the top of the page, returns")
+}

@@ -40,6 +40,10 @@ pub view Help() {
             "A customer takes the whole bottle, if there's enough in it and it matches by {fair_match}%. At {fine_match}% there's a tip, and at {perfect_match}% a larger one. Nobody is in a hurry, and ink is free."
           </li>
         </ol>
+        <h3>"Slips"</h3>
+        <p>
+          "Put back, at the top of the page, returns the last thing that you threw away or rinsed out, just as it was. It's free, and there's no time limit. If its place has been filled since, it goes to an empty one."
+        </p>
         <h3>"Keys"</h3>
         <p>
           "Tab to a strip, and move the scissors with ↑ and ↓, or faster with Shift. Enter makes each cut, and Escape takes back the first."
