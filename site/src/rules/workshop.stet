@@ -512,7 +512,7 @@ pub fn Workshop.put_back(edit self) -> Size {
     none => false
     some(:strip(_, _)) => before.jars.any(jar => jar is none)
     some(:cutting(_, _)) => before.tray.any(slot => slot is none)
-    some(:bottle(_, _)) => before.bottles.any(bottle => bottle.is_empty())
+    some(:bottle(_, _)) => before.bottles.has(Bottle {})
   }
 
   // It comes back just as it was, to its own place if that's empty, and nothing else is touched.

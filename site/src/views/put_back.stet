@@ -26,9 +26,12 @@ fn put_back() {
   discard = copy game.workshop.last_discard else return
   place = game.put_back() else return
   toasts.show(match discard {
-    :strip(home, _) if place != home => "Jar {home + 1} is taken, so the strip is in jar {place + 1}."
-    :cutting(home, _) if place != home => "Its place is taken, so the cutting is in place {place + 1} of the tray."
-    :bottle(home, _) if place != home => "Bottle {letter_of(home)} isn't empty, so it's all in bottle {letter_of(place)}."
+    :strip(home, _) if place != home =>
+      "Jar {home + 1} is taken, so the strip is in jar {place + 1}."
+    :cutting(home, _) if place != home =>
+      "Its place is taken, so the cutting is in place {place + 1} of the tray."
+    :bottle(home, _) if place != home =>
+      "Bottle {letter_of(home)} isn't empty, so it's all in bottle {letter_of(place)}."
     else => return
   })
 }
