@@ -48,6 +48,18 @@ pub fn scroll_until(tab: BrowserTab, target: Str, y: F64) {
 
 pub fn cuttings(tab: BrowserTab) -> List<Text> { tab.texts(css(".cutting")) }
 
+pub fn tag(tab: BrowserTab, jar: Int) -> List<Text> {
+  tab.texts(css(".station:nth-child({jar}) .tag > *"))
+}
+
+pub fn ledger(tab: BrowserTab) -> List<Text> {
+  tab.click(css(".book-button"))
+  tab.click(role(:tab, "Ledger"))
+  rows = tab.texts(css("tbody tr"))
+  tab.click("Close")
+  rows
+}
+
 // Soaks the cutting in this slot of the tray, counting from 1.
 pub fn soak(tab: BrowserTab, slot: Int) { tab.click(css("li:nth-child({slot}) .cutting")) }
 

@@ -1,10 +1,10 @@
 import test_tabs { BrowserTab, css, open_blank_tab, open_tab, role, wait }
 import ./app { screens }
 import ./player {
-  cut, cuttings, game_with_cuttings, resume, ripe_game, saved_in, scroll_until, soak,
+  cut, cuttings, game_with_cuttings, ledger, resume, ripe_game, saved_in, scroll_until, soak, tag,
 }
 import ./rules/strip { Span }
-import ./rules/workshop { before_put_back }
+import ./rules/workshop { before_put_back, with_five_muddy_strips }
 
 with test_tabs
 
@@ -12,10 +12,6 @@ fn tooltip(tab: BrowserTab) -> List<Text> {
   tab.hover("Put back")
   wait(1s)
   tab.texts(role(:tooltip))
-}
-
-fn tag(tab: BrowserTab, jar: Int) -> List<Text> {
-  tab.texts(css(".station:nth-child({jar}) .tag > *"))
 }
 
 fn label(tab: BrowserTab) -> List<Text> { tab.texts(css(".label h3, .contents, .label .water")) }
@@ -107,6 +103,17 @@ test "a rinse is put back after a reload, into a bottle that isn't the one in us
   expect label(tab) == ["A · 6.5 ml", "100% blue", "0.0 ml"]
   tab.reload()
   expect label(tab) == ["A · 6.5 ml", "100% blue", "0.0 ml"] and tab.is_disabled("Put back")
+}
+
+test "the fullest strip counts as waste until it's back, even through a reload" {
+  set_time_limit(120s)
+  tab = resume(with_five_muddy_strips())
+  tab.click("Throw away the strip in jar 5")
+  tab.reload()
+  expect ledger(tab)[6] == "Soot 149.970 119.976 0.0 0.0 0.0 29.994"
+  tab.click("Put back")
+  expect ledger(tab)[6] == "Soot 149.970 149.970 0.0 0.0 0.0 0.0"
+  expect saved_in(tab) == with_five_muddy_strips()
 }
 
 test "putting back leaves the chosen ink as it is, whether that's a pot or a bottle" {

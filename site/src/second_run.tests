@@ -1,5 +1,5 @@
 import test_tabs { BrowserTab, becomes_true, css, open_blank_tab, open_tab, role, wait }
-import ./player { cut, cuttings, resume, ripe_game, saved_in, scroll_until, soak }
+import ./player { cut, cuttings, ledger, resume, ripe_game, saved_in, scroll_until, soak, tag }
 import ./rules/bottle { Bottle }
 import ./rules/dye { Mix }
 import ./rules/strip { Span }
@@ -11,18 +11,6 @@ const from_pot = "Spot Lamp black and stand it in…"
 const from_bottle = "Spot bottle A and stand it in…"
 
 fn offers(tab: BrowserTab) -> List<Text> { tab.texts(css(".forecast p")) }
-
-fn tag(tab: BrowserTab, jar: Int) -> List<Text> {
-  tab.texts(css(".station:nth-child({jar}) .tag > *"))
-}
-
-fn ledger(tab: BrowserTab) -> List<Text> {
-  tab.click(css(".book-button"))
-  tab.click(role(:tab, "Ledger"))
-  rows = tab.texts(css("tbody tr"))
-  tab.click("Close")
-  rows
-}
 
 fn ripen(tab: BrowserTab, jar: Int) {
   expect becomes_true(40s, () => tag(tab, jar)[1] == "waiting for you")
