@@ -34,7 +34,9 @@ It's written in Stet, whose pages are experimental. It has only been tried in Ch
   one solvent and then the other.
 - Only the ledger shows odd microliters. A cutting of less than 0.1 ml is labeled "0.0 ml".
 - A version from before second runs can't read a save that has one in a jar, or an odd amount in a
-  cutting.
+  cutting. One from before "Put back" forgets what was last thrown away, which stays waste.
+- With a strip in every jar, one that was thrown away can only be put back by buying a jar. Throwing
+  another away frees a jar, but then that's the one that's remembered.
 
 ## The rules that it keeps
 
@@ -42,15 +44,21 @@ These are proved, for every move that returns. The claims are in site/src/rules/
 
 - **Each dye is conserved.** All that has been spotted is on a strip, in a cutting, in a bottle on
   the bench, in a delivered bottle or in the waste, to the microliter. Only spotting from a pot
-  brings dye in, and only throwing something away makes waste. Each figure in the ledger is the
-  total for its place, and each row adds up.
+  brings dye in, only throwing something away makes waste, and only putting it back takes any out.
+  Each figure in the ledger is the total for its place, and each row adds up.
+- **What's put back is just as it was when it was thrown away,** whatever moves were made and time
+  passed in between. It comes back once, for free, and just its dye leaves the waste. It goes to its
+  own place if that's empty, or else to the first that is, and nothing else is touched. It's refused
+  just when nothing is remembered or no such place is empty. That it outlasts a reload is only
+  tested.
 - **A second run starts with exactly the dye that left the bottle,** impurities included, on the
   pencil line of a whole strip. The bottle is left empty, and nothing but it and that jar changes.
   It's refused just when there's no such empty jar, or the bottle has no dye.
 - **A cutting holds exactly what lay between its two cuts,** impurities included, and the strip
   keeps the rest, just where it was. No dye is ever left in a gap.
-- **A move touches only the jar, pot, cutting, bottles or order that it's given.** No strip moves
-  except by the passing of time, and a move that's refused changes nothing.
+- **A move touches only the jar, pot, cutting, bottles or order that it's given,** or the place that
+  it puts something back in. No strip moves except by the passing of time, and a move that's refused
+  changes nothing.
 - **Nothing goes astray at the bench.** Soaking puts all of a cutting's dye in the bottle, and
   leaves its water. The tap changes only the water. Pouring into another bottle moves the volume
   asked for, or all that there is, and is refused just when that wouldn't fit. Each dye that's
@@ -84,13 +92,14 @@ These are proved of the page, and rely on Stet's experimental model of one:
 - Starting over asks first, and time passes in steps of a second at most, which an uncut strip needs
   if it's to stop in time. Only starting over and the question about an unreadable save can call
   `begin_new_game`. These claims are in site/src/app.stet.
-- Each of the eleven moves in site/src/game.stet calls `save` once it has been made. That a control
+- Each of the twelve moves in site/src/game.stet calls `save` once it has been made. That a control
   makes the right move, and that the save is written, are only tested, the second with books of up
   to 48 swatches.
 
 A saved game is checked at run time, as it's loaded. It's turned away if a dye doesn't add up or
-hangs in a gap, if the coins held and spent aren't what the book's swatches were paid, or if an
-order is missing or repeated. That doesn't stop a forgery that keeps all of those right.
+hangs in a gap, if the thing to put back has more of a dye than the waste does, if the coins held
+and spent aren't what the book's swatches were paid, or if an order is missing or repeated. That
+doesn't stop a forgery that keeps all of those right.
 
 These are only tested:
 
@@ -98,6 +107,8 @@ These are only tested:
 - How fast dyes climb, that bands part and then crowd together, and that a second run's bands climb
   and spread as a pot's do.
 - Whether a pot or a bottle is the chosen ink, and scrolling to the rack.
+- That "Put back" leaves the pause and the chosen pot and bottle alone, its tooltip and notices, and
+  that it's in view after a slip, on fifteen sizes of screen.
 - That a mix has the color that Beer's law gives it, with every microliter of an impurity counted,
   and the match between two colors.
 - That nearly every near miss, and nearly every bottle of good dye in too much water, is given a
