@@ -40,20 +40,23 @@ It's written in Stet, whose pages are experimental. It has only been tried in Ch
 
 ## The rules that it keeps
 
-These are proved, for every move that returns. The claims are in site/src/rules/.
+These are proved of the game's moves, and the claims are in site/src/rules/. Four things that they
+all rest on are only tested: that a control makes the right move, that the screen shows the result,
+that a reload brings it back, and that no move panics. So is working out a bottle's color and its
+match. The rules below take the match as it's measured.
 
 - **Each dye is conserved.** All that has been spotted is on a strip, in a cutting, in a bottle on
   the bench, in a delivered bottle or in the waste, to the microliter. Only spotting from a pot
   brings dye in, only throwing something away makes waste, and only putting it back takes any out.
   Each figure in the ledger is the total for its place, and each row adds up.
-- **What's put back is just as it was when it was thrown away,** whatever moves were made and time
-  passed in between. It comes back once, for free, and just its dye leaves the waste. It goes to its
-  own place if that's empty, or else to the first that is, and nothing else is touched. It's refused
-  just when nothing is remembered or no such place is empty. That it outlasts a reload is only
-  tested.
+- **What's put back is just as it was when it was thrown away.** It's remembered through any wait
+  and any move, until the next thing is thrown away or rinsed out. It comes back once, for free, and
+  just its dye leaves the waste. It goes to its own jar, place in the tray or bottle if that's
+  empty, or else to the first empty one, and nothing else is touched. It's refused just when nothing
+  is remembered or none is empty.
 - **A second run starts with exactly the dye that left the bottle,** impurities included, on the
   pencil line of a whole strip. The bottle is left empty, and nothing but it and that jar changes.
-  It's refused just when there's no such empty jar, or the bottle has no dye.
+  It's refused just when the jar is taken or doesn't exist, or the bottle has no dye.
 - **A cutting holds exactly what lay between its two cuts,** impurities included, and the strip
   keeps the rest, just where it was. No dye is ever left in a gap.
 - **A move touches only the jar, pot, cutting, bottles or order that it's given,** or the place that
@@ -64,37 +67,40 @@ These are proved, for every move that returns. The claims are in site/src/rules/
   asked for, or all that there is, and is refused just when that wouldn't fit. Each dye that's
   poured is within 7 microliters of its fair share. Rinsing or throwing away turns just that
   bottle's, cutting's or strip's dye to waste.
-- **An order is accepted just when** it's open, the bottle holds the quantity asked for, and its
-  measured match is at least 90%. Measuring the color and the match is only tested.
-- **An order is paid only once,** at its price and the tip that its measured match has earned. No
-  order is in the swatch book twice, a delivered bottle is left empty, and every coin in the purse
-  or spent was paid for a swatch in the book. Coins only go on an upgrade, which is handed over.
+- **A bottle is accepted just when** the order is open, the bottle holds at least the quantity asked
+  for, and it matches by 90% or more.
+- **An order is paid only once,** at its price plus the tip that the match has earned. No order is
+  in the swatch book twice, and a delivered bottle is left empty. Every coin, held or spent, was
+  paid for a swatch in the book. Coins are only spent on upgrades, and each one bought is given.
 - **No order is skipped or lost.** Three are always open, each stays until it's filled, and the
   next by number takes its place. The book counts as complete just when it has all 24 colors.
-- **Nothing above a cut moves,** and no dye crosses one. Unless a strip is waiting, its solvent
-  climbs at a steady pace to the top or the lowest cut. No dye outruns the solvent or sinks, and wet
-  dye rises until it's within 4 mm of that top. How fast each dye rises is only tested.
-- **Until the first sale, no strip spoils.** One that has been cut or is at its best stays just as
-  it is, unless that very strip is cut or thrown away. It counts as waiting just when it has some
-  color left. An uncut one stops before any band crowds. From the first sale on, none waits.
-- **No order calls a measured match of 80% or more "Not close",** and it only says so of a watered
-  bottle if it would of the same dyes with no water. If it settles on a change, some amount of that
-  change raises the measured match, though it may not fit in the bottle.
-- **An order says to part a bottle again just when** its measured match is below 80% with its water
-  and without, it has enough of each of the recipe's dyes for the quantity ordered, and at least a
-  quarter of its dye isn't in the recipe. The words for that are only tested.
-- **The ink keeps time at any frame rate.** From when the clock starts, the ink is given the frames'
-  time to within a millisecond, or a quarter of it in a cut. A frame counts for 250 ms at most.
-  Measuring the frames, and knowing that a cut is under way, are only tested.
+- **Nothing above a cut moves,** and no dye crosses one. No dye outruns the solvent or sinks. While
+  the clock runs and a strip isn't waiting, its solvent climbs at a steady pace to the top or the
+  lowest cut, and wet dye rises until it's within 4 mm of there. The clock stops when only soot is
+  left to move, so soot may never arrive. How fast each dye rises is only tested.
+- **Until the first sale, no strip spoils.** An uncut strip stops before any band crowds. One that's
+  at its best or has been cut stays just as it is, until you cut it or throw it away. It says that
+  it's waiting if it has any color left. From the first sale on, none waits.
+- **No order calls a match of 80% or more "Not close".** Nor does it say that of a watered bottle,
+  unless it would of the same dyes with no water.
+- **When an order asks for more or less of something, some amount of that raises the match.** It may
+  not fit in the bottle, or be enough for a sale. The wording of the advice is only tested.
+- **An order says to part a bottle again just when** three things hold. The match is below 80%, with
+  the water and without it. The bottle has enough of each dye in the recipe for the quantity
+  ordered. And at least a quarter of its dye isn't in the recipe.
+- **The ink keeps time at 4 frames a second or more,** and runs at a quarter speed during a cut.
+  Below that frame rate it slows down. What's proved is that adding up the frames' times never gains
+  or loses a millisecond. Timing the frames, knowing that a cut is under way and passing the time on
+  to the strips are only tested.
 
 These are proved of the page, and rely on Stet's experimental model of one:
 
-- Starting over asks first, and time passes in steps of a second at most, which an uncut strip needs
-  if it's to stop in time. Only starting over and the question about an unreadable save can call
-  `begin_new_game`. These claims are in site/src/app.stet.
-- Each of the twelve moves in site/src/game.stet calls `save` once it has been made. That a control
-  makes the right move, and that the save is written, are only tested, the second with books of up
-  to 48 swatches.
+- **Starting over asks first.** The only other way to begin again is to give up a save that can't be
+  read. This doesn't cover another tab, whose save replaces the game in this one without asking.
+- **Time passes in steps of a second at most,** which an uncut strip needs if it's to stop in time.
+  This claim and the one above are in site/src/app.stet.
+- **After each move, the page tries to save.** The claims are on the twelve moves in
+  site/src/game.stet. That the save is written is only tested, with books of up to 48 swatches.
 
 A saved game is checked at run time, as it's loaded. It's turned away if a dye doesn't add up or
 hangs in a gap, if the thing to put back has more of a dye than the waste does, if the coins held
@@ -108,7 +114,8 @@ These are only tested:
   and spread as a pot's do.
 - Whether a pot or a bottle is the chosen ink, and scrolling to the rack.
 - That "Put back" leaves the pause and the chosen pot and bottle alone, its tooltip and notices, and
-  that it's in view after a slip, on fifteen sizes of screen.
+  that it's in view after a slip, on fifteen sizes of screen. That test has no upgrades. With four
+  jars, an upright phone can scroll the button out of sight, which REVIEWS.md lists as a bug.
 - That a mix has the color that Beer's law gives it, with every microliter of an impurity counted,
   and the match between two colors.
 - That nearly every near miss, and nearly every bottle of good dye in too much water, is given a
