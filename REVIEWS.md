@@ -57,9 +57,11 @@ README.md names each of these. I tried them, and each could hurt a player.
 
 ### What else I tried, and found right
 
-- Some 8,000 random cuts, presses, waits and reloads, with five jars, by mouse and by touch. After
+- Some 6,800 random cuts, presses, waits and reloads, with five jars, by mouse and by touch. After
   each I added up every dye in the save myself, and compared the tray, the bottle, the tap and "Put
-  back" with it. Each cutting held only dye from between its cuts.
+  back" with it. Each cutting held only dye from between its cuts. Two cuts by touch landed off
+  their aim. In the one that I logged, the page scrolled during the stroke. I couldn't repeat it at
+  will, and suspect my script.
 - Rinsing in one window and putting back in another, while strips climbed.
 - A save that's cut short, and five that each break one rule. All are turned away. A save that's
   spoiled under an open game is saved over, and a copy is kept. Full storage gets a notice.
