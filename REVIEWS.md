@@ -72,3 +72,76 @@ README.md names each of these. I tried them, and each could hurt a player.
 - The masthead in 90 sizes of desktop window.
 - A book of 1,000 swatches, with five strips climbing. It ran at 60 frames a second, and the book
   opened in 2 seconds.
+
+## 2027-01-08, of 87c371b
+
+The code is the same as in the review above, so I looked where that one didn't: a whole game, shaky
+fingers, the keyboard, and things that the browser does to a page. I played the built site in
+Chromium, with no real phone. I found four bugs. None of them makes or loses dye or coins.
+
+### The bugs, worst first
+
+**1. If the browser's graphics restart, every picture goes blank and stays so.**
+
+- **Input.** In a new game, let both strips reach their best. Send `Browser.crashGpuProcess` by the
+  DevTools protocol, which stands in for a graphics driver being reset. Chromium recovers, and sends
+  each canvas `contextlost` and then `contextrestored`.
+- **The right answer.** The workshop is drawn again. The game is played by looking at the bands.
+- **What it did.** The strips, jars, pots, bottles and orders' colors all vanished, with no notice.
+  The tags said "waiting for you" under empty space. All 14 canvases were still blank after 30
+  seconds, a resize, a pause, the help and a visit to another tab. A blind cut brought back that
+  one strip. A reload brought back everything, and nothing was lost.
+
+**2. On a phone, a tap that slides a few pixels cuts out a sliver, and not the band.**
+
+- **Input.** Use mobile emulation at 844 by 390, with touch. In a new game, let both strips reach
+  their best. Tap the first at 99 mm. Then tap it at 69 mm, moving up 4 pixels before lifting.
+- **The right answer.** A cutting of the blue band, as a still finger gets: 6.5 ml. README.md says
+  "Two taps work too", and Chromium counts this as a tap, since it sends a click. A tap on Pause
+  that slides 12 pixels still presses it.
+- **What it did.** It dropped the first cut, and cut 69 to 71 mm, which is 0.1 ml. At five aims
+  around 69 mm, a slide of 3 pixels did that once, and one of 5 pixels every time. At 390 by 800,
+  5 pixels did it twice, and 8 every time.
+- **The harm.** A first tap does it too, and a cut can't be put back. After the first sale, a tap
+  at 35 mm on a climbing strip slid 5 pixels and cut 35 to 37 mm. That stopped everything above
+  the cut for good, and the rest crowded under it.
+
+**3. On a small phone on its side, a tap on the edge of "Spirit" spends 150 coins.**
+
+- **Input.** Use mobile emulation at 568 by 320 or 640 by 360. Have the fourth jar, the nib and 170
+  coins, with jar 4 empty. I added the coins to a played save. Tap jar 4's "Spirit", 3 pixels inside
+  its right edge.
+- **The right answer.** A strip is spotted in spirit, for free. No button should lie over another.
+- **What it did.** It said "A fifth jar is yours.", and left 20 coins. "Buy 150" covers 12 of that
+  button's 32 pixels on the first screen, 4 of 39 on the second, and 2 of 42 at 667 by 375. It's
+  clear at 740 by 360 and 844 by 390. It's the same offer as in the last review's bug.
+
+**4. In a high-contrast theme, every match shows three stars, and the bottle's color is wrong.**
+
+- **Input.** Emulate `forced-colors: active`, as Windows' contrast themes set it. In a new game,
+  cut 49 to 100 mm from the first strip at its best, and soak it.
+- **The right answer.** No stars for a match below 90%, and the bottle's green over each sample.
+- **What it did.** Raspberry says "11% match ★★★", with all three lit. The bottle's color is a black
+  disc in a dark theme, and a white one in a light theme, where the chosen pot's name can't be seen
+  either. The percentages and the advice are right.
+
+### For the owner to decide
+
+1. **Holding P turns the pause on and off with each repeat of the key.** After 1 or 3 repeats the
+   ink was running, and after 2 or 4 it was paused. Should a held key count once, as Enter does?
+2. **On a phone, a scroll that starts on the water slider pours water.** One swipe up the page put
+   21.4 ml into 6.5 ml of blue. The slider is the browser's own, and can be slid back.
+
+### What else I tried, and found right
+
+- A whole game by mouse and keys, on a quickened clock: all 24 colors, three repeats and the three
+  upgrades. Each cutting held just the grains between its cuts. Each match agreed with my own working
+  of Beer's law and Oklab, and the purse with the prices and tips. The book opened at the 24th.
+- Over that game the page's elements and listeners didn't pile up, and its heap stayed under 6 MB.
+- The ledger's sums and sorting after that game, and the book, ledger and help on a phone both ways up.
+- With four jars and with five, on 13 screens, the middle of every enabled button can be pressed.
+- A double click or tap on "Start a new workshop…", on five screens. It never answers the question.
+- The Tab order, shortcuts behind a dialog, and changing bottles by key while on the water slider.
+- Broad fingertips on the top of a strip, which never hit its bin.
+- Leaving the page and coming Back, which keeps the pause and the thing to put back.
+- A browser that blocks storage. The game plays, and says that it can't save.
