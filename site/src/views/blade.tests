@@ -1,4 +1,4 @@
-import test_tabs { css, wait }
+import test_tabs { BrowserTab, css, wait }
 import ../player {
   cut, cuttings, paused_game, point_at_mark, resume, ripe_game, saved_in, scissors,
 }
@@ -179,4 +179,50 @@ test "on a phone on its side, the loupe covers no strip however far the page has
   }
 
   expect tab.bounding_box(scissors(1)).y < 20.0
+}
+
+fn ripe_phone(width: Int, height: Int) -> BrowserTab {
+  tab = resume(player.ripe_workshop(), has_touch_screen: true)
+  tab.resize(width, height)
+  tab
+}
+
+// Lands a finger on a mark of the first strip, moves it to each of these many pixels above there in
+// turn, and lifts it.
+fn touch(tab: BrowserTab, mark: Int, slides: [F64] = []) {
+  box = tab.bounding_box(scissors(1))
+  (x, y) = (box.width / 2.0, box.height * (1.0 - F64(mark) / 100.0))
+  tab.finger_down(scissors(1), x, y)
+  for slide in slides { tab.finger_move(scissors(1), x, y - slide) }
+  tab.finger_up()
+}
+
+test "a second tap that slides a little cuts where it landed" {
+  set_time_limit(120s)
+  (width, height) = each((844, 390), (390, 800))
+  tab = ripe_phone(width, height)
+  touch(tab, 99)
+  touch(tab, 69, slides: [each(4.0, 10.0, -10.0)])
+  expect cuttings(tab) == ["6.5 ml"] and tab.is_visible("Soak cutting 1: 6.5 ml, 100% blue")
+}
+
+test "a first tap that slides a little cuts nothing out, and a finger can still drag" {
+  tab = ripe_phone(844, 390)
+  touch(tab, 69, slides: [10.0])
+  expect cuttings(tab) == [] and saved_in(tab) == player.ripe_workshop()
+  touch(tab, 99)
+  expect tab.is_visible("Soak cutting 1: 6.5 ml, 100% blue")
+  touch(tab, 49, slides: [tab.bounding_box(scissors(1)).height * 0.2])
+  expect tab.is_visible("Soak cutting 2: 5.5 ml, 100% yellow")
+}
+
+test "a sliver can still be cut on purpose, by two taps or by a mouse's drag" {
+  tab = ripe_phone(844, 390)
+  if each(true, false) {
+    for mark in [69, 71] { touch(tab, mark) }
+  } else {
+    cut(tab, 1, 69, 71)
+  }
+
+  expect cuttings(tab) == ["0.1 ml"] and tab.is_visible("Soak cutting 1: 0.1 ml, 100% blue")
 }
