@@ -60,9 +60,14 @@ class Tab:
     def hover(self, pointer, place):
         self.point(pointer, "mouseMoved", place)
 
-    def tap(self, pointer, place):
+    def tap(self, pointer, place, slides=()):
+        """Before it's lifted, the pointer goes to each of `slides`, in pixels above `place`."""
+        x, y = place
         self.hover(pointer, place)
         self.point(pointer, "mousePressed", place, button="left", buttons=1, clickCount=1)
+        for slide in slides:
+            place = (x, y - slide)
+            self.point(pointer, "mouseMoved", place, button="left", buttons=1)
         self.point(pointer, "mouseReleased", place, button="left", buttons=0, clickCount=1)
 
     def cuttings(self):

@@ -8,6 +8,10 @@ BLUE = ["Soak cutting 1: 6.5 ml, 100% blue"]
 CRIMSON = ["Soak cutting 1: 6.0 ml, 100% crimson"]
 
 
+def saved_cuts(tab):
+    return tab.evaluate("JSON.parse(localStorage.workshop).tray.flatMap(slot => slot?.span ?? [])")
+
+
 def checks(tab):
     tab.open_ripe_game()
     detours = {
@@ -39,6 +43,20 @@ def checks(tab):
         yield f"a {pointer} that leaves strip 1 and begins again on {strip}", tab.cuttings(), []
         tab.tap(pointer, tab.mark(strip, low))
         yield f"the {pointer}'s next tap there", tab.cuttings(), cutting
+
+    # A stylus that keeps within 12 pixels taps where it landed. One that strays further drags.
+    for slides in [[1], [-6], [12], [-12], [12, -12, 9]]:
+        tab.open_ripe_game()
+        tab.tap("pen", tab.mark(1, 77), slides)
+        yield f"one tap that slides {slides}", tab.cuttings(), []
+        tab.tap("pen", tab.mark(1, 41), slides)
+        yield f"two taps that slide {slides}", saved_cuts(tab), [{"low": 41, "high": 77}]
+
+    for stray in [13, -13]:
+        tab.open_ripe_game()
+        tab.tap("pen", tab.mark(1, 20))
+        tab.tap("pen", tab.mark(1, 77), [stray, tab.mark(1, 77)[1] - tab.mark(1, 78)[1]])
+        yield f"a drag that strays {stray} pixels", saved_cuts(tab), [{"low": 77, "high": 78}]
 
 
 chromium.run(checks)

@@ -1,3 +1,5 @@
+import json
+import random
 import test_tabs { BrowserTab, css, wait }
 import ../player {
   cut, cuttings, paused_game, point_at_mark, resume, ripe_game, saved_in, scissors,
@@ -225,4 +227,41 @@ test "a sliver can still be cut on purpose, by two taps or by a mouse's drag" {
   }
 
   expect cuttings(tab) == ["0.1 ml"] and tab.is_visible("Soak cutting 1: 0.1 ml, 100% blue")
+}
+
+// The last screen's strips are so long that the shortest drag covers less than 2 mm.
+test "a finger taps where it landed if it keeps within 12 pixels, and otherwise drags" {
+  set_time_limit(240s)
+  (width, height) = each((568, 320), (390, 800), (2560, 1440))
+  (tab, ripe) = (ripe_phone(width, height), player.ripe_workshop())
+  var rng = random.new(u32(width))
+  for _ in 0..10 {
+    tab.store(:local, "workshop", json.encode(ripe))
+    tab.reload()
+    millimeter = tab.bounding_box(scissors(1)).height / 100.0
+    var expected = copy ripe, first_tap: Int? = none
+    for _ in 0..4 {
+      landed = 30 + rng.below(60)
+      var slides = List.filled_by(rng.below(3), _ => F64(rng.below(25) - 12))
+      var ends: (Int, Int)? = none
+      side = if rng.below(2) == 0 { 1.0 } else { -1.0 }
+      if rng.below(3) == 0 {
+        lifted = landed + rng.below(9) - 4
+        slides.extend([13.0 * side, F64(lifted - landed) * millimeter])
+        (ends, first_tap) = ((landed, lifted), none)
+      } else {
+        slides.insert(0, 12.0 * side)
+        if first_tap.take() is some(first) { ends = (first, landed) } else { first_tap = landed }
+      }
+
+      touch(tab, landed, slides: slides)
+      if ends is some((from, to)) and Span.between(from, to) is some(span) {
+        _ = expected.cut(0, span) catch :blank_paper { continue }
+      }
+
+      expect saved_in(tab).tray.map(slot => slot?.span) == expected.tray.map(slot => slot?.span)
+    }
+
+    expect saved_in(tab) == expected
+  }
 }
