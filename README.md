@@ -24,6 +24,10 @@ It's written in Stet, whose pages are experimental. It has only been tried in Ch
 
 ## Limits
 
+- A finger or a stylus that never moves more than 12 pixels up or down from where it landed has
+  tapped, just where it landed. Anything longer is a drag, so a shorter cut takes two taps.
+- Holding P down keeps turning the pause on and off.
+- On a phone, a scroll that starts on the water slider pours water.
 - A browser that's killed can lose its last minute of moves.
 - Loading doesn't check what a swatch was paid or what upgrades cost. A player who edits their save
   can raise a swatch's pay and their purse together, or take the upgrades for nothing.
@@ -59,6 +63,10 @@ match. The rules below take the match as it's measured.
   It's refused just when the jar is taken or doesn't exist, or the bottle has no dye.
 - **A cutting holds exactly what lay between its two cuts,** impurities included, and the strip
   keeps the rest, just where it was. No dye is ever left in a gap.
+- **One tap alone cuts nothing out.** A touch that keeps within 12 pixels is made where it landed,
+  and a second one asks for just the paper between the two. One that strays further is a drag from
+  where it landed. Telling a finger or a stylus from a mouse, and finding the mark under it, are
+  only tested.
 - **A move touches only the jar, pot, cutting, bottles or order that it's given,** or the place that
   it puts something back in. No strip moves except by the passing of time, and a move that's refused
   changes nothing.
@@ -133,7 +141,8 @@ These are only tested:
 
 Two taps with a stylus are tested by test/stylus.py, on the built site with Chromium's emulated pen.
 Between the taps it hovers along the strip, off it, over the next one or out of the window, which
-stands in for lifting it out of range. No real stylus has been tried, and nor has dragging with one.
+stands in for lifting it out of range. It also makes shaky taps and short drags. No real stylus has
+been tried.
 
 Nothing checks how the sounds sound.
 

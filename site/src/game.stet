@@ -171,8 +171,13 @@ pub fn aim(jar: Size, mark: Mark) {
   if edit @scissors is some(scissors) { scissors.move_to(mark) }
 }
 
-pub fn press_scissors(jar: Size) {
-  if edit @scissors is some(scissors) and scissors.jar == jar { scissors.press() }
+pub fn follow_pointer(jar: Size, mark: Mark, y: F64) {
+  if @scissors?.jar != jar { @scissors = Scissors(jar, mark) }
+  if edit @scissors is some(scissors) { scissors.follow(mark, y) }
+}
+
+pub fn press_scissors(jar: Size, tap_y: F64? = none) {
+  if edit @scissors is some(scissors) and scissors.jar == jar { scissors.press(tap_y: tap_y) }
 }
 
 pub fn release_scissors(jar: Size) {

@@ -32,13 +32,14 @@ pub view Blade(number: Size, strip: Strip) {
     @pointer = event.id
     @was_pressed_by_stylus = event.pen
     game.aim(number, mark_under(event))
-    game.press_scissors(number)
+    game.press_scissors(number, tap_y: if event.touch or event.pen { event.client_y } else { none })
   }
 
   // A stylus may hover over this strip between its two taps on another.
   fn follow(event: PointerEvent) {
     is_passing = event.pen and @scissors is none and game.scissors?.is_cutting() == true
-    if not is_other_pointer(event) and not is_passing { game.aim(number, mark_under(event)) }
+    if is_other_pointer(event) or is_passing { return }
+    game.follow_pointer(number, mark_under(event), event.client_y)
   }
 
   // A finger or a stylus is lifted away between two taps. Chromium may report that a stylus has
