@@ -40,6 +40,18 @@ class Tab:
     def read_all(self, selector, field):
         return self.evaluate(f"[...document.querySelectorAll('{selector}')].map(it => it.{field})")
 
+    def next_frame(self):
+        self.evaluate("new Promise(done => requestAnimationFrame(() => setTimeout(done)))")
+
+    def open_game(self, save):
+        """The save is stored from a page that isn't the game, which might save over it."""
+        self.send("Page.navigate", url=self.address + "icon.svg")
+        self.evaluate(f"localStorage.workshop = {json.dumps(json.dumps(save))}")
+        self.send("Page.navigate", url=self.address)
+        while not self.read_all(".rack", "className"):
+            time.sleep(0.05)
+        self.next_frame()
+
     def open_ripe_game(self):
         """Lets a new game ripen the first time, and goes back to that moment afterwards."""
         self.evaluate("localStorage.workshop = sessionStorage.ripe; document.body.remove()")
@@ -55,7 +67,7 @@ class Tab:
     def point(self, pointer, event, place, **buttons):
         x, y = place
         self.send("Input.dispatchMouseEvent", type=event, pointerType=pointer, x=x, y=y, **buttons)
-        self.evaluate("new Promise(done => requestAnimationFrame(() => setTimeout(done)))")
+        self.next_frame()
 
     def hover(self, pointer, place):
         self.point(pointer, "mouseMoved", place)
