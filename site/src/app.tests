@@ -1,7 +1,7 @@
 import test_tabs { BrowserTab, css, open_tab, role, wait }
 import ./player { busy_workshop, cut, cuttings, game_with_cuttings, paused_game, resume, soak }
 import ./rules/apprentice
-import ./rules/workshop { with_five_muddy_strips }
+import ./rules/workshop { with_five_muddy_strips, with_upgrades }
 
 with test_tabs
 
@@ -138,6 +138,34 @@ test "the masthead keeps to one row, with all of its buttons in the window, on a
     expect buttons.size == 5 and buttons.all(box => box.x + box.width <= F64(width))
     expect tab.bounding_box(css("h1")).height <= tab.bounding_box("Put back").height * 1.25
   }
+}
+
+// Besides the usual screens, these go through the widths from 320 up, both upright and on their
+// side.
+fn many_screens() -> List<(Int, Int)> {
+  screens
+    + [(384, 800), (385, 800), (592, 800), (593, 800), (640, 360)]
+    + List.filled_by(12, step => (331 + step * step * 8, 800))
+    + List.filled_by(8, step => (480 + step * step * 13, 340))
+}
+
+// A rich game with this many upgrades, whose jars are either all empty or all full.
+fn shopping(upgrades: Int, has_strips: Bool, has_touch_screen: Bool) -> BrowserTab {
+  var workshop = with_upgrades(upgrades, 12_345)
+  if has_strips {
+    for jar in 0..workshop.jars.size { workshop.hang(jar, 0, :spirit) }
+  }
+
+  resume(workshop, has_touch_screen: has_touch_screen)
+}
+
+test "whatever has been bought, the page fits every width from 320 up, and so does the offer" {
+  set_time_limit(120s)
+  tab = shopping(each(0..=3), each(false, true), each(false, true))
+  expect many_screens().filter(((width, height)) => {
+    tab.resize(width, height)
+    tab.overflows_horizontally(css("html, .masthead, .offer, .rack .ledge, .rack .ledge button"))
+  }) == []
 }
 
 // The screens on which something in the first group lies over something in the second.

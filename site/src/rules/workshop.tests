@@ -342,6 +342,31 @@ pub fn with_broad_nib_and_full_bottle() -> Workshop {
   workshop
 }
 
+// The first so many upgrades have been bought, and every jar is empty. The three orders are the
+// ones that take the most room to write.
+pub fn with_upgrades(count: Int, coins: Amount) -> Workshop {
+  bought = Upgrade.all[..count]
+  orders: List<Order> = [Order { number: 24 }, Order { number: 33 }, Order { number: 39 }]
+  var book = List<Swatch>()
+  for number in 0..40 {
+    order = Order { number }
+    paid = if number == 0 { coins + bought.sum(upgrade => upgrade.price) } else { 0 }
+    if not orders.has(order) { book.push(Swatch { order, bottle: Bottle {}, paid }) }
+  }
+
+  var workshop = Workshop {
+    ..Workshop.opening(7),
+    orders,
+    next_order: 40,
+    book,
+    coins: book[0].paid,
+  }
+
+  for upgrade in bought { workshop.buy(upgrade) }
+  for jar in 0..2 { workshop.discard_strip(jar) }
+  workshop
+}
+
 // Every jar has been bought, and has a second run with some of each dye.
 pub fn with_five_muddy_strips() -> Workshop {
   takings = [Swatch { order: Order { number: 3 }, bottle: Bottle {}, paid: 280 }]
