@@ -1,6 +1,7 @@
 import test_tabs { BrowserTab, css, open_tab, wait }
 import ../player { cut, cuttings, resume, ripe_game, soak }
 import ../rules/apprentice
+import ../rules/workshop { with_upgrades }
 
 with test_tabs
 
@@ -25,6 +26,19 @@ test "a double click buys the upgrade that's on offer, and not the next one too"
   wait(1s)
   tab.double_click("Buy a broad nib for 90 coins")
   expect tab.texts(css(".purse")) == ["182 coins"]
+}
+
+test "on a small phone on its side, a tap on the edge of Spirit buys nothing" {
+  set_time_limit(120s)
+  tab = resume(with_upgrades(2, 170), has_touch_screen: true)
+  (width, height) = each((568, 320), (640, 360))
+  tab.resize(width, height)
+  (rack, spirit) = (tab.bounding_box(css(".rack")), tab.bounding_box("Spirit in jar 4"))
+  (x, y) = (spirit.x + spirit.width - 3.0, spirit.y + spirit.height / 2.0)
+  tab.finger_down(css(".rack"), x - rack.x, y - rack.y)
+  tab.finger_up()
+  expect tab.texts(css(".purse")) == ["170 coins"] and tab.count(css(".hanging")) == 4
+  expect player.tag(tab, 4)[0] == "Lamp black in spirit"
 }
 
 // A new game after 15 seconds. The first strip's bands have parted, but it isn't at its best yet.
