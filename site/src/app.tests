@@ -144,7 +144,10 @@ test "the masthead keeps to one row, with all of its buttons in the window, on a
 // side.
 fn many_screens() -> List<(Int, Int)> {
   screens
-    + [(384, 800), (385, 800), (592, 800), (593, 800), (640, 360)]
+    + [
+      (384, 800), (385, 800), (592, 800), (593, 800), (640, 360), (320, 256), (400, 300),
+      (479, 320),
+    ]
     + List.filled_by(12, step => (331 + step * step * 8, 800))
     + List.filled_by(8, step => (480 + step * step * 13, 340))
 }
@@ -165,6 +168,16 @@ test "whatever has been bought, the page fits every width from 320 up, and so do
   expect many_screens().filter(((width, height)) => {
     tab.resize(width, height)
     tab.overflows_horizontally(css("html, .masthead, .offer, .rack .ledge, .rack .ledge button"))
+  }) == []
+}
+
+test "whatever has been bought, no button lies over another or over a strip, on any screen" {
+  set_time_limit(120s)
+  tab = shopping(each(0..=3), each(false, true), each(false, true))
+  expect many_screens().filter(((width, height)) => {
+    tab.resize(width, height)
+    controls = tab.bounding_boxes(css(".wet-side button, .reach"))
+    controls.any(box => controls.count(other => box.overlaps(other)) > 1)
   }) == []
 }
 
