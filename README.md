@@ -122,8 +122,10 @@ These are only tested:
   and spread as a pot's do.
 - Whether a pot or a bottle is the chosen ink, and scrolling to the rack.
 - That "Put back" leaves the pause and the chosen pot and bottle alone, its tooltip and notices, and
-  that it's in view after a slip, on fifteen sizes of screen. That test has no upgrades. With four
-  jars, an upright phone can scroll the button out of sight, which REVIEWS.md lists as a bug.
+  that it's in view after a slip, on fifteen sizes of screen. test/phone.py checks that
+  again after a swipe, on three emulated upright phones with each number of upgrades.
+- That the page and the offer fit the window's width, and that none of the rack's buttons lies over
+  another, on 44 screens from 320 pixels wide, with each number of upgrades.
 - That a mix has the color that Beer's law gives it, with every microliter of an impurity counted,
   and the match between two colors.
 - That nearly every near miss, and nearly every bottle of good dye in too much water, is given a
@@ -167,7 +169,8 @@ Nothing checks how the sounds sound.
 - A thing goes back to its own jar, place in the tray or bottle. If that has been filled since, even
   with water, it goes to the first empty one, and a notice says which. If none is empty, a notice
   says so, and it's still remembered. Nothing is ever replaced, moved aside or mixed with it.
-- The masthead, which has "Put back", stays in view however the page is scrolled.
+- From 320 pixels up, whatever has been bought, the page fits the screen's width. The masthead,
+  which has "Put back", stays in view however the page is scrolled.
 - Until the first sale, no strip spoils. An uncut strip climbs to its best and waits there. A strip
   that has been cut waits from the moment of that cut, however early, and a refused cut doesn't
   count. Nothing on a waiting strip moves, even after a reload, and it can still be cut or thrown
@@ -202,7 +205,7 @@ Nothing checks how the sounds sound.
 - The loupe covers no paper. It's just above the rack, or on another side of it if the page has been
   scrolled too far for that.
 - On a phone on its side, the shelf stands beside the rack, so that whole strips show without
-  scrolling. The bench is underneath.
+  scrolling. The bench is underneath. That takes 496 pixels, and a narrower window has one column.
 - Every pot looks black or brown, whatever its dyes would really make.
 
 ## The code

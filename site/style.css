@@ -151,8 +151,8 @@ dialog.leaf h2 { margin: 0; font-size: 1.7rem; font-weight: 400; }
 }
 
 /* On a phone on its side the rack has the window's whole height, with the shelf beside it. The
-   bench goes underneath. */
-@media (max-width: 72rem) and (max-height: 36rem) and (orientation: landscape) {
+   bench goes underneath. A window that's too narrow for that keeps the one column. */
+@media (31rem <= width <= 72rem) and (max-height: 36rem) and (orientation: landscape) {
   .workshop { --side-width: clamp(12rem, 28vw, 15rem); --gutter: 0.5rem; gap: 0.2rem; }
   .workshop > main { grid-template-columns: minmax(0, 1fr); gap: 0.9rem; }
   .masthead { height: 3rem; padding-block: 0; }
@@ -163,6 +163,6 @@ dialog.leaf h2 { margin: 0; font-size: 1.7rem; font-weight: 400; }
     height: max(100svh - 3.4rem, 13rem);
   }
 
-  .bench { display: grid; grid-template-columns: repeat(2, minmax(0, 1fr)); }
+  .bench { display: grid; grid-template-columns: repeat(auto-fit, minmax(16.5rem, 1fr)); }
   .toasts { --toasts-inset: 3.25rem auto auto 0.5rem; width: var(--side-width); }
 }

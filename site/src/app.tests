@@ -146,20 +146,28 @@ fn many_screens() -> List<(Int, Int)> {
   screens
     + [
       (384, 800), (385, 800), (592, 800), (593, 800), (640, 360), (320, 256), (400, 300),
-      (479, 320),
+      (495, 320), (496, 320), (480, 320), (568, 260),
     ]
     + List.filled_by(12, step => (331 + step * step * 8, 800))
     + List.filled_by(8, step => (480 + step * step * 13, 340))
 }
 
-// A rich game with this many upgrades, whose jars are either all empty or all full.
+// A rich game with this many upgrades, whose jars are either all empty or all full. A full bottle
+// makes its label as wide as it gets.
 fn shopping(upgrades: Int, has_strips: Bool, has_touch_screen: Bool) -> BrowserTab {
   var workshop = with_upgrades(upgrades, 12_345)
+  workshop.set_water(0, 30_000)
   if has_strips {
     for jar in 0..workshop.jars.size { workshop.hang(jar, 0, :spirit) }
   }
 
   resume(workshop, has_touch_screen: has_touch_screen)
+}
+
+fn is_offer_behind_masthead(tab: BrowserTab) -> Bool {
+  if tab.count(css(".offer")) == 0 { return false }
+  masthead = tab.bounding_box(css(".masthead"))
+  tab.bounding_box(css(".offer")).y < masthead.y + masthead.height
 }
 
 test "whatever has been bought, the page fits every width from 320 up, and so does the offer" {
@@ -168,6 +176,7 @@ test "whatever has been bought, the page fits every width from 320 up, and so do
   expect many_screens().filter(((width, height)) => {
     tab.resize(width, height)
     tab.overflows_horizontally(css("html, .masthead, .offer, .rack .ledge, .rack .ledge button"))
+      or is_offer_behind_masthead(tab)
   }) == []
 }
 

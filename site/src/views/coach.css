@@ -16,6 +16,6 @@
 
 @keyframes appear { from { opacity: 0; } }
 
-@media (max-width: 72rem) and (max-height: 36rem) and (orientation: landscape) {
+@media (31rem <= width <= 72rem) and (max-height: 36rem) and (orientation: landscape) {
   .coach { flex-wrap: wrap; align-content: center; margin: 0; font-size: 0.92rem; }
 }

@@ -2,14 +2,14 @@
   position: absolute;
   inset: 12% 4px 25%;
   display: grid;
-  grid-template: auto minmax(0, 1fr) / 1.7rem 1.7rem;
+  grid-template: auto minmax(0, 1fr) / repeat(2, minmax(0, 1.7rem));
   justify-content: center;
   gap: 0.6rem min(1.5rem, 14cqw);
 }
 
 p {
   grid-column: 1 / -1;
-  margin: 0 -0.6rem;
+  margin: 0 max(-0.6rem, 50% - 50cqw + 3px); /* The words keep over their own jar. */
   font: italic 0.95rem/1.2 var(--font-heading);
   text-align: center;
   color: var(--muted-foreground);
@@ -39,7 +39,7 @@ strong { display: block; font-style: normal; font-weight: 400; color: var(--fore
   font: 1.2rem var(--font-heading);
 }
 
-@media (max-width: 72rem) and (max-height: 36rem) and (orientation: landscape) {
+@media (31rem <= width <= 72rem) and (max-height: 36rem) and (orientation: landscape) {
   .forecast { inset-block: 8% 23%; row-gap: 0.3rem; }
   p { font-size: 0.8rem; line-height: 1.1; }
 }

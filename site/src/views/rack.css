@@ -19,7 +19,8 @@
   box-shadow: 0 5px 8px #0006;
 }
 
-.station { outline: none; display: grid; grid-template-rows: minmax(0, 1fr) auto; }
+/* A station keeps to its share of the rack, and what's in it has to wrap. */
+.station { outline: none; display: grid; grid-template: minmax(0, 1fr) auto / minmax(0, 1fr); }
 
 .hanging { position: relative; container-type: size; }
 
@@ -36,7 +37,7 @@
 .discard {
   position: absolute;
   top: min(-0.25rem, 5.7cqh - 1.75rem);
-  left: calc(50% + 0.7rem);
+  left: min(50% + 0.7rem, 100% - 1.15rem);
   z-index: 2;
   width: 1.625rem;
   min-width: 0;
@@ -105,6 +106,17 @@
 .offer small { font-size: 0.8rem; font-style: italic; }
 .offer :global(svg) { width: 1.4rem; height: 1.4rem; }
 
+/* In a narrow station the price goes under the word. */
+.buy {
+  flex-wrap: wrap;
+  align-content: center;
+  row-gap: 0;
+  max-width: 100%;
+  height: auto;
+  padding: 0.2rem min(0.625rem, 0.5cqw);
+  line-height: 1.2;
+}
+
 @container (max-width: 36rem) {
   .ledge { flex-direction: column; gap: 3px; height: 5.3rem; }
   .solvent { width: min(100%, 5rem); min-height: 0; height: 2rem; padding: 0; }
@@ -113,10 +125,9 @@
   .tag small { font-size: 0.68rem; }
 }
 
-@media (max-width: 72rem) and (max-height: 36rem) and (orientation: landscape) {
+@media (31rem <= width <= 72rem) and (max-height: 36rem) and (orientation: landscape) {
   .rack { grid-area: 1 / 2 / -1; min-height: 0; }
   .ledge { flex-direction: row; gap: 2px; height: 3.4rem; padding-inline: 2px; }
-  .station { grid-template-columns: minmax(0, 1fr); }
 
   .solvent {
     flex: 0 1 4rem;
@@ -128,4 +139,5 @@
 
   .tag { font-size: min(0.8rem, 1.85cqw); line-height: 1.12; }
   .tag small { font-size: min(0.75rem, 1.75cqw); }
+  .offer { width: min(7rem, 100%); padding: 0.4rem 0.1rem; }
 }

@@ -90,7 +90,7 @@ view ForSale(upgrade: Upgrade) {
     <div class="ledge">
       <button
         key={upgrade}
-        class="small"
+        class="buy small"
         disabled={game.coins < upgrade.price}
         aria-label="Buy {upgrade.label.lower_ascii()} for {upgrade.price} coins"
         on.click={game.buy(upgrade)}

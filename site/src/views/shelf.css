@@ -52,7 +52,7 @@
   }
 }
 
-@media (max-width: 72rem) and (max-height: 36rem) and (orientation: landscape) {
+@media (31rem <= width <= 72rem) and (max-height: 36rem) and (orientation: landscape) {
   .shelf { grid-auto-flow: row; grid-template-columns: repeat(2, minmax(0, 1fr)); }
   .pot { flex-direction: row; gap: 0.2rem; padding-inline: 0.1rem; }
   .pot :global(canvas) { flex: 0 1 2.3rem; min-width: 0; }
