@@ -82,6 +82,10 @@ class Tab:
             self.point(pointer, "mouseMoved", place, button="left", buttons=1)
         self.point(pointer, "mouseReleased", place, button="left", buttons=0, clickCount=1)
 
+    def click(self, selector):
+        self.evaluate(f"document.querySelector(`{selector}`).click()")
+        self.next_frame()
+
     def cuttings(self):
         return self.read_all(".cutting", "ariaLabel")
 
