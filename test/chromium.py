@@ -98,6 +98,7 @@ class QuietFiles(http.server.SimpleHTTPRequestHandler):
 def start_chromium(profile, pipe):
     program = os.environ.get("CHROME") or os.environ.get("CHROME_PATH") or shutil.which("chromium")
     flags = ["--headless", "--remote-debugging-pipe", "--window-size=1280,900"]
+    flags.append("--disable-gpu-process-crash-limit")
     if os.environ.get("STET_NO_BROWSER_SANDBOX"):
         flags.append("--no-sandbox")
 

@@ -1,22 +1,26 @@
 #!/usr/bin/env python3
 """Crashes Chromium's graphics process under the built site, which wipes every canvas."""
+import json
 import time
 
 import chromium
 
-RECOVERY = """void (window.recovery = new Promise(done =>
-  document.addEventListener("contextrestored", () => done(), {capture: true})
-))"""
+LISTEN = """["contextlost", "contextrestored"].forEach(name => {
+  window[name] = new Promise(done => addEventListener(name, () => done(), {capture: true}))
+})"""
 
 
 def pictures(tab):
     return tab.read_all("canvas", "toDataURL()")
 
 
-def restart_graphics(tab):
-    tab.evaluate(RECOVERY)
+def restart_graphics(tab, meanwhile=None):
+    tab.evaluate(LISTEN)
     tab.send("Browser.crashGpuProcess")
-    tab.evaluate("recovery")
+    tab.evaluate("contextlost")
+    if meanwhile:
+        tab.click(meanwhile)
+    tab.evaluate("contextrestored")
 
 
 def count_wrong(tab, wanted):
@@ -39,6 +43,22 @@ def checks(tab):
     yield "pictures that are wrong in a pause", count_wrong(tab, before), 0
     yield "the pause", tab.read_all(".coach span", "innerText"), ["The ink is paused."]
     yield "whether the save is unchanged", tab.evaluate("localStorage.workshop") == save, True
+
+    # Whatever is on the screen has to look as it would have without the restart, even if it changed
+    # or first appeared while the graphics were away. These moves bring up each kind of picture.
+    with open("site/src/rules/golden/earlier-save.json") as file:
+        busy_game = json.load(file)
+    for move in [".book-button", ".discard", ".cutting"]:
+        tab.open_game(busy_game)
+        tab.click(move)
+        time.sleep(1)  # A bottle takes most of this to settle.
+        wanted = pictures(tab)
+        restart_graphics(tab)
+        yield f"pictures that are wrong after {move} and a restart", count_wrong(tab, wanted), 0
+
+        tab.open_game(busy_game)
+        restart_graphics(tab, meanwhile=move)
+        yield f"pictures that are wrong after {move} during one", count_wrong(tab, wanted), 0
 
 
 chromium.run(checks)
