@@ -1,4 +1,5 @@
-// A canvas that asks to be painted whenever its subject changes, and is left alone otherwise.
+// A canvas that asks to be painted whenever its subject changes or the browser has wiped it, and is
+// left alone otherwise.
 import browser
 import ../paint/brush { Pen }
 
@@ -14,8 +15,11 @@ pub view Picture<T: Equal + Owned + Copy>(
 ) {
   var pen: Pen? = none
 
+  // When the browser's graphics restart, the canvas comes back blank.
+  var restorations = 0
+
   task repaint {
-    restart on subject, @pen
+    restart on subject, @pen, @restorations
 
     ready = @pen else return
     ready.reset()
@@ -23,10 +27,15 @@ pub view Picture<T: Equal + Owned + Copy>(
     on.paint(ready)
   }
 
+  fn take_pen(element: HTMLCanvasElement) {
+    @pen = element.get_context("2d")
+    element.on_contextrestored(_ => @restorations += 1)
+  }
+
   <canvas
     width={width * sharpness}
     height={height * sharpness}
-    on.mount={@pen = element.get_context("2d")}
+    on.mount={take_pen(element)}
     ...
   ></canvas>
 }
