@@ -13,6 +13,11 @@ import threading
 import time
 
 
+def golden_save(name):
+    with open(f"site/src/rules/golden/{name}.json") as file:
+        return json.load(file)
+
+
 class Tab:
     """A tab that's driven through the DevTools protocol, whose messages each end in a zero byte."""
 
@@ -95,10 +100,9 @@ class QuietFiles(http.server.SimpleHTTPRequestHandler):
         pass
 
 
-def start_chromium(profile, pipe):
+def start_chromium(profile, pipe, more_flags):
     program = os.environ.get("CHROME") or os.environ.get("CHROME_PATH") or shutil.which("chromium")
-    flags = ["--headless", "--remote-debugging-pipe", "--window-size=1280,900"]
-    flags.append("--disable-gpu-process-crash-limit")
+    flags = ["--headless", "--remote-debugging-pipe", "--window-size=1280,900", *more_flags]
     if os.environ.get("STET_NO_BROWSER_SANDBOX"):
         flags.append("--no-sandbox")
 
@@ -109,7 +113,7 @@ def start_chromium(profile, pipe):
     )
 
 
-def run(checks):
+def run(checks, flags=()):
     """`checks` takes a tab, and yields what was tried, what came of it and what should have."""
     signal.signal(signal.SIGALRM, lambda *_: sys.exit("This took over five minutes."))
     signal.alarm(300)
@@ -118,7 +122,7 @@ def run(checks):
     threading.Thread(target=server.serve_forever, daemon=True).start()
     ours, theirs = socket.socketpair()
     with tempfile.TemporaryDirectory(ignore_cleanup_errors=True) as profile:
-        chromium = start_chromium(profile, theirs)
+        chromium = start_chromium(profile, theirs, flags)
         theirs.close()
         try:
             results = list(checks(Tab(ours, f"http://127.0.0.1:{server.server_port}/")))
@@ -127,4 +131,5 @@ def run(checks):
             chromium.wait()
 
     failures = [f"{tried}: {got}, not {wanted}" for tried, got, wanted in results if got != wanted]
-    sys.exit("\n".join(failures) or None)
+    if failures:
+        sys.exit("\n".join(failures))

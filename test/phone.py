@@ -1,8 +1,6 @@
 #!/usr/bin/env python3
 """Plays the built site on an emulated phone. Unlike a page test's window, a phone grows its page to
 fit whatever is too wide, and then only part of that page is on the screen."""
-import json
-
 import chromium
 
 # The box of each match, measured from the corner of the screen.
@@ -15,8 +13,7 @@ RINSE = "[aria-label='Rinse out bottle A']"
 
 def game_with(upgrades):
     """Bottle A has blue in it."""
-    with open("site/src/rules/golden/before-put-back.json") as file:
-        save = json.load(file)
+    save = chromium.golden_save("before-put-back")
     return {**save, "upgrades_bought": upgrades, "jars": save["jars"] + [None] * ((upgrades + 1) // 2)}
 
 
