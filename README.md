@@ -146,6 +146,10 @@ Between the taps it hovers along the strip, off it, over the next one or out of 
 stands in for lifting it out of range. It also makes shaky taps and short drags. No real stylus has
 been tried.
 
+That every picture is drawn again when the browser's graphics restart is tested by test/graphics.py,
+which crashes Chromium's graphics process, with an emulated GPU and without. No real GPU has been
+tried.
+
 Nothing checks how the sounds sound.
 
 ## What the brief left open
@@ -212,7 +216,7 @@ Nothing checks how the sounds sound.
 
 - site/src/rules/ has the rules, with no vars or views. Start at workshop.stet.
 - site/src/paint/ draws on the canvases, and site/src/views/ has the markup and its styles.
-- test/stylus.py is a script, since a page test has no stylus.
+- test/ has scripts for what a page test can't emulate. They share chromium.py.
 - site/src/game.stet has the state, and clock.stet moves it on.
 - saved/ records the layout of a saved game. Run `stet accept` after changing that.
   site/src/rules/golden/ has games that earlier versions saved, which have to go on loading.

@@ -42,7 +42,9 @@ pub fn paint_paper(pen: Pen, grains: [Grain]) {
   sheet = @scratch else OffscreenCanvas(column_count, row_count)
   @scratch = sheet
   image = ImageData(pixels(stains(grains).map(stain => stain.color())), column_count, row_count)
-  (sheet.get_context("2d") else return).put_image_data(image, 0, 0)
+
+  // This keeps the sheet off the GPU, where a restart would take it away while it's needed.
+  (sheet.get_context("2d", will_read_frequently: true) else return).put_image_data(image, 0, 0)
   pen.draw_image(sheet, -paper_width / 2.0, 0, paper_width, strip_length)
 }
 
