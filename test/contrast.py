@@ -1,7 +1,5 @@
 #!/usr/bin/env python3
 """Plays the built site in high-contrast themes, and judges it by the pixels on the screen."""
-import time
-
 import chromium
 
 # What a check can use to look at a screenshot, which has two pixels across each of the page's.
@@ -34,11 +32,33 @@ const linesOf = text => {
 }
 const isReadable = text => contrastIn(linesOf(text)[0]) >= 4.5
 const litIn = stars => [...stars.children].filter(it => contrastIn(it.getBoundingClientRect()) > 2).length
+
+// Everything on the screen that misleads or can't be made out.
+const flaws = () => {
+  const shows = (it, box = it.getBoundingClientRect()) =>
+    box.width > 1 && !it.closest(".sr-only") && it.checkVisibility()
+      && (it.closest("button") ?? it).contains(document.elementFromPoint(...middle(box)))
+  const words = textsIn(document.body).filter(text =>
+    !text.parentElement.closest(".stars, .wet-side:has(.loupe) .coach")
+      && linesOf(text).length && shows(text.parentElement, linesOf(text)[0]))
+  const dyes = all("[style*=background-color]").filter(it => shows(it) || it.closest(".loupe"))
+  return [
+    ...words.length ? [] : ["no words at all"],
+    ...words.filter(text => !isReadable(text)).map(text => `"${text.data}" can't be read`),
+    ...dyes.filter(it => colorOf(it) != it.style.backgroundColor)
+      .map(it => `a color is lost in "${it.parentElement.className}"`),
+    ...all(".stars").filter(it => shows(it) && litIn(it) != parseInt(it.ariaLabel))
+      .map(it => `${it.ariaLabel} look like ${litIn(it)}`),
+    ...all(".cut-line").map(it => it.getBoundingClientRect())
+      .filter(({x, y, height}) => contrastIn({x: x + 3, y, width: 6, height}) < 4.5)
+      .map(_ => "a cut's line can't be seen"),
+  ]
+}
 """
 
 
 def look(tab, question):
-    time.sleep(1)  # Things fade in.
+    tab.next_frame()
     png = tab.send("Page.captureScreenshot")["data"]
     return tab.evaluate(f"""(async () => {{
       const picture = await createImageBitmap(new Blob([Uint8Array.from(atob("{png}"), it => it.charCodeAt())]))
@@ -46,11 +66,14 @@ def look(tab, question):
       screen.drawImage(picture, 0, 0)
       {EYES}
       return {question}
-    }})().catch(String)""")
+    }})().catch(error => [String(error)])""")
 
 
 def set_theme(tab, theme):
-    features = {"forced-colors": "active", "prefers-color-scheme": theme} if theme else {}
+    """With no motion, nothing is caught as it fades in."""
+    features = {"prefers-reduced-motion": "reduce"}
+    if theme:
+        features |= {"forced-colors": "active", "prefers-color-scheme": theme}
     tab.send("Emulation.setEmulatedMedia", features=[{"name": k, "value": v} for k, v in features.items()])
 
 
@@ -61,9 +84,34 @@ def soak_from(tab, low):
     tab.click(".cutting")
 
 
+def scenes(tab):
+    """Goes through each screen and each state of a control, and yields its name."""
+    tab.open_game(chromium.golden_save("earlier-save"))
+    tab.click("[aria-label='Bottle B']")
+    yield "the workshop"
+    tab.click(".part")
+    yield "a bottle as the ink"
+    for mark in [2, 4]:
+        tab.tap("mouse", tab.mark(1, mark))
+    yield "a notice"
+    tab.tap("mouse", tab.mark(1, 60))
+    tab.hover("mouse", tab.mark(1, 80))
+    yield "the loupe"
+    tab.hover("mouse", (0, 0))
+    for name, button in [
+        ("the swatches", ".book-button"),
+        ("the ledger", "[role=tab]:last-of-type"),
+        ("the help", "[aria-label='How to play']"),
+        ("starting over", ".races + button"),
+    ]:
+        tab.click(button)
+        yield name
+
+
 def checks(tab):
     tab.send("Emulation.setDeviceMetricsOverride", width=1000, height=1100, deviceScaleFactor=2, mobile=False)
     verdict = "all('[aria-label=%s] .match').map(it => [it.children[0].innerText, litIn(it.children[1])])"
+    set_theme(tab, None)
     soak_from(tab, 49)
     [green, *_] = look(tab, "all('.yours').map(colorOf)")
     for theme in ["dark", "light"]:
@@ -76,6 +124,8 @@ def checks(tab):
         soak_from(tab, 69)
         seen = look(tab, verdict % "Kingfisher")
         yield f"Kingfisher's match and stars in a {theme} theme", seen, [["100%", 3]]
+        for scene in scenes(tab):
+            yield f"{scene} in a {theme} theme", sorted(set(look(tab, "flaws()"))), []
 
 
 chromium.run(checks)
