@@ -150,6 +150,9 @@ That every picture is drawn again when the browser's graphics restart is tested 
 which crashes Chromium's graphics process, with an emulated GPU and without. No real GPU has been
 tried.
 
+High contrast is tested by test/contrast.py, on the pixels of Chromium's emulated dark and light
+themes: that only earned stars are lit, that dyes keep their colors, and that words can be read.
+
 Nothing checks how the sounds sound.
 
 ## What the brief left open
@@ -210,6 +213,8 @@ Nothing checks how the sounds sound.
   scrolled too far for that.
 - On a phone on its side, the shelf stands beside the rack, so that whole strips show without
   scrolling. The bench is underneath. That takes 496 pixels, and a narrower window has one column.
+- In a high-contrast theme, dyes, bottles and orders keep their colors. Words and earned stars take
+  the theme's, and the chosen pot and bottle have a heavy border.
 - Every pot looks black or brown, whatever its dyes would really make.
 
 ## The code

@@ -78,6 +78,23 @@ h1, h2, h3 { font-family: var(--font-heading); letter-spacing: 0; }
   * { animation: none !important; transition: none !important; }
 }
 
+/* A high-contrast theme replaces every color, which suits words but not dyes. */
+@media (forced-colors: active) {
+  /* A view only sets a color of its own to show a dye's, a bottle's or an order's. */
+  [style*="background-color"] { forced-color-adjust: none; }
+
+  /* What's chosen has a heavy border, since its usual glow and lettering suit only the dark wall. */
+  .workshop button[aria-pressed="true"] {
+    forced-color-adjust: auto;
+    border: 3px solid Highlight;
+    background: ButtonFace;
+    color: ButtonText;
+  }
+
+  /* The theme has a color for what's disabled, and fading that would leave it too faint to read. */
+  button:disabled { opacity: 1; }
+}
+
 .purse { display: flex; margin: 0 0.6rem; font-size: 1.1rem; color: var(--brass); }
 
 /* In their usual corner, toasts would cover an order's button. */

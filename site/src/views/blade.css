@@ -65,3 +65,9 @@
 .loupe small { font-size: 0.78rem; line-height: 1.25; color: inherit; }
 .loupe .suits { font-weight: 600; color: #1c6b3c; }
 .drop { width: 1.25rem; height: 1.25rem; border-radius: 50%; box-shadow: inset 0 0 0 1px #0003; }
+
+@media (forced-colors: active) {
+  .cut-line { forced-color-adjust: none; }
+  .cut-line :global(svg) { color: CanvasText; }
+  .drop { outline: 1px solid CanvasText; }
+}

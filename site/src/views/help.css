@@ -39,3 +39,8 @@ figure span {
   border-radius: 40%;
   filter: blur(2px);
 }
+
+/* The strip stays white, so that soot shows on it. */
+@media (forced-colors: active) {
+  figure ol { forced-color-adjust: none; color: CanvasText; }
+}
