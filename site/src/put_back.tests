@@ -162,7 +162,7 @@ test "a notice says where a thing went if its own place had been filled" {
   expect label(tab) == ["B · 6.5 ml", "100% blue", "0.0 ml"]
 }
 
-test "with no empty jar, a notice warns that freeing one would lose the strip" {
+test "with no empty jar, a notice says how long the strip is kept" {
   set_time_limit(120s)
   tab = ripe_game()
   for name in ["Pause", "Throw away the strip in jar 2", "Water in jar 2", "Water in jar 3"] {
@@ -172,7 +172,7 @@ test "with no empty jar, a notice warns that freeing one would lose the strip" {
   before = saved_in(tab)
   tab.click("Put back")
   expect tab.is_visible(
-    "There's no empty jar for it. Throw another strip away, and it's gone for good."
+    "There's no empty jar for it. It's only kept until you throw away or rinse out something else."
   )
   expect saved_in(tab) == before and tab.is_enabled("Put back")
 }
