@@ -283,6 +283,35 @@ test "what was rinsed out is never mixed with what's in a bottle now, even if th
   ]
 }
 
+test "when there's no room to put a thing back, the player isn't told to do what would lose it" {
+  var workshop = with_parted_strip()
+  slot = workshop.cut(0, yellow_band)
+  workshop.set_water(0, 100)
+  match each("strip", "cutting", "bottle") {
+    "strip" => {
+      workshop.hang(1, 0, :water)
+      workshop.discard_strip(1)
+    }
+    "cutting" => workshop.discard_cutting(slot)
+    else => workshop.rinse(0)
+  }
+
+  for jar in 1..3 { workshop.hang(jar, 0, :water) }
+  for bottle in 0..3 { workshop.set_water(bottle, 100) }
+  for low in 74..82 {
+    _ = workshop.cut(0, Span { low, high: low + 1 }) catch :tray_full { break }
+  }
+
+  _ = workshop.put_back() catch refusal {
+    // What follows "until you" is a warning, and not advice.
+    advice = refusal.message.cut_text("until you").0.lower_ascii()
+    expect not advice.contains("throw ") and not advice.contains("rinse ")
+    return
+  }
+
+  panic("there was room for it")
+}
+
 // A new workshop whose first bottle is this one.
 pub fn with_bottle(bottle: Bottle) -> Workshop {
   Workshop { ..Workshop(1), bottles: [bottle, Bottle {}, Bottle {}], spotted: bottle.dyes }
