@@ -32,7 +32,7 @@ pub table Refusal | message: Str {
   not_for_sale    | "That isn't for sale."
   too_poor        | "You haven't the coins for that yet."
   nothing_thrown  | "There's nothing to put back."
-  no_empty_jar    | "There's no empty jar for it. Throw another strip away, and it's gone for good."
+  no_empty_jar    | "There's no empty jar for it. It's only kept until you throw away or rinse out something else."
   no_empty_slot   | "The tray is full. Soak a cutting to make room for it."
   no_empty_bottle | "There's no empty bottle for it. Empty one without rinsing it out."
 }
