@@ -212,6 +212,17 @@ test "however many notices there are, the newest shows, and none covers a strip 
   expect screens_with_overlap(tab, ".toast", ".reach, .masthead button") == []
 }
 
+test "the longest notice covers no strip or the masthead, even when it shows twice" {
+  set_time_limit(120s)
+  var workshop = player.ripe_workshop()
+  workshop.discard_strip(1)
+  for jar in 1..3 { workshop.hang(jar, 0, :water) }
+  tab = resume(workshop, has_touch_screen: each(false, true))
+  for _ in 0..2 { tab.click("Put back") }
+  wait(1s)
+  expect screens_with_overlap(tab, ".toast", ".reach, .masthead button") == []
+}
+
 test "no button lies over a strip, and no strip's bin over another button, on any screen" {
   set_time_limit(120s)
   tab = resume(
