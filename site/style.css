@@ -147,6 +147,9 @@ dialog.leaf h2 { margin: 0; font-size: 1.7rem; font-weight: 400; }
   .masthead { gap: 0.2rem; }
   .masthead h1 { font-size: min(1.65rem, 2.8vw); }
   .toasts { --toasts-inset: 3.25rem auto auto 1.25rem; }
+
+  /* Two of the longest have to fit between the masthead and the strips. */
+  .toast { padding-block: 0.5rem; line-height: 1.3; }
 }
 
 /* On a phone everything is in one column. */
