@@ -20,6 +20,15 @@ expect says(:meadow, Mix { blue: 4000 }) == "It needs more yellow."
 expect says(:meadow, Mix { blue: 1000, yellow: 6000 }) == "It needs more blue."
 expect says(:rose, Mix { crimson: 4000 }) == "Too strong. Add water."
 
+test "a bottle with less than 0.5 ml of room is told to drip some out" {
+  (crimson, drip) = (Mix { crimson: 18_000 }, "Too strong. Drip some out, then add water.")
+  expect [12_000, 11_600, 11_501, 11_500].map(water => says(:rose, crimson, water: water))
+    == [drip, drip, drip, "Too strong. Add water."]
+  expect says(:meadow, Mix { blue: 22_000, yellow: 8000 })
+    == "It needs more yellow. Drip some out first."
+  expect says(:meadow, Mix { blue: 11_000, yellow: 4000 }) == "It needs more yellow."
+}
+
 // This is a near miss, at 87%, whose main dye isn't in the order's recipe.
 expect says(:meadow, Mix { green: 8000 }) == "It needs more yellow."
 

@@ -1,6 +1,8 @@
 import test_tabs { BrowserTab, css }
 import ../player { game_with_cuttings, resume, ripe_workshop, soak }
+import ../rules/apprentice
 import ../rules/dye { Mix }
+import ../rules/order { Order }
 import ../rules/strip { Span }
 
 with test_tabs
@@ -97,6 +99,22 @@ test "water doesn't make an order turn good dye away, or take the wrong one" {
   expect verdict(tab, "Meadow")[1] == "It needs more blue."
   tab.type("Water", "12000")
   expect verdict(tab, "Meadow") == ["26%", "It needs more blue."]
+}
+
+test "a full bottle is told to make room, until a drip has made some" {
+  set_time_limit(120s)
+  var workshop = apprentice.after_orders(5)
+  for _ in 0..6 {
+    apprentice.blend(edit workshop, Order { number: 5 })
+    workshop.set_water(0, 0)
+  }
+
+  tab = resume(workshop)
+  tab.type("Water", "12000")
+  expect tab.texts(css(".label h3, .contents")) == ["A · 30.0 ml", "100% crimson"]
+  expect verdict(tab, "Rose")[1] == "Too strong. Drip some out, then add water."
+  for name in ["Bottle B", "Drip A into B", "Bottle A"] { tab.click(name) }
+  expect verdict(tab, "Rose")[1] == "Too strong. Add water."
 }
 
 test "an impurity of less than a fiftieth shows in the match, and in the pay" {
