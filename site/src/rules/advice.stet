@@ -35,8 +35,9 @@ pub fn advise(order: Order, bottle: Bottle) -> Advice {
     :less(dye) => helps(:dye_removed(dye), order, bottle)
     :more_water => helps(:water_added, order, bottle)
     :less_water => helps(:water_removed, order, bottle)
-    :short(amount) =>
-      amount > 0 and bottle.volume() + amount == order.quantity() and order.match_of(bottle) >= 90
+    :short(amount) => 0 < amount <= bottle.room()
+      and bottle.volume() + amount == order.quantity()
+      and order.match_of(bottle) >= 90
     :not_quite => 80 <= order.match_of(bottle) < 90
     :good_start => order.match_of(bottle) < 80
     else => true
@@ -196,6 +197,10 @@ fn Change.applied_to(self, bottle: Bottle, percent: Int) -> (Mix, Int) {
 
 pub fn Advice.sentence(self, order: Order, bottle: Bottle) -> Text {
   claim result.starts_with("Not close") == (self is :start_from(_))
+
+  // Nobody is told to add what there's no room for, or to make room that they don't need.
+  claim result.contains("Drip some out")
+    == (self is (:more(_) | :more_water) and bottle.room() < 500)
 
   match self {
     :no_dye => "Soak a cutting to compare it."
