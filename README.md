@@ -92,7 +92,9 @@ match. The rules below take the match as it's measured.
 - **No order calls a match of 80% or more "Not close".** Nor does it say that of a watered bottle,
   unless it would of the same dyes with no water.
 - **When an order asks for more or less of something, some amount of that raises the match.** It may
-  not fit in the bottle, or be enough for a sale. The wording of the advice is only tested.
+  not all fit in the bottle, or be enough for a sale. The order says to drip some out just when it
+  asks for more dye or water and the bottle has less than 0.5 ml of room. The rest of the wording
+  is only tested.
 - **An order says to part a bottle again just when** three things hold. The match is below 80%, with
   the water and without it. The bottle has enough of each dye in the recipe for the quantity
   ordered. And at least a quarter of its dye isn't in the recipe.
@@ -192,7 +194,8 @@ Nothing checks how the sounds sound.
 - At a match of 80% to 89%, whichever dyes are in the bottle, an order names one change that raises
   the match. It looks at more or less water, more of a dye in its recipe and less of any other, and
   if it finds nothing that helps, it says "Close, but not quite." It judges by proportions, so a
-  full bottle may need some dripped out first. Only a match below 80% is called "Not close".
+  bottle with less than 0.5 ml of room is given the same change, and told to drip some out if that's
+  more dye or water. Only a match below 80% is called "Not close".
 - An order says "It's all in there. Part it again." if the match is below 80% both with the bottle's
   water and without it, the bottle has enough of each of the recipe's dyes for the quantity ordered,
   and at least a quarter of its dye isn't in the recipe. That comes before any other advice.

@@ -1,6 +1,6 @@
 // What a customer says about a bottle, to steer it toward the color that they want.
 import ./bottle { Bottle }
-import ./dye { Amount, Dye, Mix, in_milliliters }
+import ./dye { Amount, Dye, Mix, in_milliliters, milliliter }
 import ./light { Density, Percent, likeness }
 import ./order { Order, fair_match, perfect_match }
 
@@ -19,6 +19,9 @@ pub type Advice =
 
 // A bottle is close from this match up.
 const close_match = 80
+
+// With less room than this, some has to be dripped out before anything is added.
+const least_room = milliliter / 2
 
 pub fn advise(order: Order, bottle: Bottle) -> Advice {
   claim (result == :ready) == order.accepts(bottle)
@@ -202,6 +205,7 @@ pub fn Advice.sentence(self, order: Order, bottle: Bottle) -> Text {
   claim result.contains("Drip some out")
     == (self is (:more(_) | :more_water) and bottle.room() < 500)
 
+  is_full = bottle.room() < least_room
   match self {
     :no_dye => "Soak a cutting to compare it."
     :ready => if order.match_of(bottle) >= perfect_match {
@@ -213,8 +217,10 @@ pub fn Advice.sentence(self, order: Order, bottle: Bottle) -> Text {
     :short(amount) => "Good, but {in_milliliters(amount + 99)} short."
     :part_again => "It's all in there. Part it again."
     :start_from(dye) => "Not close. Start from {dye.name}."
+    :more(dye) if is_full => "It needs more {dye.name}. Drip some out first."
     :more(dye) => "It needs more {dye.name}."
     :less(dye) => "There's too much {dye.name}."
+    :more_water if is_full => "Too strong. Drip some out, then add water."
     :more_water => "Too strong. Add water."
     :less_water => "Too pale. Use less water."
     :not_quite => "Close, but not quite."

@@ -133,13 +133,19 @@ fn near_miss(seed: u32) -> (Order, Bottle) {
 // Whether doing as the words say raises the match, in any amount. Only the proportions matter,
 // since a player can make room by dripping some of a bottle into another.
 fn is_helpful(words: Str, order: Order, bottle: Bottle) -> Bool {
+  (more_water, first) = if bottle.volume() > 29_500 {
+    ("Too strong. Drip some out, then add water.", " Drip some out first.")
+  } else {
+    ("Too strong. Add water.", "")
+  }
+
   for amount in 10..=3 * capacity by 10 {
     var dyes = bottle.dyes, water = bottle.water
-    if words == "Too strong. Add water." { water += amount }
+    if words == more_water { water += amount }
     if words == "Too pale. Use less water." { water = max(water - amount, 0) }
     for dye in Dye.all {
       had = dyes.amount(dye)
-      if words == "It needs more {dye.name}." { dyes = dyes.with_amount(dye, had + amount) }
+      if words == "It needs more {dye.name}.{first}" { dyes = dyes.with_amount(dye, had + amount) }
       if words == "There's too much {dye.name}." {
         dyes = dyes.with_amount(dye, max(had - amount, 0))
       }
