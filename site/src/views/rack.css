@@ -111,9 +111,9 @@
   flex-wrap: wrap;
   align-content: center;
   row-gap: 0;
-  max-width: 100%;
+  width: min(6rem, 100%);
   height: auto;
-  padding: 0.2rem min(0.625rem, 0.5cqw);
+  padding: 0.2rem 0;
   line-height: 1.2;
 }
 
