@@ -509,6 +509,15 @@ test "a game from before things could be put back loads just as it was, with not
   expect json.decode<Workshop>(before_put_back) == Workshop { ..played, last_discard: none }
 }
 
+// The first version that could put things back wrote this.
+const with_put_back: Str = embed "golden/with-put-back.json"
+
+test "a game that was saved with a strip to put back loads just as it was" {
+  var workshop = json.decode<Workshop>(with_put_back)
+  expect json.encode(workshop) == with_put_back.replace("\n", "").replace(" ", "")
+  expect workshop.put_back() == 2 and workshop.waste.blue == 3500
+}
+
 test "a save that remembers more dye than went to waste isn't loaded" {
   var workshop = with_two_bottles()
   workshop.rinse(0)
