@@ -18,7 +18,7 @@ If you throw away a strip or a cutting, or rinse out a bottle, by mistake, **put
 It's written in Stet, whose pages are experimental. It has only been tried in Chromium.
 
     stet run --watch    # serves it at http://127.0.0.1:8080, and needs Node 22.15 or later
-    stet test --scripts # the page tests need Chromium, and the script Python 3.10 or later too
+    stet test --scripts # the page tests need Chromium, and the scripts Python 3.10 or later too
     stet prove
     stet release        # writes the site to site/dist
 
@@ -124,8 +124,8 @@ These are only tested:
   and spread as a pot's do.
 - Whether a pot or a bottle is the chosen ink, and scrolling to the rack.
 - That "Put back" leaves the pause and the chosen pot and bottle alone, its tooltip and notices, and
-  that it's in view after a slip, on fifteen sizes of screen. test/phone.py checks that
-  again after a swipe, on three emulated upright phones with each number of upgrades.
+  that it's in view after a slip, on fifteen sizes of screen. test/phone.py checks that again after
+  a swipe, on three emulated upright phones with each number of upgrades.
 - That the page and the offer fit the window's width, and that none of the rack's buttons lies over
   another, on 44 screens from 320 pixels wide, with each number of upgrades.
 - That a mix has the color that Beer's law gives it, with every microliter of an impurity counted,

@@ -83,7 +83,7 @@ h1, h2, h3 { font-family: var(--font-heading); letter-spacing: 0; }
   /* A view only sets a color of its own to show a dye's, a bottle's or an order's. */
   [style*="background-color"] { forced-color-adjust: none; }
 
-  /* What's chosen has a heavy border, since its usual glow and lettering suit only the dark wall. */
+  /* What's chosen has a heavy border, since its usual glow and lettering need the dark wall. */
   .workshop button[aria-pressed="true"] {
     forced-color-adjust: auto;
     border: 3px solid Highlight;

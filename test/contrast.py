@@ -17,7 +17,8 @@ const contrastIn = ({x, y, width, height}) => {
   const {data} = screen.getImageData(x * 2, y * 2 + height / 2, width * 2, height)
   let darkest = 1, lightest = 0
   for (let at = 0; at < data.length; at += 4) {
-    const light = 0.2126 * linear(data[at]) + 0.7152 * linear(data[at + 1]) + 0.0722 * linear(data[at + 2])
+    const [red, green, blue] = [0, 1, 2].map(channel => linear(data[at + channel]))
+    const light = 0.2126 * red + 0.7152 * green + 0.0722 * blue
     darkest = Math.min(darkest, light)
     lightest = Math.max(lightest, light)
   }
@@ -31,7 +32,12 @@ const linesOf = text => {
   return [...range.getClientRects()]
 }
 const isReadable = text => contrastIn(linesOf(text)[0]) >= 4.5
-const litIn = stars => [...stars.children].filter(it => contrastIn(it.getBoundingClientRect()) > 2).length
+const litIn = stars =>
+  [...stars.children].filter(it => contrastIn(it.getBoundingClientRect()) > 2).length
+const verdictOf = order => {
+  const [match, stars] = all(`[aria-label=${order}] .match > *`)
+  return [match.innerText, litIn(stars)]
+}
 
 // Everything on the screen that misleads or can't be made out.
 const flaws = () => {
@@ -61,7 +67,8 @@ def look(tab, question):
     tab.next_frame()
     png = tab.send("Page.captureScreenshot")["data"]
     return tab.evaluate(f"""(async () => {{
-      const picture = await createImageBitmap(new Blob([Uint8Array.from(atob("{png}"), it => it.charCodeAt())]))
+      const bytes = Uint8Array.from(atob("{png}"), it => it.charCodeAt())
+      const picture = await createImageBitmap(new Blob([bytes]))
       const screen = new OffscreenCanvas(picture.width, picture.height).getContext("2d")
       screen.drawImage(picture, 0, 0)
       {EYES}
@@ -74,7 +81,8 @@ def set_theme(tab, theme):
     features = {"prefers-reduced-motion": "reduce"}
     if theme:
         features |= {"forced-colors": "active", "prefers-color-scheme": theme}
-    tab.send("Emulation.setEmulatedMedia", features=[{"name": k, "value": v} for k, v in features.items()])
+    listed = [{"name": name, "value": value} for name, value in features.items()]
+    tab.send("Emulation.setEmulatedMedia", features=listed)
 
 
 def soak_from(tab, low):
@@ -109,21 +117,23 @@ def scenes(tab):
 
 
 def checks(tab):
-    tab.send("Emulation.setDeviceMetricsOverride", width=1000, height=1100, deviceScaleFactor=2, mobile=False)
-    verdict = "all('[aria-label=%s] .match').map(it => [it.children[0].innerText, litIn(it.children[1])])"
+    size = {"width": 1000, "height": 1100, "deviceScaleFactor": 2}
+    tab.send("Emulation.setDeviceMetricsOverride", mobile=False, **size)
     set_theme(tab, None)
     soak_from(tab, 49)
     [green, *_] = look(tab, "all('.yours').map(colorOf)")
     for theme in ["dark", "light"]:
         set_theme(tab, theme)
         soak_from(tab, 49)
-        seen = look(tab, f"[{verdict % 'Raspberry'}, all('.yours').map(colorOf), isReadable(textsIn(all('.name')[0])[0])]")
-        yield f"Raspberry's match and stars in a {theme} theme", seen[0], [["11%", 0]]
+        seen = look(tab, """[
+          verdictOf("Raspberry"), all(".yours").map(colorOf), isReadable(textsIn(all(".name")[0])[0])
+        ]""")
+        yield f"Raspberry's match and stars in a {theme} theme", seen[0], ["11%", 0]
         yield f"the orders' discs in a {theme} theme", seen[1], [green] * 3
         yield f"whether Lamp black can be read in a {theme} theme", seen[2], True
         soak_from(tab, 69)
-        seen = look(tab, verdict % "Kingfisher")
-        yield f"Kingfisher's match and stars in a {theme} theme", seen, [["100%", 3]]
+        seen = look(tab, "verdictOf('Kingfisher')")
+        yield f"Kingfisher's match and stars in a {theme} theme", seen, ["100%", 3]
         for scene in scenes(tab):
             yield f"{scene} in a {theme} theme", sorted(set(look(tab, "flaws()"))), []
 

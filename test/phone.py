@@ -14,7 +14,8 @@ RINSE = "[aria-label='Rinse out bottle A']"
 def game_with(upgrades):
     """Bottle A has blue in it."""
     save = chromium.golden_save("before-put-back")
-    return {**save, "upgrades_bought": upgrades, "jars": save["jars"] + [None] * ((upgrades + 1) // 2)}
+    jars_bought = [0, 1, 1, 2][upgrades]
+    return {**save, "upgrades_bought": upgrades, "jars": save["jars"] + [None] * jars_bought}
 
 
 def count_in_view(tab, selector, screen_width, screen_height):
@@ -54,7 +55,7 @@ def checks(tab):
                 swipe_up(tab)
             [(x, y, _, _)] = tab.evaluate(BOXES % RINSE)
             touch(tab, [(x + 30, y + 15)])
-            yield f"the rinsed bottle {phone}", tab.read_all(".label h3", "innerText"), ["A · 0.0 ml"]
+            yield f"the bottle {phone}", tab.read_all(".label h3", "innerText"), ["A · 0.0 ml"]
             shown = count_in_view(tab, ".put-back, [aria-label=Pause]", width, height)
             yield f"Put back and Pause in view {phone}", shown, 2
 
