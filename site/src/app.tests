@@ -1,7 +1,7 @@
 import test_tabs { BrowserTab, css, open_tab, role, wait }
-import ./player { busy_workshop, cut, cuttings, game_with_cuttings, paused_game, resume, soak }
+import ./player { cut, cuttings, game_with_cuttings, paused_game, resume, soak }
 import ./rules/apprentice
-import ./rules/workshop { with_five_muddy_strips, with_upgrades }
+import ./rules/games
 
 with test_tabs
 
@@ -67,7 +67,7 @@ test "the sound stays off once it's turned off" {
 
 test "the workshop fits a phone, a tablet and a small laptop" {
   set_time_limit(120s)
-  tab = resume(busy_workshop())
+  tab = resume(games.busy_workshop())
   for (width, height) in [(360, 740), (820, 1180), (1280, 650)] {
     tab.resize(width, height)
     expect not tab.overflows_horizontally(css("html"))
@@ -114,7 +114,7 @@ test "a phone on its side shows whole strips, the pots and the jars' buttons wit
   tab = if each(true, false) {
     open_tab("/")
   } else {
-    resume(busy_workshop(), has_touch_screen: true)
+    resume(games.busy_workshop(), has_touch_screen: true)
   }
 
   for (width, height) in phones_on_their_sides {
@@ -155,7 +155,7 @@ fn many_screens() -> List<(Int, Int)> {
 // A rich game with this many upgrades, whose jars are either all empty or all full. A full bottle
 // makes its label as wide as it gets.
 fn shopping(upgrades: Int, has_strips: Bool, has_touch_screen: Bool) -> BrowserTab {
-  var workshop = with_upgrades(upgrades, 12_345)
+  var workshop = games.with_upgrades(upgrades, 12_345)
   workshop.set_water(0, 30_000)
   if has_strips {
     for jar in 0..workshop.jars.size { workshop.hang(jar, 0, :spirit) }
@@ -201,7 +201,7 @@ fn screens_with_overlap(tab: BrowserTab, group: Str, other_group: Str) -> List<(
 
 test "however many notices there are, the newest shows, and none covers a strip or the masthead" {
   set_time_limit(120s)
-  var workshop = busy_workshop()
+  var workshop = games.busy_workshop()
   for bottle in 0..2 { workshop.rinse(bottle) }
   apprentice.blend(edit workshop, workshop.orders[0])
   tab = resume(workshop, has_touch_screen: each(false, true))
@@ -214,7 +214,7 @@ test "however many notices there are, the newest shows, and none covers a strip 
 
 test "the longest notice covers no strip or the masthead, even when it shows twice" {
   set_time_limit(120s)
-  var workshop = player.ripe_workshop()
+  var workshop = games.ripe_workshop()
   workshop.discard_strip(1)
   for jar in 1..3 { workshop.hang(jar, 0, :water) }
   tab = resume(workshop, has_touch_screen: each(false, true))
@@ -226,7 +226,7 @@ test "the longest notice covers no strip or the masthead, even when it shows twi
 test "no button lies over a strip, and no strip's bin over another button, on any screen" {
   set_time_limit(120s)
   tab = resume(
-    each(player.after_first_sale(), busy_workshop()),
+    each(games.after_first_sale(), games.busy_workshop()),
     has_touch_screen: each(false, true),
   )
   over_a_strip = screens_with_overlap(tab, "button", ".reach")
@@ -236,7 +236,7 @@ test "no button lies over a strip, and no strip's bin over another button, on an
 
 test "the fullest loupe is all in the window, and covers no strip, on any screen" {
   set_time_limit(120s)
-  tab = resume(with_five_muddy_strips())
+  tab = resume(games.with_five_muddy_strips())
   jar = each(1, 3, 5)
   for (width, height) in screens {
     tab.resize(width, height)
@@ -251,5 +251,5 @@ test "the fullest loupe is all in the window, and covers no strip, on any screen
 
 test "nothing that a person does at random breaks the page" {
   set_time_limit(120s)
-  resume(busy_workshop()).run_random_steps(60)
+  resume(games.busy_workshop()).run_random_steps(60)
 }

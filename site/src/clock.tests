@@ -1,5 +1,6 @@
 import test_tabs { BrowserTab, wait }
-import ./player { after_first_sale, paused_game, resume, saved_in, scissors }
+import ./player { paused_game, resume, saved_in, scissors }
+import ./rules/games
 import ./rules/strip { Grain, millimeter }
 import ./rules/workshop { Workshop }
 
@@ -107,7 +108,7 @@ fn saved_colors(tab: BrowserTab) -> List<Grain> {
 test "a strip that has stopped is saved just where it is, whenever and however it stopped" {
   set_time_limit(120s)
   frames_left = each(1, 5, 10)
-  var workshop = about_to_stop(each(Workshop(1), after_first_sale()), frames_left)
+  var workshop = about_to_stop(each(Workshop(1), games.after_first_sale()), frames_left)
   is_another_climbing = each(false, true)
   if is_another_climbing { workshop.hang(1, 1, :water) }
   tab = resume(workshop)

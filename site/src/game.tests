@@ -1,7 +1,8 @@
 import json
 import test_tabs { BrowserTab, css, open_blank_tab, open_tab, role, wait }
-import ./player { after_first_sale, cuttings, game_with_cuttings, paused_game, resume, saved_in }
+import ./player { cuttings, game_with_cuttings, paused_game, resume, saved_in }
 import ./rules/apprentice
+import ./rules/games
 
 with test_tabs
 
@@ -81,7 +82,8 @@ test "a save that's been cut short is kept until the player agrees to a new game
 }
 
 test "two tabs both ask about a save that's turned away, and one answer does for both" {
-  first = open_with_save(json.encode(after_first_sale()).replace(`"coins":12`, `"coins":1000`))
+  first =
+    open_with_save(json.encode(games.after_first_sale()).replace(`"coins":12`, `"coins":1000`))
   second = open_tab("/")
   expect first.is_visible(question) and second.is_visible(question)
   first.click("Start a new game")
@@ -93,7 +95,7 @@ test "two tabs both ask about a save that's turned away, and one answer does for
 
 // The first few aren't a game at all, and each of the rest breaks one of a game's rules.
 fn unreadable_saves() -> List<Text> {
-  sound = json.encode(after_first_sale())
+  sound = json.encode(games.after_first_sale())
   [
     "",
     "null",
@@ -130,7 +132,7 @@ test "whatever is wrong with a save, the page asks, and only its one button repl
 test "a tab that's asking follows the next save that can be read, and no other, even if it slept" {
   tab = open_with_save("")
   is_heard = each(true, false)
-  for text in [some("null"), none, some(json.encode(after_first_sale()))] {
+  for text in [some("null"), none, some(json.encode(games.after_first_sale()))] {
     expect tab.is_visible(question)
     tab.hide()
     tab.store(:local, "workshop", text, is_heard: is_heard)
@@ -147,9 +149,9 @@ test "a tab that's asking follows the next save that can be read, and no other, 
 
 test "an answer that comes just after another tab has saved doesn't replace that game" {
   tab = open_with_save("")
-  tab.store(:local, "workshop", json.encode(after_first_sale()), is_heard: false)
+  tab.store(:local, "workshop", json.encode(games.after_first_sale()), is_heard: false)
   tab.click("Start a new game")
-  expect tab.texts(css(".purse")) == ["12 coins"] and saved_in(tab) == after_first_sale()
+  expect tab.texts(css(".purse")) == ["12 coins"] and saved_in(tab) == games.after_first_sale()
 }
 
 test "with no save at all, a new game starts without asking" {
@@ -161,7 +163,7 @@ test "with no save at all, a new game starts without asking" {
 // The game is paused, so nothing but the move itself can have saved it.
 test "each control makes its own move and no other, and saves it at once" {
   set_time_limit(120s)
-  var expected = after_first_sale()
+  var expected = games.after_first_sale()
   tab = resume(expected)
   for (jar, low, high) in [(0, 49, 69), (0, 30, 49), (1, 10, 20)] {
     player.cut(tab, jar + 1, low, high)
@@ -261,7 +263,7 @@ fn outcome(tab: BrowserTab, start: Workshop, steps: fn()) -> Workshop {
 // The dropper is the one control that's meant to be pressed again and again.
 test "a double click on any button makes the move that one click does, and no other" {
   set_time_limit(480s)
-  start = player.ready_for_every_move()
+  start = games.ready_for_every_move()
   tab = resume(start)
   labels = player.buttons(tab).filter(label => not label.starts_with("Drip"))
   for kind in [
@@ -291,7 +293,11 @@ test "a drip that won't fit is explained, and changes nothing" {
 
 test "a save whose coins don't add up is neither followed nor loaded" {
   tab = paused_game()
-  tab.store(:local, "workshop", json.encode(after_first_sale()).replace(`"coins":12`, `"coins":13`))
+  tab.store(
+    :local,
+    "workshop",
+    json.encode(games.after_first_sale()).replace(`"coins":12`, `"coins":13`),
+  )
   wait(1s)
   expect tab.texts(css(".purse")) == ["12 coins"]
   tab.reload()
@@ -306,7 +312,7 @@ test "an open game outlives its save being erased, and is saved again by the nex
   wait(1s)
   expect tab.texts(css(".purse")) == ["12 coins"]
   tab.click("Throw away the strip in jar 1")
-  expect saved_in(tab).book == after_first_sale().book
+  expect saved_in(tab).book == games.after_first_sale().book
 }
 
 test "a tab that follows another one pauses, and drops the cut that it had begun" {
@@ -323,7 +329,7 @@ test "a tab that follows another one pauses, and drops the cut that it had begun
 
 // A browser freezes a tab that's out of sight, and it isn't told what the others save meanwhile.
 test "a tab that slept through a sale doesn't offer that order again" {
-  var elsewhere = after_first_sale()
+  var elsewhere = games.after_first_sale()
   elsewhere.soak(elsewhere.cut(0, Span { low: 49, high: 69 }), 0)
   tab = resume(elsewhere)
   expect tab.is_enabled("Deliver Buttercup")

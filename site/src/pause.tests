@@ -1,6 +1,7 @@
 import json
 import test_tabs { BrowserTab, css, open_tab, wait }
-import ./player { after_first_sale, cut, resume, ripe_game, saved_in, soak }
+import ./player { cut, resume, ripe_game, saved_in, soak }
+import ./rules/games
 import ./rules/workshop { Workshop }
 
 with test_tabs
@@ -35,7 +36,7 @@ test "a pause before the first sale outlasts a reload, and so does resuming" {
 
 test "no button ends a pause but the two that say so" {
   set_time_limit(480s)
-  start = player.ready_for_every_move()
+  start = games.ready_for_every_move()
   tab = resume(start)
   if tab.is_visible("Pause") { tab.click("Pause") }
   resuming = player.buttons(tab).filter(label => {
@@ -54,9 +55,9 @@ type Interruption = reload | hide | help | canceled_start | new_tab | earlier_ta
 
 // A game with strips climbing, from before the first sale and after it, and one with none.
 fn games_to_pause() -> List<Workshop> {
-  var bare = after_first_sale()
+  var bare = games.after_first_sale()
   for jar in 0..2 { bare.discard_strip(jar) }
-  [Workshop.opening(7), after_first_sale(), bare]
+  [Workshop.opening(7), games.after_first_sale(), bare]
 }
 
 test "once the player has paused, no ink moves in any tab until they resume" {

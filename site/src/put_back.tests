@@ -3,8 +3,8 @@ import ./app { screens }
 import ./player {
   cut, cuttings, game_with_cuttings, ledger, resume, ripe_game, saved_in, scroll_until, soak, tag,
 }
+import ./rules/games
 import ./rules/strip { Span }
-import ./rules/workshop { before_put_back, with_five_muddy_strips }
 
 with test_tabs
 
@@ -107,13 +107,13 @@ test "a rinse is put back after a reload, into a bottle that isn't the one in us
 
 test "the fullest strip counts as waste until it's back, even through a reload" {
   set_time_limit(120s)
-  tab = resume(with_five_muddy_strips())
+  tab = resume(games.with_five_muddy_strips())
   tab.click("Throw away the strip in jar 5")
   tab.reload()
   expect ledger(tab)[6] == "Soot 149.970 119.976 0.0 0.0 0.0 29.994"
   tab.click("Put back")
   expect ledger(tab)[6] == "Soot 149.970 149.970 0.0 0.0 0.0 0.0"
-  expect saved_in(tab) == with_five_muddy_strips()
+  expect saved_in(tab) == games.with_five_muddy_strips()
 }
 
 test "putting back leaves the chosen ink as it is, whether that's a pot or a bottle" {
@@ -128,7 +128,7 @@ test "putting back leaves the chosen ink as it is, whether that's a pot or a bot
 test "there's nothing to put back in an older game, or after starting over" {
   set_time_limit(120s)
   tab = open_blank_tab()
-  tab.store(:local, "workshop", before_put_back)
+  tab.store(:local, "workshop", games.before_put_back)
   tab.visit("/")
   tab.set_frame_rate(4)
   expect tag(tab, 3)[0] == "Second run in spirit" and label(tab)[0] == "A · 6.2 ml"
@@ -211,7 +211,7 @@ fn is_in_view(tab: BrowserTab, target: Str, width: Int, height: Int) -> Bool {
 // The short window on a desktop scrolls too.
 test "the button is in view straight after a slip, wherever the page has been scrolled to" {
   set_time_limit(240s)
-  var start = player.ripe_workshop()
+  var start = games.ripe_workshop()
   for (low, high) in [(69, 100), (49, 69)] { _ = start.cut(0, Span { low, high }) }
   start.soak(0, 0)
   tab = resume(start, has_touch_screen: true)

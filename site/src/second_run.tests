@@ -2,8 +2,8 @@ import test_tabs { BrowserTab, becomes_true, css, open_blank_tab, open_tab, role
 import ./player { cut, cuttings, ledger, resume, ripe_game, saved_in, scroll_until, soak, tag }
 import ./rules/bottle { Bottle }
 import ./rules/dye { Mix }
+import ./rules/games
 import ./rules/strip { Span }
-import ./rules/workshop { before_second_runs, with_broad_nib_and_full_bottle }
 
 with test_tabs
 
@@ -90,7 +90,7 @@ test "one drip is parted to the microliter" {
 
 test "a full bottle goes onto one strip, whose dye is only waste once it's thrown away" {
   set_time_limit(120s)
-  tab = resume(with_broad_nib_and_full_bottle())
+  tab = resume(games.with_broad_nib_and_full_bottle())
   for label in ["Part again", "Water in jar 1"] { tab.click(label) }
   expect ledger(tab)[4] == "Blue 15.0 15.0 0.0 0.0 0.0 0.0"
   for key in ["home", "enter", "end"] { tab.press_in(player.scissors(1), key) }
@@ -182,7 +182,7 @@ test "two tabs that have chosen the same bottle can't both spot it" {
 test "an older game's bottle is spotted in a pause, and stays on the pencil line through a reload" {
   set_time_limit(120s)
   tab = open_blank_tab()
-  tab.store(:local, "workshop", before_second_runs)
+  tab.store(:local, "workshop", games.before_second_runs)
   tab.visit("/")
   tab.set_frame_rate(4)
   expect tab.texts(css(".tag span")) == ["Lamp black in water", "Walnut in spirit"]
@@ -201,7 +201,7 @@ test "an older game's bottle is spotted in a pause, and stays on the pencil line
 test "a trace of dye is painted fainter than a whole grain of it" {
   set_time_limit(120s)
   reds = [1, 100].map(blue => {
-    tab = resume(workshop.with_bottle(Bottle { dyes: Mix { blue } }))
+    tab = resume(games.with_bottle(Bottle { dyes: Mix { blue } }))
     tab.click("Part again")
     trial = css(".station:first-child .trial.water canvas")
     box = tab.bounding_box(trial)

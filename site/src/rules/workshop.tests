@@ -1,5 +1,6 @@
 import json
 import ./apprentice
+import ./games
 
 const blue_band = Span { low: 68, high: 100 }
 const yellow_band = Span { low: 48, high: 66 }
@@ -79,8 +80,8 @@ test "a pot that has been used gives way to the next ink in the stream" {
 test "upgrades are bought in turn, with coins that have been earned" {
   var beginner = with_parted_strip()
   expect beginner.buy(:fourth_jar) fails Refusal.too_poor
-  takings = [Swatch { order: Order { number: 3 }, bottle: Bottle {}, paid: 300 }]
-  var workshop = Workshop { ..with_parted_strip(), next_order: 4, book: takings, coins: 300 }
+  var workshop = with_parted_strip()
+  conjure_coins(edit workshop, 300)
   expect workshop.buy(:fifth_jar) fails Refusal.not_for_sale
   for upgrade in Upgrade.all { workshop.buy(upgrade) }
   expect workshop.coins == 20 and workshop.jars.size == 5 and workshop.for_sale() is none
@@ -242,8 +243,8 @@ test "each kind of thing goes back to its own place, and not to an earlier one t
 }
 
 test "a strip whose jar has been filled goes in the first empty one, or waits until there is one" {
-  takings = [Swatch { order: Order { number: 3 }, bottle: Bottle {}, paid: 40 }]
-  var workshop = Workshop { ..with_parted_strip(), next_order: 4, book: takings, coins: 40 }
+  var workshop = with_parted_strip()
+  conjure_coins(edit workshop, 40)
   strip = first_strip(workshop)
   workshop.discard_strip(0)
   for jar in 0..3 { workshop.hang(jar, jar, :spirit) }
@@ -312,11 +313,6 @@ test "when there's no room to put a thing back, the player isn't told to do what
   panic("there was room for it")
 }
 
-// A new workshop whose first bottle is this one.
-pub fn with_bottle(bottle: Bottle) -> Workshop {
-  Workshop { ..Workshop(1), bottles: [bottle, Bottle {}, Bottle {}], spotted: bottle.dyes }
-}
-
 test "a bottle is only spotted into an empty jar, and only if it holds dye" {
   var workshop = with_two_bottles()
   workshop.set_water(2, 5000)
@@ -347,7 +343,7 @@ test "however often a bottle is parted, no dye is gained or lost" (
 ) {
   set_time_limit(120s)
   dyes = Mix.by(dye => doses.get(dye) else 0).plus(Mix { soot: 1 })
-  var workshop = with_bottle(Bottle { dyes, water: 1000 })
+  var workshop = games.with_bottle(Bottle { dyes, water: 1000 })
   for (solvent, seconds, span) in runs {
     workshop.part_again(0, 0, solvent)
     expect first_strip(workshop).dyes_between(Span { low: 10, high: 18 }) == dyes
@@ -362,57 +358,8 @@ test "however often a bottle is parted, no dye is gained or lost" (
   }
 }
 
-// The bottle has 15 ml each of blue and crimson.
-pub fn with_broad_nib_and_full_bottle() -> Workshop {
-  takings = [Swatch { order: Order { number: 3 }, bottle: Bottle {}, paid: 140 }]
-  full = Bottle { dyes: Mix { blue: 15_000, crimson: 15_000 } }
-  var workshop = Workshop { ..with_bottle(full), next_order: 4, book: takings, coins: 140 }
-  for upgrade in [Upgrade.fourth_jar, :broad_nib] { workshop.buy(upgrade) }
-  workshop
-}
-
-// The first so many upgrades have been bought, and every jar is empty. The three orders are the
-// ones that take the most room to write.
-pub fn with_upgrades(count: Int, coins: Amount) -> Workshop {
-  bought = Upgrade.all[..count]
-  orders: List<Order> = [Order { number: 24 }, Order { number: 33 }, Order { number: 39 }]
-  var book = List<Swatch>()
-  for number in 0..40 {
-    order = Order { number }
-    paid = if number == 0 { coins + bought.sum(upgrade => upgrade.price) } else { 0 }
-    if not orders.has(order) { book.push(Swatch { order, bottle: Bottle {}, paid }) }
-  }
-
-  var workshop = Workshop {
-    ..Workshop.opening(7),
-    orders,
-    next_order: 40,
-    book,
-    coins: book[0].paid,
-  }
-
-  for upgrade in bought { workshop.buy(upgrade) }
-  for jar in 0..2 { workshop.discard_strip(jar) }
-  workshop
-}
-
-// Every jar has been bought, and has a second run with some of each dye.
-pub fn with_five_muddy_strips() -> Workshop {
-  takings = [Swatch { order: Order { number: 3 }, bottle: Bottle {}, paid: 280 }]
-  var workshop = Workshop { ..Workshop(1), next_order: 4, book: takings, coins: 280 }
-  for upgrade in Upgrade.all { workshop.buy(upgrade) }
-  for jar in 0..5 {
-    dyes = Mix.by(dye => if dye == :soot { 29_994 } else { 1 })
-    bottles: List<Bottle> = [Bottle { dyes }, Bottle {}, Bottle {}]
-    workshop = Workshop { ..workshop, bottles, spotted: workshop.spotted.plus(dyes) }
-    workshop.part_again(jar, 0, if jar % 2 == 0 { :water } else { :spirit })
-  }
-
-  workshop
-}
-
 test "the broad nib adds nothing to a second run, which is free, and is waste once it's thrown away" {
-  var workshop = with_broad_nib_and_full_bottle()
+  var workshop = games.with_broad_nib_and_full_bottle()
   dyes = Mix { blue: 15_000, crimson: 15_000 }
   workshop.part_again(0, 0, :water)
   expect workshop.has_broad_nib() and dyes_in(first_strip(workshop).grains) == dyes
@@ -421,14 +368,12 @@ test "the broad nib adds nothing to a second run, which is free, and is waste on
   expect workshop.waste == dyes
 }
 
-// Puts the order's very recipe in a bottle, as if it had been spotted, cut and soaked.
-fn conjure(edit workshop: Workshop, order: Order, bottle: BottleNumber) {
+// Puts the order's very recipe in a bottle.
+fn conjure_recipe(edit workshop: Workshop, order: Order, number: BottleNumber) {
   shade = order.shade()
   part = order.quantity().ceil_div(shade.dyes.total() + shade.water)
   dyes = Mix.by(dye => shade.dyes.amount(dye) * part)
-  var bottles = copy workshop.bottles
-  bottles[bottle] = Bottle { dyes, water: shade.water * part }
-  workshop = Workshop { ..workshop, bottles, spotted: workshop.spotted.plus(dyes) }
+  conjure_bottle(edit workshop, number, Bottle { dyes, water: shade.water * part })
 }
 
 test "no order is skipped in a long career, and one that's left stays open" {
@@ -436,7 +381,7 @@ test "no order is skipped in a long career, and one that's left stays open" {
   for sale in 0..200 {
     order = workshop.orders[1 + sale % 2]
     expect order.number == sale + 1
-    conjure(edit workshop, order, 2)
+    conjure_recipe(edit workshop, order, 2)
     _ = workshop.deliver(order, 2)
   }
 
@@ -448,7 +393,7 @@ test "a repeat doesn't stand in for a color that the book still lacks" {
   var workshop = Workshop(1)
   for number in List.filled_by(23, number => number) + [24, 25, 23] {
     expect not workshop.has_every_shade()
-    conjure(edit workshop, Order { number }, 0)
+    conjure_recipe(edit workshop, Order { number }, 0)
     _ = workshop.deliver(Order { number }, 0)
   }
 
@@ -458,14 +403,8 @@ test "a repeat doesn't stand in for a color that the book still lacks" {
 test "a match of 89% is turned down, and a closer one is paid by its stars" {
   var paid = Map<Int, Int>()
   for water in 0..=1500 by 10 {
-    dyes = Mix { blue: 4000 }
-    bottle = Bottle { dyes, water }
-    var workshop = Workshop {
-      ..Workshop(1),
-      bottles: [bottle, Bottle {}, Bottle {}],
-      spotted: dyes,
-    }
-
+    bottle = Bottle { dyes: Mix { blue: 4000 }, water }
+    var workshop = games.with_bottle(bottle)
     _ = workshop.deliver(Order { number: 0 }, 0) catch :not_accepted {}
     paid[Order { number: 0 }.match_of(bottle)] = workshop.coins
   }
@@ -473,48 +412,35 @@ test "a match of 89% is turned down, and a closer one is paid by its stars" {
   expect [89, 90, 94, 95, 97, 98].map(closeness => paid.get(closeness)) == [0, 8, 8, 10, 10, 12]
 }
 
-// The game wrote this before it claimed that no order is skipped. Orders 4, 6 and 7 are open.
-const earlier_save: Str = embed "golden/earlier-save.json"
-
 test "a game that an earlier version saved still loads" {
-  workshop = json.decode<Workshop>(earlier_save)
+  workshop = json.decode<Workshop>(games.earlier_save)
   expect workshop.book.map(swatch => swatch.order.number) == [0, 1, 2, 3, 5]
   expect workshop.coins == 32 and workshop.jars.size == 4 and workshop.for_sale() == :broad_nib
   expect workshop.bottles[1].volume() == 21_400
 }
 
-// The game wrote this while every grain was the same size, and every strip came from a pot.
-pub const before_second_runs: Str = embed "golden/before-second-runs.json"
-
 test "a game from before there were second runs loads just as it was" {
-  var played = Workshop.opening(7)
-  while played.is_developing() { played.pass_time(100) }
+  var played = games.ripe_workshop()
   played.soak(played.cut(0, Span { low: 49, high: 100 }), 0)
   played.set_water(0, 2000)
   _ = played.cut(1, Span { low: 10, high: 20 })
   played.discard_cutting(played.cut(1, Span { low: 45, high: 100 }))
-  expect json.decode<Workshop>(before_second_runs) == Workshop { ..played, last_discard: none }
+  expect json.decode<Workshop>(games.before_second_runs)
+    == Workshop { ..played, last_discard: none }
 }
 
-// The game wrote this before it remembered what was thrown away.
-pub const before_put_back: Str = embed "golden/before-put-back.json"
-
 test "a game from before things could be put back loads just as it was, with nothing remembered" {
-  var played = Workshop.opening(7)
-  while played.is_developing() { played.pass_time(100) }
+  var played = games.ripe_workshop()
   played.soak(played.cut(0, Span { low: 69, high: 100 }), 0)
   played.pour(0, 1, 250)
   played.part_again(2, 1, :spirit)
   for jar in 0..2 { played.discard_strip(jar) }
-  expect json.decode<Workshop>(before_put_back) == Workshop { ..played, last_discard: none }
+  expect json.decode<Workshop>(games.before_put_back) == Workshop { ..played, last_discard: none }
 }
 
-// The first version that could put things back wrote this.
-const with_put_back: Str = embed "golden/with-put-back.json"
-
 test "a game that was saved with a strip to put back loads just as it was" {
-  var workshop = json.decode<Workshop>(with_put_back)
-  expect json.encode(workshop) == with_put_back.replace("\n", "").replace(" ", "")
+  var workshop = json.decode<Workshop>(games.with_put_back)
+  expect json.encode(workshop) == games.with_put_back.replace("\n", "").replace(" ", "")
   expect workshop.put_back() == 2 and workshop.waste.blue == 3500
 }
 
@@ -537,12 +463,12 @@ test "a save that loses, reopens or repeats an order isn't loaded" {
     (`{"number":4}`, `{"number":6}`),
     (`"order":{"number":5}`, `"order":{"number":3}`),
   )
-  expect earlier_save.contains(sound)
-  expect json.try_decode<Workshop>(earlier_save.replace(sound, damaged)) is none
+  expect games.earlier_save.contains(sound)
+  expect json.try_decode<Workshop>(games.earlier_save.replace(sound, damaged)) is none
 }
 
 test "a save with dye hanging in a gap isn't loaded" {
-  expect json.try_decode<Workshop>(earlier_save.replace(`"high":66`, `"high":67`)) is none
+  expect json.try_decode<Workshop>(games.earlier_save.replace(`"high":66`, `"high":67`)) is none
 }
 
 type JarNumber = Int where 0 <= it < 3
@@ -585,9 +511,9 @@ fn make(edit workshop: Workshop, move: Move) {
 // The proofs are about moves that return, and stop short of the JSON.
 test "no move panics, and whatever a player does can be saved and loaded" (moves: Moves) {
   set_time_limit(120s)
-  var workshop = json.decode<Workshop>(earlier_save)
+  var workshop = json.decode<Workshop>(games.earlier_save)
   for jar in 0..2 { workshop.hang(jar, jar, :water) }
-  conjure(edit workshop, workshop.orders[0], 0)
+  conjure_recipe(edit workshop, workshop.orders[0], 0)
   for move in moves {
     make(edit workshop, move) catch _ { continue }
     expect json.try_decode<Workshop>(json.encode(workshop)) == workshop

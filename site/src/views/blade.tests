@@ -4,11 +4,9 @@ import test_tabs { BrowserTab, css, wait }
 import ../player {
   cut, cuttings, paused_game, point_at_mark, resume, ripe_game, saved_in, scissors,
 }
-import ../rules/workshop { with_five_muddy_strips }
+import ../rules/games
 
 with test_tabs
-
-// On the first strip, crimson waits at 34 to 44 mm, yellow at 51 to 66 and blue at 71 to 89.
 
 test "the loupe shows what a cutting will hold, and the tray gets just that" {
   tab = ripe_game()
@@ -123,7 +121,7 @@ test "a touch that's interrupted cuts nothing, and nor does a second finger" {
 }
 
 test "on a phone, a tap on the paper's top corner begins a cut, and doesn't throw the strip away" {
-  tab = resume(player.ripe_workshop(), has_touch_screen: true)
+  tab = resume(games.ripe_workshop(), has_touch_screen: true)
   tab.resize(390, 664)
   (rack, strip) = (tab.bounding_box(css(".rack")), tab.bounding_box(scissors(1)))
   tab.finger_down(css(".rack"), strip.x - rack.x + strip.width * 0.82, strip.y - rack.y + 3.0)
@@ -168,7 +166,7 @@ test "two taps make a cut, and time slows down between them" {
 
 test "on a phone on its side, the loupe covers no strip however far the page has been scrolled" {
   set_time_limit(120s)
-  tab = resume(each(player.ripe_workshop(), with_five_muddy_strips()))
+  tab = resume(each(games.ripe_workshop(), games.with_five_muddy_strips()))
   (width, height) = each((844, 390), (667, 375), (568, 320))
   tab.resize(width, height)
   for key in ["enter", "home"] { tab.press_in(scissors(1), key) }
@@ -184,7 +182,7 @@ test "on a phone on its side, the loupe covers no strip however far the page has
 }
 
 fn ripe_phone(width: Int, height: Int) -> BrowserTab {
-  tab = resume(player.ripe_workshop(), has_touch_screen: true)
+  tab = resume(games.ripe_workshop(), has_touch_screen: true)
   tab.resize(width, height)
   tab
 }
@@ -211,7 +209,7 @@ test "a second tap that slides a little cuts where it landed" {
 test "a first tap that slides a little cuts nothing out, and a finger can still drag" {
   tab = ripe_phone(844, 390)
   touch(tab, 69, slides: [10.0])
-  expect cuttings(tab) == [] and saved_in(tab) == player.ripe_workshop()
+  expect cuttings(tab) == [] and saved_in(tab) == games.ripe_workshop()
   touch(tab, 99)
   expect tab.is_visible("Soak cutting 1: 6.5 ml, 100% blue")
   touch(tab, 49, slides: [tab.bounding_box(scissors(1)).height * 0.2])
@@ -233,7 +231,7 @@ test "a sliver can still be cut on purpose, by two taps or by a mouse's drag" {
 test "a finger taps where it landed if it keeps within 12 pixels, and otherwise drags" {
   set_time_limit(240s)
   (width, height) = each((568, 320), (390, 800), (2560, 1440))
-  (tab, ripe) = (ripe_phone(width, height), player.ripe_workshop())
+  (tab, ripe) = (ripe_phone(width, height), games.ripe_workshop())
   var rng = random.new(u32(width))
   for _ in 0..10 {
     tab.store(:local, "workshop", json.encode(ripe))

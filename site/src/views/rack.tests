@@ -1,7 +1,7 @@
 import test_tabs { BrowserTab, css, open_tab, wait }
 import ../player { cut, cuttings, resume, ripe_game, soak }
 import ../rules/apprentice
-import ../rules/workshop { with_upgrades }
+import ../rules/games
 
 with test_tabs
 
@@ -30,7 +30,7 @@ test "a double click buys the upgrade that's on offer, and not the next one too"
 
 test "on a small phone on its side, a tap on the edge of Spirit buys nothing" {
   set_time_limit(120s)
-  tab = resume(with_upgrades(2, 170), has_touch_screen: true)
+  tab = resume(games.with_upgrades(2, 170), has_touch_screen: true)
   (width, height) = each((568, 320), (640, 360))
   tab.resize(width, height)
   (rack, spirit) = (tab.bounding_box(css(".rack")), tab.bounding_box("Spirit in jar 4"))

@@ -1,7 +1,8 @@
 import test_tabs { BrowserTab, css }
-import ../player { game_with_cuttings, resume, ripe_workshop, soak }
+import ../player { game_with_cuttings, resume, soak }
 import ../rules/apprentice
 import ../rules/dye { Mix }
+import ../rules/games
 import ../rules/order { Order }
 import ../rules/strip { Span }
 
@@ -64,7 +65,7 @@ fn verdict(tab: BrowserTab, label: Literal) -> List<Text> {
 
 test "a near miss is told what to add, and sells once that's done" {
   set_time_limit(120s)
-  var workshop = ripe_workshop()
+  var workshop = games.ripe_workshop()
   workshop.hang(2, workshop.shelf.find(:raven) else panic("it's there from the start"), :water)
   while workshop.is_developing() { workshop.pass_time(100) }
   for bottle, (jar, low, high) in [(0, 69, 100), (2, 50, 100), (0, 49, 69)] {
@@ -85,7 +86,7 @@ test "a near miss is told what to add, and sells once that's done" {
 }
 
 test "water doesn't make an order turn good dye away, or take the wrong one" {
-  var workshop = ripe_workshop()
+  var workshop = games.ripe_workshop()
   for bottle, (low, high) in [(69, 100), (49, 69), (30, 49)] {
     workshop.soak(workshop.cut(0, Span { low, high }), bottle)
   }
