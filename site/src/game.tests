@@ -1,6 +1,6 @@
 import json
 import test_tabs { BrowserTab, css, open_blank_tab, open_tab, role, wait }
-import ./player { cuttings, game_with_cuttings, paused_game, resume, saved_in }
+import ./player { cuttings, game_with_cuttings, open_save, paused_game, resume, saved_in, statuses }
 import ./rules/apprentice
 import ./rules/games
 
@@ -21,10 +21,10 @@ test "a reload keeps the cuttings, the bottles and the coins, and doesn't reopen
 test "a saved game waits until it's resumed, and can be paused again" {
   tab = paused_game()
   wait(30s)
-  expect tab.texts(css(".tag small"))[1] == "paused"
+  expect statuses(tab)[1] == "paused"
   tab.click("Resume")
   wait(1s)
-  expect tab.texts(css(".tag small"))[1] == "climbing"
+  expect statuses(tab)[1] == "climbing"
   tab.click("Pause")
   wait(30s)
   player.cut(tab, 2, 69, 95)
@@ -36,7 +36,7 @@ test "a reload doesn't turn the clock back on a strip" {
   tab.click("Resume")
   wait(9s)
   tab.reload()
-  expect tab.texts(css(".tag small"))[1] == "crowding the edge"
+  expect statuses(tab)[1] == "crowding the edge"
 }
 
 test "a second tab can't sell the same bottle again" {
@@ -57,18 +57,10 @@ test "a second tab can't sell the same bottle again" {
 
 const question = "Your saved game couldn't be read."
 
-fn open_with_save(text: Str) -> BrowserTab {
-  tab = open_blank_tab()
-  tab.store(:local, "workshop", text)
-  tab.visit("/")
-  tab.set_frame_rate(4)
-  tab
-}
-
 test "a save that's been cut short is kept until the player agrees to a new game" {
   set_time_limit(120s)
   damaged = json.encode(apprentice.after_orders(15)).first_bytes(500)
-  tab = open_with_save(damaged)
+  tab = open_save(damaged)
   expect tab.is_visible(question)
   for key in ["escape", "p", "?"] { tab.press(key) }
   wait(10s)
@@ -82,15 +74,14 @@ test "a save that's been cut short is kept until the player agrees to a new game
 }
 
 test "two tabs both ask about a save that's turned away, and one answer does for both" {
-  first =
-    open_with_save(json.encode(games.after_first_sale()).replace(`"coins":12`, `"coins":1000`))
+  first = open_save(json.encode(games.after_first_sale()).replace(`"coins":12`, `"coins":1000`))
   second = open_tab("/")
   expect first.is_visible(question) and second.is_visible(question)
   first.click("Start a new game")
   wait(1s)
   expect not second.is_visible(question) and second.is_visible("The ink is paused.")
   expect second.texts(css(".purse, .tag small")) == ["0 coins", "paused", "paused"]
-  expect first.texts(css(".tag small")) == ["climbing", "climbing"]
+  expect statuses(first) == ["climbing", "climbing"]
 }
 
 // The first few aren't a game at all, and each of the rest breaks one of a game's rules.
@@ -130,7 +121,7 @@ test "whatever is wrong with a save, the page asks, and only its one button repl
 }
 
 test "a tab that's asking follows the next save that can be read, and no other, even if it slept" {
-  tab = open_with_save("")
+  tab = open_save("")
   is_heard = each(true, false)
   for text in [some("null"), none, some(json.encode(games.after_first_sale()))] {
     expect tab.is_visible(question)
@@ -148,7 +139,7 @@ test "a tab that's asking follows the next save that can be read, and no other, 
 }
 
 test "an answer that comes just after another tab has saved doesn't replace that game" {
-  tab = open_with_save("")
+  tab = open_save("")
   tab.store(:local, "workshop", json.encode(games.after_first_sale()), is_heard: false)
   tab.click("Start a new game")
   expect tab.texts(css(".purse")) == ["12 coins"] and saved_in(tab) == games.after_first_sale()

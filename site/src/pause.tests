@@ -1,12 +1,10 @@
 import json
-import test_tabs { BrowserTab, css, open_tab, wait }
-import ./player { cut, resume, ripe_game, saved_in, soak }
+import test_tabs { open_tab, wait }
+import ./player { cut, resume, ripe_game, saved_in, soak, statuses }
 import ./rules/games
 import ./rules/workshop { Workshop }
 
 with test_tabs
-
-fn statuses(tab: BrowserTab) -> List<Text> { tab.texts(css(".tag small")) }
 
 test "a strip that's spotted in a pause waits with the rest, and climbs when they do" {
   set_time_limit(120s)

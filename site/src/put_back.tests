@@ -1,7 +1,8 @@
-import test_tabs { BrowserTab, css, open_blank_tab, open_tab, role, wait }
+import test_tabs { BrowserTab, css, open_tab, role, wait }
 import ./app { screens }
 import ./player {
-  cut, cuttings, game_with_cuttings, ledger, resume, ripe_game, saved_in, scroll_until, soak, tag,
+  bottle_label, cut, cuttings, game_with_cuttings, ledger, resume, ripe_game, saved_in,
+  scroll_until, soak, tag,
 }
 import ./rules/games
 import ./rules/strip { Span }
@@ -14,8 +15,6 @@ fn tooltip(tab: BrowserTab) -> List<Text> {
   tab.texts(role(:tooltip))
 }
 
-fn label(tab: BrowserTab) -> List<Text> { tab.texts(css(".label h3, .contents, .label .water")) }
-
 test "a rinsed bottle gets back its dyes and its water" {
   set_time_limit(120s)
   tab = ripe_game()
@@ -26,7 +25,7 @@ test "a rinsed bottle gets back its dyes and its water" {
   tab.click("Rinse out bottle A")
   expect tooltip(tab) == ["Put back bottle A"]
   tab.click("Put back")
-  expect label(tab) == ["A · 18.0 ml", "54% blue, 45% yellow", "6.0 ml"]
+  expect bottle_label(tab) == ["A · 18.0 ml", "54% blue, 45% yellow", "6.0 ml"]
   expect tab.value("Water") == "6000" and tab.texts(css(".match strong"))[0] == "39%"
   expect tab.is_disabled("Put back") and tab.count(css(".toast")) == 0
 }
@@ -55,7 +54,7 @@ test "a strip comes back with its cuts, and the work that was done meanwhile sta
   tab.click("Put back")
   expect tag(tab, 1) == ["Lamp black in water", "waiting for you"] and tab.count(css(".toast")) == 0
   expect saved_in(tab).jars[0] == strip
-  expect label(tab)[0] == "A · 6.5 ml" and tray.size == 1 and cuttings(tab) == tray
+  expect bottle_label(tab)[0] == "A · 6.5 ml" and tray.size == 1 and cuttings(tab) == tray
   cut(tab, 1, 69, 100)
   expect tab.is_visible("There's no ink between those two cuts.")
   cut(tab, 1, 49, 69)
@@ -98,11 +97,11 @@ test "a rinse is put back after a reload, into a bottle that isn't the one in us
   tab.click("Rinse out bottle A")
   tab.reload()
   for name in ["Bottle B", "Put back"] { tab.click(name) }
-  expect label(tab)[0] == "B · 0.0 ml"
+  expect bottle_label(tab)[0] == "B · 0.0 ml"
   tab.click("Bottle A")
-  expect label(tab) == ["A · 6.5 ml", "100% blue", "0.0 ml"]
+  expect bottle_label(tab) == ["A · 6.5 ml", "100% blue", "0.0 ml"]
   tab.reload()
-  expect label(tab) == ["A · 6.5 ml", "100% blue", "0.0 ml"] and tab.is_disabled("Put back")
+  expect bottle_label(tab) == ["A · 6.5 ml", "100% blue", "0.0 ml"] and tab.is_disabled("Put back")
 }
 
 test "the fullest strip counts as waste until it's back, even through a reload" {
@@ -127,11 +126,8 @@ test "putting back leaves the chosen ink as it is, whether that's a pot or a bot
 
 test "there's nothing to put back in an older game, or after starting over" {
   set_time_limit(120s)
-  tab = open_blank_tab()
-  tab.store(:local, "workshop", games.before_put_back)
-  tab.visit("/")
-  tab.set_frame_rate(4)
-  expect tag(tab, 3)[0] == "Second run in spirit" and label(tab)[0] == "A · 6.2 ml"
+  tab = player.open_save(games.before_put_back)
+  expect tag(tab, 3)[0] == "Second run in spirit" and bottle_label(tab)[0] == "A · 6.2 ml"
   expect tab.is_disabled("Put back")
   tab.click("Rinse out bottle A")
   expect tab.is_enabled("Put back")
@@ -157,9 +153,9 @@ test "a notice says where a thing went if its own place had been filled" {
   soak(tab, 3)
   tab.click("Put back")
   expect tab.is_visible("Bottle A isn't empty, so it's all in bottle B.")
-  expect label(tab) == ["A · 6.0 ml", "100% crimson", "0.0 ml"]
+  expect bottle_label(tab) == ["A · 6.0 ml", "100% crimson", "0.0 ml"]
   tab.click("Bottle B")
-  expect label(tab) == ["B · 6.5 ml", "100% blue", "0.0 ml"]
+  expect bottle_label(tab) == ["B · 6.5 ml", "100% blue", "0.0 ml"]
 }
 
 test "with no empty jar, a notice says how long the strip is kept" {
@@ -197,7 +193,7 @@ test "the keyboard can put a thing back, and the shortcuts work once the button 
   tab.click("Throw away cutting 1")
   tab.press_in("Put back", "enter")
   tab.press("c")
-  expect cuttings(tab).size == 3 and label(tab)[0] == "C · 0.0 ml"
+  expect cuttings(tab).size == 3 and bottle_label(tab)[0] == "C · 0.0 ml"
 }
 
 fn is_in_view(tab: BrowserTab, target: Str, width: Int, height: Int) -> Bool {

@@ -1,4 +1,4 @@
-import test_tabs { BrowserTab, becomes_true, css, open_blank_tab, open_tab, role, wait }
+import test_tabs { BrowserTab, becomes_true, css, open_tab, role, wait }
 import ./player { cut, cuttings, ledger, resume, ripe_game, saved_in, scroll_until, soak, tag }
 import ./rules/bottle { Bottle }
 import ./rules/dye { Mix }
@@ -181,10 +181,7 @@ test "two tabs that have chosen the same bottle can't both spot it" {
 
 test "an older game's bottle is spotted in a pause, and stays on the pencil line through a reload" {
   set_time_limit(120s)
-  tab = open_blank_tab()
-  tab.store(:local, "workshop", games.before_second_runs)
-  tab.visit("/")
-  tab.set_frame_rate(4)
+  tab = player.open_save(games.before_second_runs)
   expect tab.texts(css(".tag span")) == ["Lamp black in water", "Walnut in spirit"]
   expect cuttings(tab) == ["2.0 ml"]
   expect tab.texts(css(".label h3, .contents")) == ["A · 14.0 ml", "54% blue, 45% yellow"]

@@ -1,9 +1,7 @@
 import json
 import random
 import test_tabs { BrowserTab, css, wait }
-import ../player {
-  cut, cuttings, paused_game, point_at_mark, resume, ripe_game, saved_in, scissors,
-}
+import ../player { cut, cuttings, paused_game, point_at_mark, resume, ripe_game, saved_in, scissors, statuses }
 import ../rules/games
 
 with test_tabs
@@ -134,7 +132,7 @@ test "cutting bare paper is explained, and harms nothing" {
   tab = ripe_game()
   cut(tab, 1, 22, 28)
   expect tab.is_visible("There's no ink between those two cuts.") and cuttings(tab) == []
-  expect tab.texts(css(".tag small")) == ["waiting for you", "waiting for you"]
+  expect statuses(tab) == ["waiting for you", "waiting for you"]
 }
 
 test "after the first sale, a strip that's left too long crowds together" {
@@ -142,7 +140,7 @@ test "after the first sale, a strip that's left too long crowds together" {
   cut(tab, 1, 10, 20)
   tab.click("Resume")
   wait(15s)
-  expect tab.texts(css(".tag small")) == ["stopped", "crowding the edge"]
+  expect statuses(tab) == ["stopped", "crowding the edge"]
   cut(tab, 2, 94, 100)
   expect tab.name_of(css("li:nth-child(2) .cutting")).contains("crimson")
   expect tab.name_of(css("li:nth-child(2) .cutting")).contains("orange")

@@ -1,5 +1,5 @@
-import test_tabs { css, role, wait }
-import ../player { cut, game_with_cuttings, paused_game, resume, soak }
+import test_tabs { css, wait }
+import ../player { cut, game_with_cuttings, ledger, paused_game, resume, soak }
 import ../rules/apprentice
 import ../rules/order { Order }
 
@@ -31,9 +31,7 @@ test "the ledger follows each dye to where it went" {
   tab.click("Deliver Kingfisher")
   soak(tab, 2)
   tab.click("Throw away the strip in jar 1")
-  tab.click(css(".book-button"))
-  tab.click(role(:tab, "Ledger"))
-  expect tab.texts(css("tbody tr")) == [
+  expect ledger(tab) == [
     "Yellow 5.5 0.0 0.0 5.5 0.0 0.0",
     "Orange 8.5 8.5 0.0 0.0 0.0 0.0",
     "Crimson 12.0 6.0 6.0 0.0 0.0 0.0",
@@ -51,14 +49,12 @@ test "the ledger doesn't round, so a row adds up after the dropper has split a b
   tab.click("Bottle B")
   tab.click("Drip A into B")
   tab.click("Rinse out bottle B")
-  tab.click(css(".book-button"))
-  tab.click(role(:tab, "Ledger"))
 
   // Half a milliliter of 5.5 parts of yellow to 6.5 of blue has 229 microliters of yellow.
-  rows = tab.texts(css("tbody tr"))
+  rows = ledger(tab)
   expect rows[0] == "Yellow 5.5 0.0 0.0 5.271 0.0 0.229"
   expect rows[4] == "Blue 10.0 3.5 0.0 6.229 0.0 0.271"
-  expect tab.texts(css("thead th"))
+  expect player.ledger_headings(tab)
     == ["Dye", "Spotted", "On strips", "In cuttings", "In bottles", "Delivered", "Waste"]
 }
 

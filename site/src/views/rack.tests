@@ -1,5 +1,5 @@
 import test_tabs { BrowserTab, css, open_tab, wait }
-import ../player { cut, cuttings, resume, ripe_game, soak }
+import ../player { cut, cuttings, resume, ripe_game, soak, statuses }
 import ../rules/apprentice
 import ../rules/games
 
@@ -48,8 +48,6 @@ fn early_game() -> BrowserTab {
   wait(15s)
   tab
 }
-
-fn statuses(tab: BrowserTab) -> List<Text> { tab.texts(css(".tag small")) }
 
 test "a strip that's cut early waits, until there's no color left on it" {
   set_time_limit(120s)
