@@ -1,11 +1,11 @@
 import test_tabs { BrowserTab, css, open_tab, role, wait }
-import ./app { screens }
 import ./player {
   bottle_label, cut, cuttings, game_with_cuttings, ledger, resume, ripe_game, saved_in,
   scroll_until, soak, tag,
 }
 import ./rules/games
 import ./rules/strip { Span }
+import ./screens
 
 with test_tabs
 
@@ -211,7 +211,7 @@ test "the button is in view straight after a slip, wherever the page has been sc
   for (low, high) in [(69, 100), (49, 69)] { _ = start.cut(0, Span { low, high }) }
   start.soak(0, 0)
   tab = resume(start, has_touch_screen: true)
-  for (width, height) in screens + [(390, 800), (1280, 400)] {
+  for (width, height) in screens.usual + [(390, 800), (1280, 400)] {
     tab.resize(width, height)
     for slip in ["Rinse out bottle A", "Throw away cutting 2", "Throw away the strip in jar 1"] {
       scroll_until(tab, slip, 80.0)
