@@ -3,43 +3,10 @@ import test_tabs { BrowserTab, css, open_tab, wait }
 import ./player { cut, game_with_cuttings, resume, soak }
 import ./rules/apprentice
 import ./rules/games
+import ./rules/workshop { Workshop }
 import ./screens
 
 with test_tabs
-
-test "the workshop fits a phone, a tablet and a small laptop" {
-  set_time_limit(120s)
-  tab = resume(games.busy_workshop())
-  for (width, height) in [(360, 740), (820, 1180), (1280, 650)] {
-    tab.resize(width, height)
-    expect not tab.overflows_horizontally(css("html"))
-  }
-
-  last_order = tab.bounding_boxes(css(".ticket"))[2]
-  expect last_order.y + last_order.height <= 650.0
-}
-
-test "on a phone, the notice of the first sale leaves Pause within reach" {
-  tab = game_with_cuttings()
-  tab.resize(390, 800)
-  soak(tab, 1)
-  tab.click("Deliver Kingfisher")
-  wait(1s)
-  expect not tab.bounding_box(css(".toast")).overlaps(tab.bounding_box("Pause"))
-  tab.click("Pause")
-  expect tab.is_visible("The ink is paused.")
-}
-
-test "a run of refused drips doesn't hide the strips" {
-  tab = game_with_cuttings()
-  soak(tab, 1)
-  tab.click("Bottle B")
-  tab.type("Water", "30000")
-  for _ in 0..6 { tab.click("Drip A into B") }
-  wait(1s)
-  strip = tab.bounding_box("Scissors on strip 2")
-  expect not tab.bounding_boxes(css(".toast")).any(notice => notice.overlaps(strip))
-}
 
 test "a phone on its side shows whole strips, the pots and the jars' buttons without scrolling" {
   set_time_limit(120s)
@@ -72,16 +39,31 @@ test "the masthead keeps to one row, with all of its buttons in the window, on a
   }
 }
 
-// A rich game with this many upgrades, whose jars are either all empty or all full. A full bottle
-// makes its label as wide as it gets.
-fn shopping(upgrades: Int, has_strips: Bool, has_touch_screen: Bool) -> BrowserTab {
-  var workshop = games.with_upgrades(upgrades, 12_345)
-  workshop.set_water(0, 30_000)
-  if has_strips {
+test "a small laptop shows all three orders without scrolling" {
+  set_time_limit(120s)
+  tab = resume(games.busy_workshop())
+  tab.resize(1280, 650)
+  last_order = tab.bounding_boxes(css(".ticket"))[2]
+  expect last_order.y + last_order.height <= 650.0
+}
+
+// A game that opens paused, a busy one, and rich ones with each number of upgrades, whose jars are
+// either all empty or all full. A full bottle makes its label as wide as it gets.
+fn games_to_fit() -> List<Workshop> {
+  var workshops: List<Workshop> = [games.after_first_sale(), games.busy_workshop()]
+  for upgrades in 0..=3 {
+    var workshop = games.with_upgrades(upgrades, 12_345)
+    workshop.set_water(0, 30_000)
+    workshops.push(workshop)
     for jar in 0..workshop.jars.size { workshop.hang(jar, 0, :spirit) }
+    workshops.push(workshop)
   }
 
-  resume(workshop, has_touch_screen: has_touch_screen)
+  workshops
+}
+
+fn is_too_wide(tab: BrowserTab) -> Bool {
+  tab.overflows_horizontally(css("html, .masthead, .offer, .rack .ledge, .rack .ledge button"))
 }
 
 fn is_offer_behind_masthead(tab: BrowserTab) -> Bool {
@@ -90,32 +72,41 @@ fn is_offer_behind_masthead(tab: BrowserTab) -> Bool {
   tab.bounding_box(css(".offer")).y < masthead.y + masthead.height
 }
 
-test "whatever has been bought, the page fits every width from 320 up, and so does the offer" {
-  set_time_limit(120s)
-  tab = shopping(each(0..=3), each(false, true), each(false, true))
-  expect screens.many().filter(((width, height)) => {
-    tab.resize(width, height)
-    tab.overflows_horizontally(css("html, .masthead, .offer, .rack .ledge, .rack .ledge button"))
-      or is_offer_behind_masthead(tab)
-  }) == []
+// Whether a strip, or a button of the shelf or the rack, overlaps any other strip or button. In a
+// window that's shorter than any phone, the tops of the bins are known to go behind the masthead.
+fn is_control_covered(tab: BrowserTab, height: Int) -> Bool {
+  others = if height < 320 { "main button, .reach" } else { "button, .reach" }
+  controls = tab.bounding_boxes(css(others))
+  wet_side = tab.bounding_boxes(css(".wet-side button, .reach"))
+  wet_side.any(box => controls.count(other => box.overlaps(other)) > 1)
 }
 
-test "whatever has been bought, no button lies over another or over a strip, on any screen" {
+test "whatever has been bought, the page fits every width from 320 up, and no control is covered" {
   set_time_limit(120s)
-  tab = shopping(each(0..=3), each(false, true), each(false, true))
-  expect screens.many().filter(((width, height)) => {
+  workshops = games_to_fit()
+  tab = resume(workshops[each(0..workshops.size)], has_touch_screen: each(false, true))
+  var flaws = List<Text>()
+  for (width, height) in screens.many() {
     tab.resize(width, height)
-    controls = tab.bounding_boxes(css(".wet-side button, .reach"))
-    controls.any(box => controls.count(other => box.overlaps(other)) > 1)
-  }) == []
+    screen = "at {width} by {height}"
+    if is_too_wide(tab) { flaws.push("too wide {screen}") }
+    if is_offer_behind_masthead(tab) { flaws.push("the offer is behind the masthead {screen}") }
+    if is_control_covered(tab, height) { flaws.push("a control is covered {screen}") }
+  }
+
+  expect flaws == []
 }
 
-// The screens on which something in the first group lies over something in the second.
-fn screens_with_overlap(tab: BrowserTab, group: Str, other_group: Str) -> List<(Int, Int)> {
+fn does_notice_cover_anything(tab: BrowserTab) -> Bool {
+  needed = tab.bounding_boxes(css(".reach, .masthead button"))
+  tab.bounding_boxes(css(".toast")).any(notice => needed.any(box => notice.overlaps(box)))
+}
+
+// The screens on which a notice lies over a strip or over a button of the masthead.
+fn screens_covered_by_notices(tab: BrowserTab) -> List<(Int, Int)> {
   screens.usual.filter(((width, height)) => {
     tab.resize(width, height)
-    others = tab.bounding_boxes(css(other_group))
-    tab.bounding_boxes(css(group)).any(box => others.any(other => box.overlaps(other)))
+    does_notice_cover_anything(tab)
   })
 }
 
@@ -129,29 +120,35 @@ test "however many notices there are, the newest shows, and none covers a strip 
   tab.click("Deliver Ultramarine")
   wait(1s)
   expect tab.texts(css(".toast")).any(notice => notice.contains("joins your swatch book"))
-  expect screens_with_overlap(tab, ".toast", ".reach, .masthead button") == []
+  expect screens_covered_by_notices(tab) == []
 }
 
-test "the longest notice covers no strip or the masthead, even when it shows twice" {
+// That "Put back" has no empty jar is the longest notice, and a drip is the likeliest to repeat.
+test "a move that's refused again and again covers no strip or the masthead with its notices" {
   set_time_limit(120s)
-  var workshop = games.ripe_workshop()
+  var workshop = games.with_cuttings()
+  workshop.soak(0, 0)
+  workshop.set_water(1, 30_000)
   workshop.discard_strip(1)
   for jar in 1..3 { workshop.hang(jar, 0, :water) }
   tab = resume(workshop, has_touch_screen: each(false, true))
-  for _ in 0..2 { tab.click("Put back") }
+  tab.click("Bottle B")
+  (move, times) = each(("Put back", 2), ("Drip A into B", 6))
+  for _ in 0..times { tab.click(move) }
   wait(1s)
-  expect screens_with_overlap(tab, ".toast", ".reach, .masthead button") == []
+  expect tab.count(css(".toast")) > 0 and not does_notice_cover_anything(tab)
+  expect screens_covered_by_notices(tab) == []
 }
 
-test "no button lies over a strip, and no strip's bin over another button, on any screen" {
-  set_time_limit(120s)
-  tab = resume(
-    each(games.after_first_sale(), games.busy_workshop()),
-    has_touch_screen: each(false, true),
-  )
-  over_a_strip = screens_with_overlap(tab, "button", ".reach")
-  over_a_button = screens_with_overlap(tab, ".discard", "button:not(.discard)")
-  expect (over_a_strip, over_a_button) == ([], [])
+test "on a phone, the notice of the first sale leaves Pause within reach" {
+  tab = game_with_cuttings()
+  tab.resize(390, 800)
+  soak(tab, 1)
+  tab.click("Deliver Kingfisher")
+  wait(1s)
+  expect not tab.bounding_box(css(".toast")).overlaps(tab.bounding_box("Pause"))
+  tab.click("Pause")
+  expect tab.is_visible("The ink is paused.")
 }
 
 test "the fullest loupe is all in the window, and covers no strip, on any screen" {
@@ -164,7 +161,6 @@ test "the fullest loupe is all in the window, and covers no strip, on any screen
     loupe = tab.bounding_box(css(".loupe"))
     expect tab.count(css(".loupe small")) == 7
     expect not tab.bounding_boxes(css(".reach")).any(strip => strip.overlaps(loupe))
-    expect loupe.x >= 0.0 and loupe.x + loupe.width <= F64(width)
-    expect loupe.y >= 0.0 and loupe.y + loupe.height <= F64(height)
+    expect player.is_in_view(tab, css(".loupe"), width, height)
   }
 }

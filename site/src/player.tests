@@ -83,6 +83,15 @@ fn ledger_page(tab: BrowserTab) -> (List<Text>, List<Text>) {
 pub fn ledger_headings(tab: BrowserTab) -> List<Text> { ledger_page(tab).0 }
 pub fn ledger(tab: BrowserTab) -> List<Text> { ledger_page(tab).1 }
 
+// Whether all of the element is in a window of this size.
+pub fn is_in_view(tab: BrowserTab, target: Str, width: Int, height: Int) -> Bool {
+  box = tab.bounding_box(target)
+  box.x >= 0.0
+    and box.x + box.width <= F64(width)
+    and box.y >= 0.0
+    and box.y + box.height <= F64(height)
+}
+
 // The game that a reload would bring back.
 pub fn saved_in(tab: BrowserTab) -> Workshop {
   json.decode<Workshop>(tab.stored(:local, "workshop") else panic("nothing has been saved"))

@@ -1,6 +1,6 @@
 import test_tabs { BrowserTab, css, open_tab, role, wait }
 import ./player {
-  bottle_label, cut, cuttings, game_with_cuttings, ledger, resume, ripe_game, saved_in,
+  bottle_label, cut, cuttings, game_with_cuttings, is_in_view, ledger, resume, ripe_game, saved_in,
   scroll_until, soak, tag,
 }
 import ./rules/games
@@ -194,14 +194,6 @@ test "the keyboard can put a thing back, and the shortcuts work once the button 
   tab.press_in("Put back", "enter")
   tab.press("c")
   expect cuttings(tab).size == 3 and bottle_label(tab)[0] == "C · 0.0 ml"
-}
-
-fn is_in_view(tab: BrowserTab, target: Str, width: Int, height: Int) -> Bool {
-  box = tab.bounding_box(target)
-  box.x >= 0.0
-    and box.x + box.width <= F64(width)
-    and box.y >= 0.0
-    and box.y + box.height <= F64(height)
 }
 
 // The short window on a desktop scrolls too.

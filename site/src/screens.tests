@@ -16,7 +16,7 @@ pub fn many() -> List<(Int, Int)> {
   usual
     + [
       (384, 800), (385, 800), (592, 800), (593, 800), (640, 360), (320, 256), (400, 300),
-      (495, 320), (496, 320), (480, 320), (568, 260),
+      (495, 320), (496, 320), (480, 320), (568, 260), (820, 1180), (1280, 650),
     ]
     + List.filled_by(12, step => (331 + step * step * 8, 800))
     + List.filled_by(8, step => (480 + step * step * 13, 340))
