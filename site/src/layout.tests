@@ -28,6 +28,18 @@ test "a phone on its side shows whole strips, the pots and the jars' buttons wit
   }
 }
 
+test "the shelf is beside the rack from 496 pixels wide and up to 576 high, and else above it" {
+  tab = player.ripe_game()
+  for (width, height, is_beside) in [
+    (496, 320, true), (844, 576, true), (495, 320, false), (844, 577, false),
+  ] {
+    tab.resize(width, height)
+    (shelf, rack) = (tab.bounding_box(css(".shelf")), tab.bounding_box(css(".rack")))
+    expect (shelf.x + shelf.width <= rack.x) == is_beside
+    expect (shelf.y + shelf.height <= rack.y) == not is_beside
+  }
+}
+
 test "the masthead keeps to one row, with all of its buttons in the window, on any screen" {
   set_time_limit(120s)
   tab = resume(apprentice.after_orders(15), has_touch_screen: each(false, true))

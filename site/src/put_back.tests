@@ -173,6 +173,37 @@ test "with no empty jar, a notice says how long the strip is kept" {
   expect saved_in(tab) == before and tab.is_enabled("Put back")
 }
 
+test "a full tray refuses a cut and Put back, each in its own words" {
+  set_time_limit(120s)
+  tab = ripe_game()
+  cut(tab, 1, 49, 69)
+  tab.click("Throw away cutting 1")
+  for low in 72..88 by 2 { cut(tab, 1, low, low + 2) }
+  before = saved_in(tab)
+  cut(tab, 1, 30, 49)
+  expect tab.is_visible("The tray is full. Soak a cutting, or throw one away.")
+  tab.click("Put back")
+  expect tab.is_visible("The tray is full. Soak a cutting to make room for it.")
+  expect saved_in(tab) == before and cuttings(tab).size == 8 and tab.is_enabled("Put back")
+}
+
+test "with water in every bottle, a notice says how to make room for what was rinsed out" {
+  set_time_limit(120s)
+  tab = ripe_game()
+  cut(tab, 1, 69, 99)
+  soak(tab, 1)
+  tab.click("Rinse out bottle A")
+  for name in ["Bottle A", "Bottle B", "Bottle C"] {
+    tab.click(name)
+    tab.type("Water", "1000")
+  }
+
+  before = saved_in(tab)
+  tab.click("Put back")
+  expect tab.is_visible("There's no empty bottle for it. Empty one without rinsing it out.")
+  expect saved_in(tab) == before and tab.is_enabled("Put back")
+}
+
 test "two tabs can't both put the same thing back" {
   set_time_limit(120s)
   first = game_with_cuttings()

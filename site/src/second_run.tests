@@ -164,6 +164,24 @@ test "a chosen bottle can still be changed, and is previewed and spotted as it i
   expect offers(tab) == [from_pot]
 }
 
+test "a drip into the chosen bottle keeps it the ink, and another bottle brings back the last pot" {
+  set_time_limit(120s)
+  tab = ripe_game()
+  tab.click("Pot 4: Raven, not tried yet")
+  for (name, low, high) in [("Bottle A", 69, 99), ("Bottle B", 49, 69)] {
+    tab.click(name)
+    cut(tab, 1, low, high)
+    soak(tab, 1)
+  }
+
+  for label in ["Part again", "Drip A into B"] { tab.click(label) }
+  expect offers(tab) == ["Spot bottle B and stand it in…"]
+  tab.click("Bottle A")
+  expect offers(tab) == ["Spot Raven and stand it in…"]
+  tab.click("Water in jar 3")
+  expect tag(tab, 3)[0] == "Raven in water"
+}
+
 test "two tabs that have chosen the same bottle can't both spot it" {
   set_time_limit(120s)
   first = game_with_blend()

@@ -1,10 +1,20 @@
 import json
 import random
 import test_tabs { BrowserTab, css, wait }
-import ../player { cut, cuttings, paused_game, point_at_mark, resume, ripe_game, saved_in, scissors, statuses }
+import ../player {
+  cut, cuttings, paused_game, point_at_mark, resume, ripe_game, saved_in, scissors, statuses,
+}
 import ../rules/games
 
 with test_tabs
+
+fn click_mark(tab: BrowserTab, jar: Int, mark: Int) {
+  point_at_mark(tab, jar, mark)
+  tab.pointer_down()
+  tab.pointer_up()
+}
+
+fn spans_cut(tab: BrowserTab) -> List<Span> { saved_in(tab).tray.filter_map(slot => slot?.span) }
 
 test "the loupe shows what a cutting will hold, and the tray gets just that" {
   tab = ripe_game()
@@ -17,6 +27,20 @@ test "the loupe shows what a cutting will hold, and the tray gets just that" {
   tab.pointer_up()
   expect tab.is_visible("Soak cutting 1: 12.0 ml, 54% blue, 45% yellow")
   expect tab.count(css(".loupe")) == 0
+}
+
+test "the loupe says when there's no dye between the cuts" {
+  tab = ripe_game()
+  point_at_mark(tab, 1, 22)
+  tab.pointer_down()
+  point_at_mark(tab, 1, 28)
+  expect tab.texts(css(".loupe > :is(strong, small)")) == ["0.0 ml", "no dye"]
+}
+
+test "less than a hundredth of a cutting is called a trace" {
+  tab = ripe_game()
+  cut(tab, 1, 30, 71)
+  expect tab.is_visible("Soak cutting 1: 11.6 ml, 51% crimson, 47% yellow, a trace of blue")
 }
 
 test "the loupe covers none of the next strip, nor its own strip or a bin" {
@@ -84,20 +108,23 @@ test "the cuts fall on the very marks that the keys or the pointer chose" {
   }
 
   cut(tab, 1, 77, 41)
-  expect saved_in(tab).tray.filter_map(slot => slot?.span)
-    == [Span { low: 0, high: 94 }, Span { low: 41, high: 77 }]
+  expect spans_cut(tab) == [Span { low: 0, high: 94 }, Span { low: 41, high: 77 }]
+}
+
+test "a cut that's begun by a key can be finished by the mouse" {
+  tab = ripe_game()
+  tab.press_in(scissors(1), "enter")
+  click_mark(tab, 1, 99)
+  expect spans_cut(tab) == [Span { low: 50, high: 99 }]
+  expect tab.is_visible("Soak cutting 1: 12.0 ml, 54% blue, 45% yellow")
 }
 
 test "a cut that's begun on one strip isn't finished on another" {
   tab = ripe_game()
   tab.press_in(scissors(1), "enter")
-  point_at_mark(tab, 2, 95)
-  tab.pointer_down()
-  tab.pointer_up()
+  click_mark(tab, 2, 95)
   expect cuttings(tab) == []
-  point_at_mark(tab, 2, 65)
-  tab.pointer_down()
-  tab.pointer_up()
+  click_mark(tab, 2, 65)
   expect tab.is_visible("Soak cutting 1: 6.0 ml, 100% crimson")
 }
 
@@ -212,6 +239,17 @@ test "a first tap that slides a little cuts nothing out, and a finger can still 
   expect tab.is_visible("Soak cutting 1: 6.5 ml, 100% blue")
   touch(tab, 49, slides: [tab.bounding_box(scissors(1)).height * 0.2])
   expect tab.is_visible("Soak cutting 2: 5.5 ml, 100% yellow")
+}
+
+test "a shaky click is made where the mouse was let go, and a shaky tap where the finger landed" {
+  set_time_limit(120s)
+  is_finger = each(false, true)
+  tab = if is_finger { ripe_phone(844, 390) } else { ripe_game() }
+  millimeter = tab.bounding_box(scissors(1)).height / 100.0
+  if is_finger { touch(tab, 74, slides: [-millimeter]) } else { cut(tab, 1, 74, 73) }
+  expect cuttings(tab) == []
+  if is_finger { touch(tab, 99) } else { click_mark(tab, 1, 99) }
+  expect spans_cut(tab) == [Span { low: if is_finger { 74 } else { 73 }, high: 99 }]
 }
 
 test "a sliver can still be cut on purpose, by two taps or by a mouse's drag" {

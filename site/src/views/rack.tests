@@ -17,6 +17,12 @@ test "a jar is bought once there are coins for it, and can be used at once" {
   expect tab.is_visible("Scissors on strip 4")
 }
 
+test "just enough coins buy a jar, and a notice says so" {
+  tab = resume(games.with_upgrades(0, 40))
+  tab.click("Buy a fourth jar for 40 coins")
+  expect tab.is_visible("A fourth jar is yours.") and tab.texts(css(".purse")) == ["0 coins"]
+}
+
 test "a double click buys the upgrade that's on offer, and not the next one too" {
   set_time_limit(120s)
   tab = resume(apprentice.after_orders(15))

@@ -118,6 +118,18 @@ test "a full bottle is told to make room, until a drip has made some" {
   expect verdict(tab, "Rose")[1] == "Too strong. Add water."
 }
 
+test "a full bottle that's too pale isn't told to make room, and a fair match earns no tip" {
+  tab = player.ripe_game()
+  player.cut(tab, 1, 69, 99)
+  soak(tab, 1)
+  tab.type("Water", "23500")
+  expect verdict(tab, "Kingfisher")[1] == "Too pale. Use less water."
+  tab.type("Water", "1000")
+  expect verdict(tab, "Kingfisher")[0] == "92%"
+  tab.click("Deliver Kingfisher")
+  expect tab.is_visible("Kingfisher joins your swatch book. You're paid 8 coins.")
+}
+
 test "an impurity of less than a fiftieth shows in the match, and in the pay" {
   tab = player.ripe_game()
   player.cut(tab, 1, 49, 72)
