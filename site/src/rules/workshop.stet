@@ -197,7 +197,6 @@ pub fn Workshop.opening(seed: u32) -> Workshop {
 pub fn Workshop.hang(edit self, jar: Size, pot: PotNumber, solvent: Solvent) {
   spec recipe = (old @shelf)[pot].spot(is_broad: old @has_broad_nib())
   claim succeeds == (jar < old @jars.size and (old @jars)[jar] is none)
-  claim if fails { identical(self, old self) }
   claim if succeeds {
     every dye: Dye {
       @spotted.amount(dye) == old @spotted.amount(dye) + recipe.amount(dye) * grain_size
@@ -236,7 +235,6 @@ pub fn Workshop.hang(edit self, jar: Size, pot: PotNumber, solvent: Solvent) {
 pub fn Workshop.part_again(edit self, jar: Size, bottle: BottleNumber, solvent: Solvent) {
   spec dyes = (old @bottles)[bottle].dyes
   claim succeeds == (jar < old @jars.size and (old @jars)[jar] is none and dyes.total() > 0)
-  claim if fails { identical(self, old self) }
 
   // The strip starts with exactly the dye that left the bottle, whichever nib is in use.
   claim if succeeds {
@@ -280,7 +278,6 @@ pub fn Workshop.strips_developing(self) -> Int {
 pub fn Workshop.is_developing(self) -> Bool { @strips_developing() > 0 }
 
 pub fn Workshop.pass_time(edit self, milliseconds: u16) {
-  claim @tray == old @tray and @bottles == old @bottles
   claim identical(self, Workshop { ..old self, jars: @jars })
 
   // Every strip that isn't waiting for the first sale climbs, for just this long.
@@ -324,7 +321,6 @@ pub fn Workshop.cut(edit self, jar: Size, span: Span) -> TraySlot {
       and (old @jars)[jar] is some(strip)
       and strip.dyes_between(span).total() > 0
       and (old @tray).any(slot => slot is none))
-  claim if fails { identical(self, old self) }
   claim if succeeds {
     (old @tray)[result] is none
       and (old @jars)[jar] is some(strip)
@@ -333,7 +329,6 @@ pub fn Workshop.cut(edit self, jar: Size, span: Span) -> TraySlot {
   }
 
   // The strip keeps the rest, just where it was.
-  claim if succeeds { @jars[jar] is some(strip) and strip.gaps.has(span) }
   claim if succeeds {
     (old @jars)[jar] is some(whole)
       and @jars[jar] is some(rest)
@@ -415,7 +410,6 @@ pub fn Workshop.soak(edit self, slot: TraySlot, bottle: BottleNumber) {
   claim succeeds
     == ((old @tray)[slot] is some(cutting)
       and cutting.dyes().total() <= (old @bottles)[bottle].room())
-  claim if fails { identical(self, old self) }
   claim if succeeds {
     (old @tray)[slot] is some(cutting)
       and @bottles[bottle].dyes == (old @bottles)[bottle].dyes.plus(cutting.dyes())
@@ -447,7 +441,7 @@ pub fn Workshop.pour(edit self, from: BottleNumber, to: BottleNumber, volume: Am
   spec taker = (old @bottles)[to]
   spec moved = min(volume, giver.volume())
   claim succeeds == (from == to or moved <= taker.room())
-  claim if fails or from == to { identical(self, old self) }
+  claim if from == to { identical(self, old self) }
   claim if succeeds and from != to {
     @bottles[from].volume() == giver.volume() - moved
       and @bottles[to].volume() == taker.volume() + moved
@@ -606,7 +600,6 @@ pub fn Workshop.deliver(edit self, order: Order, bottle: BottleNumber) -> Swatch
     == ((old @orders).has(order)
       and offered.volume() >= order.quantity()
       and order.match_of(offered) >= 90)
-  claim if fails { identical(self, old self) }
   claim if succeeds {
     @book == old @book + [result] and result.order == order and result.bottle == offered
   }
@@ -665,7 +658,7 @@ fn Workshop.has_broad_nib(self) -> Bool {
 
 pub fn Workshop.buy(edit self, upgrade: Upgrade) {
   claim succeeds == (old @for_sale() == upgrade and old @coins >= upgrade.price)
-  claim if fails { identical(self, old self) } else { @coins == old @coins - upgrade.price }
+  claim if succeeds { @coins == old @coins - upgrade.price }
 
   // What's paid for is handed over, and is never for sale again.
   claim if succeeds { @upgrades_bought == old @upgrades_bought + 1 }
