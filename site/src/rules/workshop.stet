@@ -62,9 +62,11 @@ pub type Workshop {
   pub readonly jars: List<Strip?> = List.filled(starting_jars, none),
   pub readonly tray: List<Cutting?> = List.filled(tray_size, none),
   pub readonly bottles: List<Bottle> = List.filled(bottle_count, Bottle {}),
-  // All the dye that has ever been spotted from a pot, and all that has been thrown away.
+  // All the dye that has ever been spotted from a pot.
   pub readonly spotted: Mix = Mix {},
+  // The dye that has been thrown away or rinsed out, and hasn't been put back.
   pub readonly waste: Mix = Mix {},
+  // What "Put back" would return. Its dye counts as waste until then.
   pub readonly last_discard: Discard? = none,
   pub readonly orders: List<Order>,
   next_order: Size,
@@ -188,8 +190,10 @@ pub fn Workshop.opening(seed: u32) -> Workshop {
     for _ in 0..20 { workshop.pass_time(100) }
   }
 
+  // Hanging those took over the first pot, and the stream filled the rest. Every newcomer gets this
+  // shelf instead. It has all seven dyes, and its first pot has been tried, so that the empty jar
+  // has a forecast to show.
   workshop.shelf = [:lamp_black, :bog_oak, :midnight, :raven]
-
   workshop
 }
 
@@ -351,6 +355,13 @@ pub fn Workshop.cut(edit self, jar: Size, span: Span) -> TraySlot {
   slot
 }
 
+// Counts a thing's dye as waste, and remembers it for "Put back". This is given just those two
+// fields, since the workshop's dye doesn't add up again until the thing's place has been emptied.
+fn throw_away(take discard: Discard, edit waste: Mix, edit last_discard: Discard?) {
+  waste = waste.plus(discard.dyes())
+  last_discard = discard
+}
+
 pub fn Workshop.discard_strip(edit self, jar: Size) {
   claim if jar < old @jars.size and (old @jars)[jar] is some(strip) {
     @jars == (old @jars).with_item_at(jar, none) and every dye: Dye {
@@ -372,8 +383,7 @@ pub fn Workshop.discard_strip(edit self, jar: Size) {
   })
 
   if jar < @jars.size and @jars[jar] is some(strip) {
-    @waste = @waste.plus(dyes_in(strip.grains))
-    @last_discard = Discard.strip(jar, strip)
+    throw_away(:strip(jar, strip), edit @waste, edit @last_discard)
     @jars[jar] = none
   }
 }
@@ -400,8 +410,7 @@ pub fn Workshop.discard_cutting(edit self, slot: TraySlot) {
   })
 
   cutting = @tray[slot] else return
-  @waste = @waste.plus(cutting.dyes())
-  @last_discard = Discard.cutting(slot, cutting)
+  throw_away(:cutting(slot, cutting), edit @waste, edit @last_discard)
   @tray[slot] = none
 }
 
@@ -493,8 +502,7 @@ pub fn Workshop.rinse(edit self, bottle: BottleNumber) {
   })
 
   if @bottles[bottle].is_empty() { return }
-  @waste = @waste.plus(@bottles[bottle].dyes)
-  @last_discard = Discard.bottle(bottle, @bottles[bottle])
+  throw_away(:bottle(bottle, @bottles[bottle]), edit @waste, edit @last_discard)
   @bottles[bottle] = Bottle {}
 }
 
