@@ -19,22 +19,22 @@ pub type PotNumber = Int where 0 <= it < pot_count
 pub type TraySlot = Int where 0 <= it < tray_size
 pub type BottleNumber = Int where 0 <= it < bottle_count
 
-pub table Refusal | message: Str {
-  no_free_jar     | "There's already a strip in that jar."
-  no_dye          | "There's no dye in that bottle."
-  no_strip        | "There's no strip in that jar."
-  blank_paper     | "There's no ink between those two cuts."
-  tray_full       | "The tray is full. Soak a cutting, or throw one away."
-  no_cutting      | "That cutting has gone."
-  bottle_full     | "That won't fit in the bottle."
-  order_closed    | "That order has already been filled."
-  not_accepted    | "That isn't what the customer asked for."
-  not_for_sale    | "That isn't for sale."
-  too_poor        | "You haven't the coins for that yet."
-  nothing_thrown  | "There's nothing to put back."
-  no_empty_jar    | "There's no empty jar for it. It's only kept until you throw away or rinse out something else."
-  no_empty_slot   | "The tray is full. Soak a cutting to make room for it."
-  no_empty_bottle | "There's no empty bottle for it. Empty one without rinsing it out."
+pub table Refusal       | message: Str {
+  jar_taken             | "There's already a strip in that jar."
+  no_dye                | "There's no dye in that bottle."
+  no_strip              | "There's no strip in that jar."
+  blank_paper           | "There's no ink between those two cuts."
+  cut_needs_slot        | "The tray is full. Soak a cutting, or throw one away."
+  no_cutting            | "That cutting has gone."
+  bottle_full           | "That won't fit in the bottle."
+  order_closed          | "That order has already been filled."
+  not_accepted          | "That isn't what the customer asked for."
+  not_for_sale          | "That isn't for sale."
+  too_poor              | "You haven't the coins for that yet."
+  nothing_to_put_back   | "There's nothing to put back."
+  put_back_needs_jar    | "There's no empty jar for it. It's only kept until you throw away or rinse out something else."
+  put_back_needs_slot   | "The tray is full. Soak a cutting to make room for it."
+  put_back_needs_bottle | "There's no empty bottle for it. Empty one without rinsing it out."
 }
 
 // A page of the swatch book keeps the very bottle that was delivered.
@@ -225,7 +225,7 @@ pub fn Workshop.hang(edit self, jar: Size, pot: PotNumber, solvent: Solvent) {
     trials: @trials,
   })
 
-  if jar >= @jars.size or @jars[jar] is not none { fail Refusal.no_free_jar }
+  if jar >= @jars.size or @jars[jar] is not none { fail Refusal.jar_taken }
   ink = @shelf[pot]
   strip = Strip(ink, solvent, is_broad: @has_broad_nib())
   if not @trials.has((ink, solvent)) { @trials.push((ink, solvent)) }
@@ -254,7 +254,7 @@ pub fn Workshop.part_again(edit self, jar: Size, bottle: BottleNumber, solvent: 
   claim if succeeds { @jars == (old @jars).with_item_at(jar, @jars[jar]) }
   claim identical(self, Workshop { ..old self, jars: @jars, bottles: @bottles })
 
-  if jar >= @jars.size or @jars[jar] is not none { fail Refusal.no_free_jar }
+  if jar >= @jars.size or @jars[jar] is not none { fail Refusal.jar_taken }
   if @bottles[bottle].dyes.total() == 0 { fail Refusal.no_dye }
   @jars[jar] = Strip.second_run(@bottles[bottle].dyes, solvent)
   @bottles[bottle] = Bottle {}
@@ -349,7 +349,7 @@ pub fn Workshop.cut(edit self, jar: Size, span: Span) -> TraySlot {
   if jar >= @jars.size { fail Refusal.no_strip }
   var strip = @jars[jar] else fail Refusal.no_strip
   if strip.dyes_between(span).total() == 0 { fail Refusal.blank_paper }
-  slot = @tray.find_where(cutting => cutting is none) else fail Refusal.tray_full
+  slot = @tray.find_where(cutting => cutting is none) else fail Refusal.cut_needs_slot
   @tray[slot] = strip.cut(span)
   @jars[jar] = strip
   slot
@@ -552,20 +552,20 @@ pub fn Workshop.put_back(edit self) -> Size {
   claim every slot, contents in before.tray { contents is none or @tray[slot] == contents }
   claim every number, bottle in before.bottles { bottle.is_empty() or @bottles[number] == bottle }
 
-  discard = @last_discard else fail Refusal.nothing_thrown
+  discard = @last_discard else fail Refusal.nothing_to_put_back
   place = match discard {
     :strip(home, strip) => {
-      jar = place_for(home, @jars, none) else fail Refusal.no_empty_jar
+      jar = place_for(home, @jars, none) else fail Refusal.put_back_needs_jar
       @jars[jar] = strip
       jar
     }
     :cutting(home, cutting) => {
-      slot = place_for(home, @tray, none) else fail Refusal.no_empty_slot
+      slot = place_for(home, @tray, none) else fail Refusal.put_back_needs_slot
       @tray[slot] = cutting
       slot
     }
     :bottle(home, bottle) => {
-      number = place_for(home, @bottles, Bottle {}) else fail Refusal.no_empty_bottle
+      number = place_for(home, @bottles, Bottle {}) else fail Refusal.put_back_needs_bottle
       @bottles[number] = bottle
       number
     }

@@ -37,15 +37,15 @@ test "an order that has been filled won't pay for a second good bottle" {
 
 test "moves that make no sense are refused" {
   var workshop = with_parted_strip()
-  expect workshop.hang(0, 0, :spirit) fails Refusal.no_free_jar
-  expect workshop.hang(3, 0, :spirit) fails Refusal.no_free_jar
+  expect workshop.hang(0, 0, :spirit) fails Refusal.jar_taken
+  expect workshop.hang(3, 0, :spirit) fails Refusal.jar_taken
   expect workshop.cut(1, blue_band) fails Refusal.no_strip
   expect workshop.cut(3, blue_band) fails Refusal.no_strip
   expect workshop.cut(0, Span { low: 0, high: 5 }) fails Refusal.blank_paper
   expect workshop.soak(0, 0) fails Refusal.no_cutting
 
   for low in 74..82 { _ = workshop.cut(0, Span { low, high: low + 1 }) }
-  expect workshop.cut(0, yellow_band) fails Refusal.tray_full
+  expect workshop.cut(0, yellow_band) fails Refusal.cut_needs_slot
   workshop.set_water(0, 30_000)
   expect workshop.soak(0, 0) fails Refusal.bottle_full
 }
@@ -239,7 +239,7 @@ test "each kind of thing goes back to its own place, and not to an earlier one t
   expect workshop.waste.total() > 0
   expect workshop.put_back() == home.1
   expect workshop == before
-  expect workshop.put_back() fails Refusal.nothing_thrown
+  expect workshop.put_back() fails Refusal.nothing_to_put_back
 }
 
 test "a strip whose jar has been filled goes in the first empty one, or waits until there is one" {
@@ -250,7 +250,7 @@ test "a strip whose jar has been filled goes in the first empty one, or waits un
   for jar in 0..3 { workshop.hang(jar, jar, :spirit) }
   dawdle(edit workshop, 5)
   others = copy workshop.jars
-  expect workshop.put_back() fails Refusal.no_empty_jar
+  expect workshop.put_back() fails Refusal.put_back_needs_jar
   workshop.buy(:fourth_jar)
   expect workshop.put_back() == 3
   expect workshop.jars == others + [some(strip)] and workshop.waste == Mix {}
@@ -262,7 +262,7 @@ test "a cutting whose place has been filled goes in the first empty one, or wait
   cutting = copy workshop.tray[slot]
   workshop.discard_cutting(slot)
   for low in 74..82 { _ = workshop.cut(0, Span { low, high: low + 1 }) }
-  expect workshop.put_back() fails Refusal.no_empty_slot
+  expect workshop.put_back() fails Refusal.put_back_needs_slot
   for soaked in [5, 3] { workshop.soak(soaked, 0) }
   var tray = copy workshop.tray
   tray[3] = cutting
@@ -274,7 +274,7 @@ test "what was rinsed out is never mixed with what's in a bottle now, even if th
   var workshop = with_two_bottles()
   workshop.rinse(0)
   for bottle in [0, 2] { workshop.set_water(bottle, 100) }
-  expect workshop.put_back() fails Refusal.no_empty_bottle
+  expect workshop.put_back() fails Refusal.put_back_needs_bottle
   workshop.set_water(2, 0)
   expect workshop.put_back() == 2
   expect workshop.bottles == [
@@ -300,7 +300,7 @@ test "when there's no room to put a thing back, the player isn't told to do what
   for jar in 1..3 { workshop.hang(jar, 0, :water) }
   for bottle in 0..3 { workshop.set_water(bottle, 100) }
   for low in 74..82 {
-    _ = workshop.cut(0, Span { low, high: low + 1 }) catch :tray_full { break }
+    _ = workshop.cut(0, Span { low, high: low + 1 }) catch :cut_needs_slot { break }
   }
 
   _ = workshop.put_back() catch refusal {
@@ -317,8 +317,8 @@ test "a bottle is only spotted into an empty jar, and only if it holds dye" {
   var workshop = with_two_bottles()
   workshop.set_water(2, 5000)
   before = copy workshop
-  expect workshop.part_again(0, 0, :water) fails Refusal.no_free_jar
-  expect workshop.part_again(3, 0, :water) fails Refusal.no_free_jar
+  expect workshop.part_again(0, 0, :water) fails Refusal.jar_taken
+  expect workshop.part_again(3, 0, :water) fails Refusal.jar_taken
   expect workshop.part_again(1, 2, :water) fails Refusal.no_dye
   expect workshop == before
 }
