@@ -2,15 +2,13 @@
 import storage
 import widgets/toasts
 import ./sound
-import ./rules/dye { milliliter }
+import ./rules/bottle { dropper_size }
 import ./rules/ink { Solvent }
 import ./rules/order { Order, stars_for }
 import ./rules/scissors { Scissors }
 import ./rules/strip { Mark, Span }
 import ./rules/upgrade { Upgrade }
 import ./rules/workshop { BottleNumber, PotNumber, Refusal, TraySlot, Workshop }
-
-pub const dropper_size = milliliter / 2
 
 // What can be laid over the workshop. Time stands still behind it.
 pub type Overlay = book | help

@@ -1,8 +1,11 @@
 // What a customer says about a bottle, to steer it toward the color that they want.
-import ./bottle { Bottle }
-import ./dye { Amount, Dye, Mix, in_milliliters, milliliter }
+import ./bottle { Bottle, dropper_size }
+import ./dye { Amount, Dye, Mix, in_milliliters }
 import ./light { Density, Percent, likeness }
 import ./order { Order, fair_match, perfect_match }
+
+// One thing to do to a bottle, to bring it nearer the color.
+pub type Change = more(Dye) | less(Dye) | more_water | less_water
 
 pub type Advice =
   | no_dye
@@ -10,18 +13,12 @@ pub type Advice =
   | short(Int)
   | part_again
   | start_from(Dye)
-  | more(Dye)
-  | less(Dye)
-  | more_water
-  | less_water
+  | change(Change)
   | not_quite
   | good_start
 
 // A bottle is close from this match up.
 const close_match = 80
-
-// With less room than this, some has to be dripped out before anything is added.
-const least_room = milliliter / 2
 
 pub fn advise(order: Order, bottle: Bottle) -> Advice {
   claim (result == :ready) == order.accepts(bottle)
@@ -34,10 +31,7 @@ pub fn advise(order: Order, bottle: Bottle) -> Advice {
 
   // Nobody is sent the wrong way: some amount of the change that's named raises the match.
   claim match result {
-    :more(dye) => helps(:dye_added(dye), order, bottle)
-    :less(dye) => helps(:dye_removed(dye), order, bottle)
-    :more_water => helps(:water_added, order, bottle)
-    :less_water => helps(:water_removed, order, bottle)
+    :change(change) => helps(change, order, bottle)
     :short(amount) => 0 < amount <= bottle.room()
       and bottle.volume() + amount == order.quantity()
       and order.match_of(bottle) >= 90
@@ -55,13 +49,8 @@ pub fn advise(order: Order, bottle: Bottle) -> Advice {
     return :start_from(order.shade().dyes.dyes()[0])
   }
 
-  match best_change(order, bottle) {
-    some(:dye_added(dye)) => :more(dye)
-    some(:dye_removed(dye)) => :less(dye)
-    some(:water_added) => :more_water
-    some(:water_removed) => :less_water
-    none => if order.match_of(bottle) >= close_match { :not_quite } else { :good_start }
-  }
+  if best_change(order, bottle) is some(change) { return :change(change) }
+  if order.match_of(bottle) >= close_match { :not_quite } else { :good_start }
 }
 
 // Whether it's a poor match that has all that the order needs, and much that it doesn't.
@@ -113,8 +102,6 @@ pub proof fn water_spoils_nothing(order: Order, bottle: Bottle) {
   }
 }
 
-type Change = dye_added(Dye) | dye_removed(Dye) | water_added | water_removed
-
 spec fn helps(change: Change, order: Order, bottle: Bottle) -> Bool {
   any dyes: Mix {
     any water: Amount { is_improved(change, order, bottle, dyes, water) }
@@ -131,14 +118,14 @@ spec fn is_improved(
 ) -> Bool {
   had = bottle.dyes
   is_that_change = match change {
-    :dye_added(dye) => water == bottle.water
+    :more(dye) => water == bottle.water
       and dyes.amount(dye) >= had.amount(dye)
       and differ_only_in(dye, dyes, had)
-    :dye_removed(dye) => water == bottle.water
+    :less(dye) => water == bottle.water
       and dyes.amount(dye) <= had.amount(dye)
       and differ_only_in(dye, dyes, had)
-    :water_added => dyes == had and water >= bottle.water
-    :water_removed => dyes == had and water <= bottle.water
+    :more_water => dyes == had and water >= bottle.water
+    :less_water => dyes == had and water <= bottle.water
   }
 
   is_that_change and match_of_blend(order, dyes, water) > order.match_of(bottle)
@@ -152,10 +139,10 @@ spec fn differ_only_in(dye: Dye, first: Mix, second: Mix) -> Bool {
 fn best_change(order: Order, bottle: Bottle, at_least: Percent = 0) -> Change? {
   claim if result is some(change) { helps(change, order, bottle) }
 
-  var changes: List<Change> = [:water_removed, :water_added]
+  var changes: List<Change> = [:less_water, :more_water]
   for dye in Dye.all {
     is_wanted = order.shade().dyes.amount(dye) > 0
-    changes.push(if is_wanted { :dye_added(dye) } else { :dye_removed(dye) })
+    changes.push(if is_wanted { :more(dye) } else { :less(dye) })
   }
 
   var best: Change? = none, best_match = max(at_least - 1, order.match_of(bottle))
@@ -191,10 +178,10 @@ fn Change.applied_to(self, bottle: Bottle, percent: Int) -> (Mix, Int) {
   extra = dyes.total() * percent / 100
   kept = max(100 - percent, 0)
   match self {
-    :dye_added(dye) => (dyes.with_amount(dye, dyes.amount(dye) + extra), water)
-    :dye_removed(dye) => (dyes.with_amount(dye, dyes.amount(dye) * kept / 100), water)
-    :water_added => (dyes, water + extra)
-    :water_removed => (dyes, water * kept / 100)
+    :more(dye) => (dyes.with_amount(dye, dyes.amount(dye) + extra), water)
+    :less(dye) => (dyes.with_amount(dye, dyes.amount(dye) * kept / 100), water)
+    :more_water => (dyes, water + extra)
+    :less_water => (dyes, water * kept / 100)
   }
 }
 
@@ -203,9 +190,8 @@ pub fn Advice.sentence(self, order: Order, bottle: Bottle) -> Text {
 
   // Nobody is told to add what there's no room for, or to make room that they don't need.
   claim result.contains("Drip some out")
-    == (self is (:more(_) | :more_water) and bottle.room() < 500)
+    == (self is :change(:more(_) | :more_water) and bottle.room() < 500)
 
-  is_full = bottle.room() < least_room
   match self {
     :no_dye => "Soak a cutting to compare it."
     :ready => if order.match_of(bottle) >= perfect_match {
@@ -217,13 +203,21 @@ pub fn Advice.sentence(self, order: Order, bottle: Bottle) -> Text {
     :short(amount) => "Good, but {in_milliliters(amount + 99)} short."
     :part_again => "It's all in there. Part it again."
     :start_from(dye) => "Not close. Start from {dye.name}."
+    :change(change) => change.sentence(bottle)
+    :not_quite => "Close, but not quite."
+    :good_start => "A good start, but not there yet."
+  }
+}
+
+fn Change.sentence(self, bottle: Bottle) -> Text {
+  // Without room for even one drip, some has to go before anything is added.
+  is_full = bottle.room() < dropper_size
+  match self {
     :more(dye) if is_full => "It needs more {dye.name}. Drip some out first."
     :more(dye) => "It needs more {dye.name}."
     :less(dye) => "There's too much {dye.name}."
     :more_water if is_full => "Too strong. Drip some out, then add water."
     :more_water => "Too strong. Add water."
     :less_water => "Too pale. Use less water."
-    :not_quite => "Close, but not quite."
-    :good_start => "A good start, but not there yet."
   }
 }

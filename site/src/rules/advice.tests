@@ -105,8 +105,8 @@ test "nobody is told to take out what isn't there" {
   dyes = order.shade().dyes.plus(Mix {}.with_amount(each(Dye.green, Dye.soot), each(0, 1)))
   bottle = Bottle { dyes: Mix.by(dye => dyes.amount(dye) * 100), water: each(0, 2000) }
   advice = advise(order, bottle)
-  if advice is :less(dye) { expect bottle.dyes.amount(dye) > 0 }
-  if advice is :less_water { expect bottle.water > 0 }
+  if advice is :change(:less(dye)) { expect bottle.dyes.amount(dye) > 0 }
+  if advice is :change(:less_water) { expect bottle.water > 0 }
 }
 
 // Dyes blended at random, with no regard to any recipe.
@@ -188,9 +188,9 @@ test "at least 99 near misses in 100 are given a change, which keeps to the reci
     (order, bottle) = near_miss(u32(seed))
     recipe = order.shade().dyes
     advice = advise(order, bottle)
-    if advice is :more(dye) { expect recipe.amount(dye) > 0 }
-    if advice is :less(dye) { expect recipe.amount(dye) == 0 }
-    if advice is not (:more(_) | :less(_) | :more_water | :less_water) { unhelped += 1 }
+    if advice is :change(:more(dye)) { expect recipe.amount(dye) > 0 }
+    if advice is :change(:less(dye)) { expect recipe.amount(dye) == 0 }
+    if advice is not :change(_) { unhelped += 1 }
   }
 
   expect unhelped <= 5

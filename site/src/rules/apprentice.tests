@@ -1,5 +1,6 @@
 // An apprentice who fills orders by making only the moves that a player can make.
-import ./dye { Dye, milliliter }
+import ./bottle { dropper_size }
+import ./dye { Dye }
 import ./ink { Ink, Solvent }
 import ./order { Order }
 import ./strip { Span, Strip, millimeter }
@@ -17,11 +18,10 @@ table source_of(dye: Dye) -> (Ink, Solvent) {
 pub fn blend(edit workshop: Workshop, order: Order) {
   shade = order.shade()
   parts = shade.dyes.total() + shade.water
-  dropper = milliliter / 2
   for dye in shade.dyes.dyes() {
-    for _ in 0..(order.quantity() * shade.dyes.amount(dye)).ceil_div(parts * dropper) {
-      if workshop.bottles[1].volume() < dropper { harvest(edit workshop, dye) }
-      workshop.pour(1, 0, dropper)
+    for _ in 0..(order.quantity() * shade.dyes.amount(dye)).ceil_div(parts * dropper_size) {
+      if workshop.bottles[1].volume() < dropper_size { harvest(edit workshop, dye) }
+      workshop.pour(1, 0, dropper_size)
     }
 
     workshop.rinse(1)

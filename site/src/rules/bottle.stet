@@ -6,6 +6,9 @@ import ./light { Density }
 
 pub const capacity = 30 * milliliter
 
+// How much one drip moves from a bottle to another.
+pub const dropper_size = milliliter / 2
+
 pub data Bottle { dyes: Mix = Mix {}, water: Amount = 0 } where dyes.total() + water <= capacity
 pub Bottle is Json
 

@@ -5,7 +5,7 @@ import ./picture { Picture }
 import ./rack
 import ../game
 import ../paint/flask { Look }
-import ../rules/bottle { Bottle, capacity }
+import ../rules/bottle { Bottle, capacity, dropper_size }
 import ../rules/dye { in_milliliters, milliliter }
 import ../rules/workshop { BottleNumber, bottle_count }
 
@@ -68,7 +68,7 @@ view Flask(number: BottleNumber, bottle: Bottle) {
         <button
           class="small"
           aria-label="Drip {letter_of(number)} into {@chosen_letter}"
-          data-tip="Move {in_milliliters(game.dropper_size)} into bottle {@chosen_letter}"
+          data-tip="Move {in_milliliters(dropper_size)} into bottle {@chosen_letter}"
           on.click={game.drip_from(number)}
         >
           <Icon name={icons.pipette}/>"into {@chosen_letter}"
