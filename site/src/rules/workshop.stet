@@ -19,6 +19,8 @@ pub type PotNumber = Int where 0 <= it < pot_count
 pub type TraySlot = Int where 0 <= it < tray_size
 pub type BottleNumber = Int where 0 <= it < bottle_count
 
+pub fn letter_of(bottle: BottleNumber) -> Str { ["A", "B", "C"][bottle] }
+
 pub table Refusal       | message: Str {
   jar_taken             | "There's already a strip in that jar."
   no_dye                | "There's no dye in that bottle."

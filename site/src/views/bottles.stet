@@ -7,11 +7,9 @@ import ../game
 import ../paint/flask { Look }
 import ../rules/bottle { Bottle, capacity, dropper_size }
 import ../rules/dye { in_milliliters, milliliter }
-import ../rules/workshop { BottleNumber, bottle_count }
+import ../rules/workshop { BottleNumber, bottle_count, letter_of }
 
 const settling_time = 700.0
-
-pub fn letter_of(bottle: BottleNumber) -> Str { ["A", "B", "C"][bottle] }
 
 pub view Bottles() {
   <section class="bottles" aria-labelledby="bottles-title">

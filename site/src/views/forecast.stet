@@ -1,7 +1,6 @@
 // Over an empty jar, the player's notes on how the chosen ink behaved in each solvent. A bottle's
 // dyes are known, so it needs no trial.
 import browser
-import ./bottles { letter_of }
 import ./picture { Picture }
 import ../game
 import ../paint/brush { Pen }
@@ -9,6 +8,7 @@ import ../paint/paper { paint_paper, paper_width }
 import ../rules/dye { Mix }
 import ../rules/ink { Solvent }
 import ../rules/strip { Strip, strip_length }
+import ../rules/workshop { letter_of }
 
 pub view Forecast() {
   live ink = game.chosen_ink

@@ -1,9 +1,8 @@
 // The button that takes back the last slip.
 import icons { Icon }
 import widgets/toasts
-import ./bottles { letter_of }
 import ../game
-import ../rules/workshop { Discard }
+import ../rules/workshop { Discard, letter_of }
 
 pub view PutBackButton() {
   live tip = game.workshop.last_discard.map(discard => "Put back {name_of(discard)}")

@@ -1,5 +1,4 @@
 // The open orders, each of which is compared with the bottle in use.
-import ./bottles { letter_of }
 import ./marks { Blot, Coins, Stars }
 import ../game
 import ../rules/advice { advise }
@@ -7,6 +6,7 @@ import ../rules/bottle { Bottle }
 import ../rules/catalog { request_for }
 import ../rules/dye { in_milliliters, milliliter }
 import ../rules/order { Order, fair_match, stars_for }
+import ../rules/workshop { letter_of }
 
 pub view Tickets() {
   <section class="orders" aria-labelledby="orders-title" tabindex="-1">

@@ -1,7 +1,6 @@
 // The tray where cuttings wait to be soaked.
 import browser
 import icons { Icon }
-import ./bottles { letter_of }
 import ./dyes { DyeBar, describe }
 import ./picture { Picture }
 import ../game
@@ -9,7 +8,7 @@ import ../paint/brush { Pen }
 import ../paint/paper { paint_paper, paper_width }
 import ../rules/dye { in_milliliters }
 import ../rules/strip { Cutting }
-import ../rules/workshop { TraySlot, tray_size }
+import ../rules/workshop { TraySlot, letter_of, tray_size }
 
 // The picture is in millimeters. A cutting that's longer than this is squeezed to fit.
 const picture_height = 15.0
