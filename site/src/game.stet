@@ -8,7 +8,7 @@ import ./rules/order { Order, stars_for }
 import ./rules/scissors { Scissors }
 import ./rules/strip { Mark, Span }
 import ./rules/upgrade { Upgrade }
-import ./rules/workshop { BottleNumber, PotNumber, Refusal, TraySlot, Workshop }
+import ./rules/workshop { BottleNumber, PotNumber, Refusal, TraySlot, Workshop, letter_of }
 
 // What can be laid over the workshop. Time stands still behind it.
 pub type Overlay = book | help
@@ -228,17 +228,21 @@ pub fn rinse() {
   sound.splash()
 }
 
-// Returns the number of the place that the thing went to, or none if it was refused.
-pub fn put_back() -> Size? {
+pub fn put_back() {
   claim after Workshop.put_back returned _ { save called }
 
-  place = @workshop.put_back() catch refusal {
-    explain(refusal)
-    return none
-  }
-
+  placement = @workshop.put_back() catch refusal { return explain(refusal) }
   save()
-  place
+
+  // A thing that couldn't go back to its own place has to be pointed out.
+  toasts.show(match placement {
+    :jar(home, now) if now != home => "Jar {home + 1} is taken, so the strip is in jar {now + 1}."
+    :slot(home, now) if now != home =>
+      "Its place is taken, so the cutting is in place {now + 1} of the tray."
+    :bottle(home, now) if now != home =>
+      "Bottle {letter_of(home)} isn't empty, so it's all in bottle {letter_of(now)}."
+    else => return
+  })
 }
 
 pub fn deliver(order: Order) {

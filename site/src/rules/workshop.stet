@@ -57,6 +57,12 @@ fn Discard.dyes(self) -> Mix {
   }
 }
 
+// Where a thing that has been put back was thrown away from, and where it is now.
+pub type Placement =
+  | jar(home: Size, now: Size)
+  | slot(home: TraySlot, now: TraySlot)
+  | bottle(home: BottleNumber, now: BottleNumber)
+
 pub type Workshop {
   seed: u32,
   pots_opened: Size = pot_count,
@@ -508,9 +514,8 @@ pub fn Workshop.rinse(edit self, bottle: BottleNumber) {
   @bottles[bottle] = Bottle {}
 }
 
-// Takes the last thing that was thrown away out of the waste, and returns the number of the jar,
-// the slot or the bottle that it's now in.
-pub fn Workshop.put_back(edit self) -> Size {
+// Takes the last thing that was thrown away out of the waste, and says where it went.
+pub fn Workshop.put_back(edit self) -> Placement {
   spec before = old self
   claim succeeds == match before.last_discard {
     none => false
@@ -521,20 +526,26 @@ pub fn Workshop.put_back(edit self) -> Size {
 
   // It comes back just as it was, to its own place if that's empty, and nothing else is touched.
   claim if succeeds and before.last_discard is some(:strip(home, strip)) {
-    is_place_for(result, home, before.jars, none)
-      and @jars == before.jars.with_item_at(result, strip)
+    result is :jar(from, place)
+      and from == home
+      and is_place_for(place, home, before.jars, none)
+      and @jars == before.jars.with_item_at(place, strip)
       and identical(self, Workshop { ..before, jars: @jars, waste: @waste, last_discard: none })
   }
 
   claim if succeeds and before.last_discard is some(:cutting(home, cutting)) {
-    is_place_for(result, home, before.tray, none)
-      and @tray == before.tray.with_item_at(result, cutting)
+    result is :slot(from, place)
+      and from == home
+      and is_place_for(place, home, before.tray, none)
+      and @tray == before.tray.with_item_at(place, cutting)
       and identical(self, Workshop { ..before, tray: @tray, waste: @waste, last_discard: none })
   }
 
   claim if succeeds and before.last_discard is some(:bottle(home, bottle)) {
-    is_place_for(result, home, before.bottles, Bottle {})
-      and @bottles == before.bottles.with_item_at(result, bottle)
+    result is :bottle(from, place)
+      and from == home
+      and is_place_for(place, home, before.bottles, Bottle {})
+      and @bottles == before.bottles.with_item_at(place, bottle)
       and identical(self, Workshop {
         ..before,
         bottles: @bottles,
@@ -555,27 +566,27 @@ pub fn Workshop.put_back(edit self) -> Size {
   claim every number, bottle in before.bottles { bottle.is_empty() or @bottles[number] == bottle }
 
   discard = @last_discard else fail Refusal.nothing_to_put_back
-  place = match discard {
+  placement = match discard {
     :strip(home, strip) => {
       jar = place_for(home, @jars, none) else fail Refusal.put_back_needs_jar
       @jars[jar] = strip
-      jar
+      Placement.jar(home, jar)
     }
     :cutting(home, cutting) => {
       slot = place_for(home, @tray, none) else fail Refusal.put_back_needs_slot
       @tray[slot] = cutting
-      slot
+      Placement.slot(home, slot)
     }
     :bottle(home, bottle) => {
       number = place_for(home, @bottles, Bottle {}) else fail Refusal.put_back_needs_bottle
       @bottles[number] = bottle
-      number
+      Placement.bottle(home, number)
     }
   }
 
   @waste = @waste.minus(discard.dyes())
   @last_discard = none
-  place
+  placement
 }
 
 // Whether this place is empty, and is either the thing's own or, with that taken, the first that

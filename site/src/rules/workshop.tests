@@ -229,15 +229,15 @@ test "each kind of thing goes back to its own place, and not to an earlier one t
   workshop.set_water(1, 700)
   workshop.part_again(2, 0, :spirit)
   before = copy workshop
-  home = each(("strip", 2), ("cutting", 1), ("bottle", 1))
-  match home.0 {
-    "strip" => workshop.discard_strip(home.1)
-    "cutting" => workshop.discard_cutting(home.1)
-    else => workshop.rinse(home.1)
+  at_home = each(Placement.jar(2, 2), Placement.slot(1, 1), Placement.bottle(1, 1))
+  match at_home {
+    :jar(jar, _) => workshop.discard_strip(jar)
+    :slot(slot, _) => workshop.discard_cutting(slot)
+    :bottle(bottle, _) => workshop.rinse(bottle)
   }
 
   expect workshop.waste.total() > 0
-  expect workshop.put_back() == home.1
+  expect workshop.put_back() == at_home
   expect workshop == before
   expect workshop.put_back() fails Refusal.nothing_to_put_back
 }
@@ -252,7 +252,7 @@ test "a strip whose jar has been filled goes in the first empty one, or waits un
   others = copy workshop.jars
   expect workshop.put_back() fails Refusal.put_back_needs_jar
   workshop.buy(:fourth_jar)
-  expect workshop.put_back() == 3
+  expect workshop.put_back() == :jar(0, 3)
   expect workshop.jars == others + [some(strip)] and workshop.waste == Mix {}
 }
 
@@ -266,7 +266,7 @@ test "a cutting whose place has been filled goes in the first empty one, or wait
   for soaked in [5, 3] { workshop.soak(soaked, 0) }
   var tray = copy workshop.tray
   tray[3] = cutting
-  expect workshop.put_back() == 3
+  expect workshop.put_back() == :slot(0, 3)
   expect workshop.tray == tray and workshop.waste == Mix {}
 }
 
@@ -276,7 +276,7 @@ test "what was rinsed out is never mixed with what's in a bottle now, even if th
   for bottle in [0, 2] { workshop.set_water(bottle, 100) }
   expect workshop.put_back() fails Refusal.put_back_needs_bottle
   workshop.set_water(2, 0)
-  expect workshop.put_back() == 2
+  expect workshop.put_back() == :bottle(0, 2)
   expect workshop.bottles == [
     Bottle { water: 100 },
     Bottle { dyes: Mix { yellow: 5500 } },
@@ -441,7 +441,7 @@ test "a game from before things could be put back loads just as it was, with not
 test "a game that was saved with a strip to put back loads just as it was" {
   var workshop = json.decode<Workshop>(games.with_put_back)
   expect json.encode(workshop) == games.with_put_back.replace("\n", "").replace(" ", "")
-  expect workshop.put_back() == 2 and workshop.waste.blue == 3500
+  expect workshop.put_back() == :jar(2, 2) and workshop.waste.blue == 3500
 }
 
 test "a save that remembers more dye than went to waste isn't loaded" {
