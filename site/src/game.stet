@@ -3,6 +3,7 @@ import storage
 import widgets/toasts
 import ./sound
 import ./rules/bottle { dropper_size }
+import ./rules/choice { Choice }
 import ./rules/ink { Solvent }
 import ./rules/order { Order, stars_for }
 import ./rules/scissors { Scissors }
@@ -24,11 +25,7 @@ live asked_to_pause = storage.slot("paused", false, on.outside_change: @is_pause
 pub var has_game = not @saved.is_unreadable
 
 pub var workshop = @saved.found else new_workshop()
-pub var chosen_pot: PotNumber = 0
-pub var chosen_bottle: BottleNumber = 0
-
-// Whether the bottle in use is the ink, in place of the chosen pot.
-pub var is_parting_again = false
+var choice = Choice()
 pub var scissors: Scissors? = none
 pub var overlay: Overlay? = none
 
@@ -39,13 +36,14 @@ pub var is_paused: Bool = @saved.found is not none
 // The workshop changes in every frame. A view that reads these is only drawn when they do.
 pub live tray = @workshop.tray
 pub live bottles = @workshop.bottles
+pub live chosen_bottle = @choice.bottle
 pub live bottle = @bottles[@chosen_bottle]
 pub live orders = @workshop.orders
 pub live book = @workshop.book
 pub live coins = @workshop.coins
-pub live chosen_ink = @workshop.shelf[@chosen_pot]
+pub live chosen_ink = @choice.ink(@workshop)
 
-tested claim if @is_parting_again { @bottle.dyes.total() > 0 }
+tested claim if @chosen_ink is :bottle(_, dyes) { dyes.total() > 0 }
 
 fn new_workshop() -> Workshop { Workshop.opening(u32(Random.below(1_000_000_000))) }
 
@@ -57,7 +55,7 @@ fn follow_other_tab() {
   @has_game = true
   @scissors = none
   @is_paused = true
-  if @bottle.dyes.total() == 0 { @is_parting_again = false }
+  @choice.keep_up_with(@workshop)
 }
 
 // A tab that the browser had frozen wasn't told of saves meanwhile, and would save over them.
@@ -82,9 +80,7 @@ pub fn give_up_unreadable_save() {
 fn begin_new_game() {
   @workshop = new_workshop()
   @has_game = true
-  @chosen_pot = 0
-  @chosen_bottle = 0
-  @is_parting_again = false
+  @choice = Choice()
   @scissors = none
   @overlay = none
   set_paused(false)
@@ -111,41 +107,33 @@ fn set_paused(is_paused: Bool) {
 pub fn open(overlay: Overlay) { @overlay = overlay }
 pub fn close() { @overlay = none }
 
-pub fn choose_pot(pot: PotNumber) {
-  @chosen_pot = pot
-  @is_parting_again = false
-}
-
-pub fn choose_bottle(number: BottleNumber) {
-  if number != @chosen_bottle { @is_parting_again = false }
-  @chosen_bottle = number
-}
+pub fn choose_pot(pot: PotNumber) { @choice.pick_pot(pot) }
+pub fn choose_bottle(number: BottleNumber) { @choice.pick_bottle(number) }
 
 pub fn choose_bottle_as_ink() {
-  @is_parting_again = true
+  @choice.pick_bottle_as_ink()
   if @workshop.jars.all(jar => jar is not none) {
     toasts.show("Throw away a strip to free a jar.", kind: :warning)
   }
 }
 
-pub fn spot(jar: Size, solvent: Solvent) {
-  if @is_parting_again { part_again(jar, solvent) } else { hang(jar, solvent) }
-}
-
-fn hang(jar: Size, solvent: Solvent) {
-  claim after Workshop.hang returned _ { save called }
-
-  @workshop.hang(jar, @chosen_pot, solvent) catch refusal { return explain(refusal) }
+// Any move may have left the chosen bottle with no dye.
+fn finish_move() {
+  @choice.keep_up_with(@workshop)
   save()
-  sound.splash()
 }
 
-fn part_again(jar: Size, solvent: Solvent) {
+pub fn spot(jar: Size, solvent: Solvent) {
+  claim after Workshop.hang returned _ { save called }
   claim after Workshop.part_again returned _ { save called }
 
-  @workshop.part_again(jar, @chosen_bottle, solvent) catch refusal { return explain(refusal) }
-  @is_parting_again = false
-  save()
+  match @chosen_ink {
+    :pot(pot, _) => @workshop.hang(jar, pot, solvent) catch refusal { return explain(refusal) }
+    :bottle(number, _) =>
+      @workshop.part_again(jar, number, solvent) catch refusal { return explain(refusal) }
+  }
+
+  finish_move()
   sound.splash()
 }
 
@@ -154,14 +142,14 @@ pub fn discard_strip(jar: Size) {
 
   put_down_scissors(jar)
   @workshop.discard_strip(jar)
-  save()
+  finish_move()
 }
 
 pub fn discard_cutting(slot: TraySlot) {
   claim after Workshop.discard_cutting returned _ { save called }
 
   @workshop.discard_cutting(slot)
-  save()
+  finish_move()
 }
 
 pub fn aim(jar: Size, mark: Mark) {
@@ -192,7 +180,7 @@ fn cut(jar: Size, span: Span) {
   claim after Workshop.cut returned _ { save called }
 
   _ = @workshop.cut(jar, span) catch refusal { return explain(refusal) }
-  save()
+  finish_move()
   sound.snip()
 }
 
@@ -200,7 +188,7 @@ pub fn soak(slot: TraySlot) {
   claim after Workshop.soak returned _ { save called }
 
   @workshop.soak(slot, @chosen_bottle) catch refusal { return explain(refusal) }
-  save()
+  finish_move()
   sound.drip()
 }
 
@@ -208,7 +196,7 @@ pub fn drip_from(source: BottleNumber) {
   claim after Workshop.pour returned _ { save called }
 
   @workshop.pour(source, @chosen_bottle, dropper_size) catch refusal { return explain(refusal) }
-  save()
+  finish_move()
   sound.drip()
 }
 
@@ -216,15 +204,14 @@ pub fn set_water(amount: Int) {
   claim after Workshop.set_water returned _ { save called }
 
   @workshop.set_water(@chosen_bottle, max(amount, 0))
-  save()
+  finish_move()
 }
 
 pub fn rinse() {
   claim after Workshop.rinse returned _ { save called }
 
   @workshop.rinse(@chosen_bottle)
-  @is_parting_again = false
-  save()
+  finish_move()
   sound.splash()
 }
 
@@ -232,7 +219,7 @@ pub fn put_back() {
   claim after Workshop.put_back returned _ { save called }
 
   placement = @workshop.put_back() catch refusal { return explain(refusal) }
-  save()
+  finish_move()
 
   // A thing that couldn't go back to its own place has to be pointed out.
   toasts.show(match placement {
@@ -250,8 +237,7 @@ pub fn deliver(order: Order) {
 
   was_complete = @workshop.has_every_shade()
   swatch = @workshop.deliver(order, @chosen_bottle) catch refusal { return explain(refusal) }
-  @is_parting_again = false
-  save()
+  finish_move()
   sound.chime(stars_for(swatch.closeness()))
   if @workshop.has_every_shade() and not was_complete { return open(:book) }
 
@@ -267,7 +253,7 @@ pub fn buy(upgrade: Upgrade) {
   claim after Workshop.buy returned _ { save called }
 
   @workshop.buy(upgrade) catch refusal { return explain(refusal) }
-  save()
+  finish_move()
   sound.chime(2)
   toasts.show("{upgrade.label} is yours.", kind: :success)
 }

@@ -91,7 +91,7 @@ view Label(bottle: Bottle) {
       <button
         class="part small"
         disabled={bottle.dyes.total() == 0}
-        aria-pressed={game.is_parting_again}
+        aria-pressed={game.chosen_ink is :bottle(_, _)}
         on.click={part_again()}
       >
         "Part again"

@@ -1,5 +1,4 @@
-// Over an empty jar, the player's notes on how the chosen ink behaved in each solvent. A bottle's
-// dyes are known, so it needs no trial.
+// Over an empty jar, the player's notes on how the chosen ink behaved in each solvent.
 import browser
 import ./picture { Picture }
 import ../game
@@ -8,22 +7,16 @@ import ../paint/paper { paint_paper, paper_width }
 import ../rules/dye { Mix }
 import ../rules/ink { Solvent }
 import ../rules/strip { Strip, strip_length }
-import ../rules/workshop { letter_of }
 
 pub view Forecast() {
-  live ink = game.chosen_ink
-  live dyes = if game.is_parting_again { game.bottle.dyes } else { @ink.dyes() }
-  live name: Text = if game.is_parting_again {
-    "bottle {letter_of(game.chosen_bottle)}"
-  } else {
-    @ink.label
-  }
+  live dyes = game.chosen_ink.dyes()
+  live name = game.chosen_ink.label()
 
   <div class="forecast">
     <p>"Spot "<strong>{@name}</strong>" and stand it in…"</p>
     for solvent in Solvent.all {
       <div class="trial {solvent.name}">
-        if game.is_parting_again or game.workshop.trials.has((@ink, solvent)) {
+        if game.chosen_ink.is_known_in(solvent, game.workshop.trials) {
           <Picture
             subject={@dyes}
             width={paper_width}

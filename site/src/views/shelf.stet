@@ -13,7 +13,7 @@ pub view Shelf() {
 }
 
 view Pot(number: PotNumber, ink: Ink) {
-  live is_chosen = game.chosen_pot == number and not game.is_parting_again
+  live is_chosen = game.chosen_ink == :pot(number, ink)
   live is_known = game.workshop.has_seen(ink)
   live contents = if @is_known {
     ink.recipe.dyes().map(dye => dye.name).join(", ")
