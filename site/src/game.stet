@@ -6,8 +6,8 @@ import ./rules/bottle { dropper_size }
 import ./rules/choice { Choice }
 import ./rules/ink { Solvent }
 import ./rules/order { Order, stars_for }
-import ./rules/scissors { Scissors }
-import ./rules/strip { Mark, Span }
+import ./rules/scissors { Gesture, Scissors, handle }
+import ./rules/strip { Span }
 import ./rules/upgrade { Upgrade }
 import ./rules/workshop { BottleNumber, PotNumber, Refusal, TraySlot, Workshop, letter_of }
 
@@ -140,7 +140,7 @@ pub fn spot(jar: Size, solvent: Solvent) {
 pub fn discard_strip(jar: Size) {
   claim after Workshop.discard_strip returned _ { save called }
 
-  put_down_scissors(jar)
+  use_scissors(jar, :cancel)
   @workshop.discard_strip(jar)
   finish_move()
 }
@@ -152,28 +152,8 @@ pub fn discard_cutting(slot: TraySlot) {
   finish_move()
 }
 
-pub fn aim(jar: Size, mark: Mark) {
-  if @scissors?.jar != jar { @scissors = Scissors(jar, mark) }
-  if edit @scissors is some(scissors) { scissors.move_to(mark) }
-}
-
-pub fn follow_pointer(jar: Size, mark: Mark, y: F64) {
-  if @scissors?.jar != jar { @scissors = Scissors(jar, mark) }
-  if edit @scissors is some(scissors) { scissors.follow(mark, y) }
-}
-
-pub fn press_scissors(jar: Size, tap_y: F64? = none) {
-  if edit @scissors is some(scissors) and scissors.jar == jar { scissors.press(tap_y: tap_y) }
-}
-
-pub fn release_scissors(jar: Size) {
-  if edit @scissors is some(scissors) and scissors.jar == jar and scissors.release() is some(span) {
-    cut(jar, span)
-  }
-}
-
-pub fn put_down_scissors(jar: Size) {
-  if @scissors?.jar == jar { @scissors = none }
+pub fn use_scissors(jar: Size, gesture: Gesture) {
+  if handle(edit @scissors, jar, gesture) is some(span) { cut(jar, span) }
 }
 
 fn cut(jar: Size, span: Span) {

@@ -1,4 +1,5 @@
-// The scissors, which lie over a strip and follow the pointer or the arrow keys.
+// The scissors, which lie over a strip. This turns the pointer's and the keys' events into
+// gestures, and rules/scissors.stet says what each one does.
 import icons { Icon }
 import widgets/floating
 import ./dyes { describe, shares_of }
@@ -7,6 +8,7 @@ import ../paint/jar
 import ../rules/dye { Mix, in_milliliters }
 import ../rules/light { Density, likeness }
 import ../rules/order { fair_match }
+import ../rules/scissors { Point, Tool }
 import ../rules/strip { Mark, Span, Strip, strip_length }
 
 const top_percent = jar.strip_top / jar.height * 100.0
@@ -14,14 +16,19 @@ const height_percent = jar.strip_height / jar.height * 100.0
 
 fn mark_at(height: Int) -> Mark { height.clamp(0, strip_length) }
 
-fn mark_under(event: PointerEvent) -> Mark {
-  mark_at(((1.0 - event.y / event.height) * F64(strip_length)).round().to_int_clamped())
+fn tool_of(event: PointerEvent) -> Tool {
+  if event.touch { :finger } else if event.pen { :stylus } else { :mouse }
+}
+
+fn point_of(event: PointerEvent) -> Point {
+  height = ((1.0 - event.y / event.height) * F64(strip_length)).round().to_int_clamped()
+  Point { tool: tool_of(event), mark: mark_at(height), y: event.client_y }
 }
 
 pub view Blade(number: Size, strip: Strip) {
   // Only the pointer that began a cut can finish it, so a second finger does no harm.
   var pointer: Int? = none
-  var was_pressed_by_stylus = false
+  var last_pressed_by: Tool? = none
 
   live scissors = if game.scissors?.jar == number { game.scissors } else { none }
   live blade = @scissors?.blade else 50
@@ -30,34 +37,29 @@ pub view Blade(number: Size, strip: Strip) {
   fn press(event: PointerEvent) {
     if event.button != 0 or is_other_pointer(event) { return }
     @pointer = event.id
-    @was_pressed_by_stylus = event.pen
-    game.aim(number, mark_under(event))
-    game.press_scissors(number, tap_y: if event.touch or event.pen { event.client_y } else { none })
+    @last_pressed_by = tool_of(event)
+    game.use_scissors(number, :press(point_of(event)))
   }
 
-  // A stylus may hover over this strip between its two taps on another.
   fn follow(event: PointerEvent) {
-    is_passing = event.pen and @scissors is none and game.scissors?.is_cutting() == true
-    if is_other_pointer(event) or is_passing { return }
-    game.follow_pointer(number, mark_under(event), event.client_y)
+    if not is_other_pointer(event) { game.use_scissors(number, :move(point_of(event))) }
   }
 
-  // A finger or a stylus is lifted away between two taps. Chromium may report that a stylus has
-  // left as if it were a mouse, so this goes by what made the first cut.
   fn leave(event: PointerEvent) {
-    is_between_taps = @was_pressed_by_stylus and @scissors?.is_cutting() == true
-    if @pointer is none and not event.touch and not is_between_taps { abandon() }
+    if @pointer is none {
+      game.use_scissors(number, :leave(tool_of(event), @last_pressed_by))
+    }
   }
 
   fn release(event: PointerEvent) {
     if @pointer != event.id { return }
     @pointer = none
-    game.release_scissors(number)
+    game.use_scissors(number, :release)
   }
 
   fn abandon() {
     @pointer = none
-    game.put_down_scissors(number)
+    game.use_scissors(number, :cancel)
   }
 
   fn is_other_pointer(event: PointerEvent) -> Bool { @pointer is some(id) and id != event.id }
@@ -65,10 +67,10 @@ pub view Blade(number: Size, strip: Strip) {
   fn handle_key(event: KeyEvent) {
     step = if event.shift { 5 } else { 1 }
     match event.key {
-      "ArrowUp" => game.aim(number, mark_at(@blade + step))
-      "ArrowDown" => game.aim(number, mark_at(@blade - step))
-      "Home" => game.aim(number, 0)
-      "End" => game.aim(number, strip_length)
+      "ArrowUp" => aim(@blade + step)
+      "ArrowDown" => aim(@blade - step)
+      "Home" => aim(0)
+      "End" => aim(strip_length)
       "Enter" | " " => if not event.repeat { snip() }
       "Escape" => abandon()
       else => return
@@ -77,10 +79,13 @@ pub view Blade(number: Size, strip: Strip) {
     event.prevent_default()
   }
 
+  fn aim(height: Int) {
+    game.use_scissors(number, :move(Point { tool: :keys, mark: mark_at(height) }))
+  }
+
   fn snip() {
-    game.aim(number, @blade)
-    game.press_scissors(number)
-    game.release_scissors(number)
+    game.use_scissors(number, :press(Point { tool: :keys, mark: @blade }))
+    game.use_scissors(number, :release)
   }
 
   <div
