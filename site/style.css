@@ -171,7 +171,10 @@ dialog.leaf h2 { margin: 0; font-size: 1.7rem; font-weight: 400; }
 }
 
 /* On a phone on its side the rack has the window's whole height, with the shelf beside it. The
-   bench goes underneath. A window that's too narrow for that keeps the one column. */
+   bench goes underneath. A window that's too narrow for that keeps the one column.
+
+   The views' rules for this are here too, so that the query is only written once. Their own sheets
+   come later, so each of those rules has one class more than the rule that it overrides. */
 @media (31rem <= width <= 72rem) and (max-height: 36rem) and (orientation: landscape) {
   .workshop { --side-width: clamp(12rem, 28vw, 15rem); --gutter: 0.5rem; gap: 0.2rem; }
   .workshop > main { grid-template-columns: minmax(0, 1fr); gap: 0.9rem; }
@@ -185,4 +188,37 @@ dialog.leaf h2 { margin: 0; font-size: 1.7rem; font-weight: 400; }
 
   .bench { display: grid; grid-template-columns: repeat(auto-fit, minmax(16.5rem, 1fr)); }
   .toasts { --toasts-inset: 3.25rem auto auto 0.5rem; width: var(--side-width); }
+
+  .wet-side .reminder { flex-direction: column; gap: 0.2rem; }
+  .wet-side .coach { flex-wrap: wrap; align-content: center; margin: 0; font-size: 0.92rem; }
+
+  .wet-side .shelf { grid-auto-flow: row; grid-template-columns: repeat(2, minmax(0, 1fr)); }
+  .shelf .pot { flex-direction: row; gap: 0.2rem; padding-inline: 0.1rem; }
+  .shelf .pot canvas { flex: 0 1 2.3rem; min-width: 0; }
+
+  .shelf .name {
+    flex: none;
+    width: 3.9rem;
+    height: auto;
+    padding-top: 0.4rem;
+    font-size: 0.8rem;
+    text-align: start;
+  }
+
+  .wet-side .rack { grid-area: 1 / 2 / -1; min-height: 0; }
+  .rack .ledge { flex-direction: row; gap: 2px; height: 3.4rem; padding-inline: 2px; }
+
+  .rack .solvent {
+    flex: 0 1 4rem;
+    min-height: 0;
+    height: 2.4rem;
+    padding: 0;
+    font-size: min(0.85rem, 1.9cqw);
+  }
+
+  .rack .tag { font-size: min(0.8rem, 1.85cqw); line-height: 1.12; }
+  .rack .tag small { font-size: min(0.75rem, 1.75cqw); }
+  .rack .offer { width: min(7rem, 100%); padding: 0.4rem 0.1rem; }
+  .rack .forecast { inset-block: 8% 23%; row-gap: 0.3rem; }
+  .forecast p { font-size: 0.8rem; line-height: 1.1; }
 }

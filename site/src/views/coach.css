@@ -15,7 +15,3 @@
 .coach button { font-family: var(--font-sans); font-style: normal; }
 
 @keyframes appear { from { opacity: 0; } }
-
-@media (31rem <= width <= 72rem) and (max-height: 36rem) and (orientation: landscape) {
-  .coach { flex-wrap: wrap; align-content: center; margin: 0; font-size: 0.92rem; }
-}

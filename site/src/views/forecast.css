@@ -38,8 +38,3 @@ strong { display: block; font-style: normal; font-weight: 400; color: var(--fore
   border-bottom: 0;
   font: 1.2rem var(--font-heading);
 }
-
-@media (31rem <= width <= 72rem) and (max-height: 36rem) and (orientation: landscape) {
-  .forecast { inset-block: 8% 23%; row-gap: 0.3rem; }
-  p { font-size: 0.8rem; line-height: 1.1; }
-}

@@ -124,20 +124,3 @@
   .tag strong { display: block; }
   .tag small { font-size: 0.68rem; }
 }
-
-@media (31rem <= width <= 72rem) and (max-height: 36rem) and (orientation: landscape) {
-  .rack { grid-area: 1 / 2 / -1; min-height: 0; }
-  .ledge { flex-direction: row; gap: 2px; height: 3.4rem; padding-inline: 2px; }
-
-  .solvent {
-    flex: 0 1 4rem;
-    min-height: 0;
-    height: 2.4rem;
-    padding: 0;
-    font-size: min(0.85rem, 1.9cqw);
-  }
-
-  .tag { font-size: min(0.8rem, 1.85cqw); line-height: 1.12; }
-  .tag small { font-size: min(0.75rem, 1.75cqw); }
-  .offer { width: min(7rem, 100%); padding: 0.4rem 0.1rem; }
-}

@@ -51,18 +51,3 @@
     text-align: center;
   }
 }
-
-@media (31rem <= width <= 72rem) and (max-height: 36rem) and (orientation: landscape) {
-  .shelf { grid-auto-flow: row; grid-template-columns: repeat(2, minmax(0, 1fr)); }
-  .pot { flex-direction: row; gap: 0.2rem; padding-inline: 0.1rem; }
-  .pot :global(canvas) { flex: 0 1 2.3rem; min-width: 0; }
-
-  .name {
-    flex: none;
-    width: 3.9rem;
-    height: auto;
-    padding-top: 0.4rem;
-    font-size: 0.8rem;
-    text-align: start;
-  }
-}

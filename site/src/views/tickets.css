@@ -123,10 +123,6 @@ cite { display: block; font-size: 0.85rem; font-style: normal; color: #6d6252; }
   cite { display: inline-block; }
 }
 
-@media (31rem <= width <= 72rem) and (max-height: 36rem) and (orientation: landscape) {
-  .reminder { flex-direction: column; gap: 0.2rem; }
-}
-
 /* A black or a very pale bottle would vanish against the theme's background. */
 @media (forced-colors: active) {
   .yours { outline: 1px solid CanvasText; }
