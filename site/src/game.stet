@@ -6,7 +6,7 @@ import ./rules/bottle { dropper_size }
 import ./rules/choice { Choice }
 import ./rules/ink { Solvent }
 import ./rules/order { Order, stars_for }
-import ./rules/scissors { Gesture, Scissors, handle }
+import ./rules/scissors { Gesture, Scissors, make_gesture }
 import ./rules/strip { Span }
 import ./rules/upgrade { Upgrade }
 import ./rules/workshop { BottleNumber, PotNumber, Refusal, TraySlot, Workshop, letter_of }
@@ -153,7 +153,7 @@ pub fn discard_cutting(slot: TraySlot) {
 }
 
 pub fn use_scissors(jar: Size, gesture: Gesture) {
-  if handle(edit @scissors, jar, gesture) is some(span) { cut(jar, span) }
+  if make_gesture(edit @scissors, jar, gesture) is some(span) { cut(jar, span) }
 }
 
 fn cut(jar: Size, span: Span) {

@@ -44,7 +44,7 @@ pub fn Scissors.is_cutting(self) -> Bool { @first_cut is not none or @press is n
 pub fn Scissors.span(self) -> Span? { Span.between(try @first_cut, @blade) }
 
 // Makes a gesture over this jar's strip, and returns the paper to cut out if it made a second cut.
-pub fn handle(edit held: Scissors?, jar: Size, gesture: Gesture) -> Span? {
+pub fn make_gesture(edit held: Scissors?, jar: Size, gesture: Gesture) -> Span? {
   claim if result is not none { gesture is :release and (old held)?.jar == jar }
 
   if held?.jar != jar { bring_over(edit held, jar, gesture) }
@@ -145,7 +145,7 @@ pub proof fn a_tap_is_made_where_it_landed(before: Scissors?, jar: Size, point: 
 
 spec fn tapped(before: Scissors?, jar: Size, point: Point) -> (Span?, Scissors?) {
   var held = before
-  _ = handle(edit held, jar, :press(point))
-  span = handle(edit held, jar, :release)
+  _ = make_gesture(edit held, jar, :press(point))
+  span = make_gesture(edit held, jar, :release)
   (span, held)
 }

@@ -34,7 +34,10 @@ test "a shaky tap is still a tap, and a release with no press is nothing" {
 // The scissors once this tool has tapped the first jar's strip at 69 mm.
 fn after_first_tap(tool: Tool) -> Scissors? {
   var held: Scissors? = none
-  for gesture in [Gesture.press(at(69, tool: tool)), :release] { _ = handle(edit held, 0, gesture) }
+  for gesture in [Gesture.press(at(69, tool: tool)), :release] {
+    _ = make_gesture(edit held, 0, gesture)
+  }
+
   held
 }
 
@@ -46,15 +49,18 @@ test "a first cut outlasts a finger or a stylus leaving the strip, but not a mou
     (Tool.mouse, Tool.mouse, false),
   )
   var held = after_first_tap(tool)
-  expect handle(edit held, 0, :leave(reported_as, tool)) is none
+  expect make_gesture(edit held, 0, :leave(reported_as, tool)) is none
   expect if is_kept { held?.first_cut == 69 } else { held is none }
 }
 
 test "only a stylus can pass over another strip and keep its first cut, and not if it presses" {
   tool = each(Tool.all)
   var held = after_first_tap(tool)
-  for gesture in [Gesture.move(at(50, tool: tool)), :release] { _ = handle(edit held, 1, gesture) }
+  for gesture in [Gesture.move(at(50, tool: tool)), :release] {
+    _ = make_gesture(edit held, 1, gesture)
+  }
+
   expect (held?.first_cut == 69) == (tool == :stylus)
-  _ = handle(edit held, 1, :press(at(50, tool: tool)))
+  _ = make_gesture(edit held, 1, :press(at(50, tool: tool)))
   expect held?.jar == 1 and held?.first_cut is none
 }
