@@ -29,6 +29,26 @@ test "a newcomer who does as the page says is paid, however long they take" {
     and tab.has_text(css(".coach"), "the ink won't wait")
 }
 
+test "the first sale in README.md goes as it says" {
+  set_time_limit(120s)
+  tab = open_tab("/")
+  tab.set_frame_rate(4)
+  wait(25s)
+  expect player.statuses(tab) == ["waiting for you", "waiting for you"]
+  for _ in 0..20 {
+    if not tab.is_focused(player.scissors(1)) { tab.press("tab") }
+  }
+
+  for key in ["end", "enter"] { tab.press(key) }
+  for _ in 0..6 { tab.press("shift+down") }
+  tab.press("enter")
+  expect cuttings(tab) == ["6.5 ml"]
+  soak(tab, 1)
+  expect tab.texts(css(".ticket[aria-label=Kingfisher] .match strong")) == ["100%"]
+  tab.click("Deliver Kingfisher")
+  expect tab.is_visible("Kingfisher joins your swatch book. You're paid 12 coins, with a tip of 4.")
+}
+
 test "each shortcut does what the help says" {
   tab = paused_game()
   tab.press("c")
