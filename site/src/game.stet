@@ -129,8 +129,9 @@ pub fn spot(jar: Size, solvent: Solvent) {
 
   match @chosen_ink {
     :pot(pot, _) => @workshop.hang(jar, pot, solvent) catch refusal { return explain(refusal) }
-    :bottle(number, _) =>
-      @workshop.part_again(jar, number, solvent) catch refusal { return explain(refusal) }
+    :bottle(number, _) => @workshop.part_again(jar, number, solvent) catch refusal {
+      return explain(refusal)
+    }
   }
 
   finish_move()
